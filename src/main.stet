@@ -1,0 +1,44 @@
+// The command line and the exit codes.
+import cli
+import io
+import system
+import ./commands
+import ./problems { Problem }
+
+// Stores tables, keeps their statistics fresh and explains its row estimates.
+data Options {
+  database: cli.File,  // the folder that holds the tables
+  command: Command,
+}
+
+type Command =
+  | create(table: Text, columns: Definitions)  // add a table, with columns such as id:int town:text
+  | tables                                     // list the tables and their columns
+
+type Definitions = List<Text> where it.size > 0
+
+Options is cli.Cli { database as "DATABASE", command as "COMMAND" }
+
+fn run(folder: Path, command: Command) {
+  match command {
+    :create(table, columns) => commands.create(folder, table, columns)
+    :tables => commands.tables(folder)
+  }
+}
+
+fn report(exit_code: u8, message: Str) -> u8 {
+  io.report(exit_code, "statcat: {system.unquoted_line(message)}")
+}
+
+fn main() -> u8 {
+  options = cli.read<Options>("statcat") catch e { return cli.report(e) }
+  run(options.database.path(), options.command) catch failure {
+    return match failure {
+      Problem(:refused(message)) => report(1, message)
+      Problem(:damaged(message)) => report(3, message)
+      io.Error(error) => report(3, "{error}")
+    }
+  }
+
+  0
+}
