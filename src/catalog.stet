@@ -1,24 +1,63 @@
-// What the database knows about its tables. The catalog is saved whole, so a change to it happens
-// all at once.
+// What the database knows about its tables. The catalog is saved whole, so a table's pages and its
+// edit count always change together.
 import bytes { Bytes }
+import ./pages { Page }
 import ./problems { Problem }
 import ./schema { Column }
 
-pub type Table { pub readonly name: Text, pub readonly columns: List<Column> }
+pub type Table {
+  pub readonly name: Text,
+  pub readonly columns: List<Column>,
+  pub readonly file_number: Int,
+  pub readonly file_end: Size = 0,  // Where the file's committed blocks end.
+  pub readonly pages: List<Page> = [],
+  pub readonly edits: Size = 0,  // How many rows have been inserted, changed or deleted.
+}
 
 pub Table is Bytes
 
-pub type Catalog { pub readonly tables: List<Table> = [] }
+pub fn Table.rows(self) -> Size { @pages.sum(page => page.rows) }
+
+// Gives the table the pages that came from editing `count` rows.
+pub fn Table.record_edits(edit self, take pages: List<Page>, count: Size) {
+  @pages = pages
+  @edits += count
+}
+
+pub fn Table.record_file_end(edit self, end: Size) { @file_end = end }
+
+pub type Catalog { pub readonly tables: List<Table> = [], next_file_number: Int = 1 }
 
 pub Catalog is Bytes { is_saved = true }
 
 pub fn Catalog.empty() -> Catalog { Catalog {} }
 
-pub fn Catalog.create(edit self, name: Str, columns: [Column]) {
+fn Catalog.position(self, name: Str) -> Size {
+  @tables.find_where(table => table.name == name)
+    else fail Problem.refused("there's no table named {name}")
+}
+
+pub fn Catalog.table(self, name: Str) -> Table { @tables[@position(name)] }
+
+// Replaces the table that has the same name.
+pub fn Catalog.put(edit self, take table: Table) {
+  position = @position(table.name)
+  @tables[position] = table
+}
+
+// A number is never committed twice, so a reader can't open another table's file by mistake.
+fn Catalog.new_file_number(edit self) -> Int {
+  @next_file_number += 1
+  @next_file_number - 1
+}
+
+pub fn Catalog.create(edit self, name: Str, columns: [Column]) -> Table {
   schema.check_name(name)
   if @tables.any(table => table.name == name) {
     fail Problem.refused("there's already a table named {name}")
   }
 
-  @tables.push(Table { name, columns })
+  table = Table { name, columns, file_number: @new_file_number() }
+  @tables.push(table)
+  table
 }

@@ -1,9 +1,14 @@
 // What each command does, once its arguments have been read.
+import io
+import ./csv_rows
 import ./database
+import ./pages { Packer }
 import ./schema
 
 pub fn create(folder: Path, name: Str, definitions: [Text]) {
-  database.create_table(folder, name, schema.parse_columns(definitions))
+  columns = schema.parse_columns(definitions)
+  var writer = database.writer_or_new(folder)
+  writer.create_table(name, columns)
   Console.print("created {name}")
 }
 
@@ -12,4 +17,28 @@ pub fn tables(folder: Path) {
     definitions = table.columns.map(column => "{column.name}:{column.kind.name}")
     Console.print("{table.name} {definitions.join(" ")}")
   }
+}
+
+pub fn insert(folder: Path, name: Str, source: Path?) {
+  var writer = database.writer(folder)
+  inserted = writer.change_table(name, (edit table, edit file) => {
+    var packer = Packer.after(file, table.pages), count: Size = 0
+    csv_rows.read_rows(io.reader_or_stdin(source), table.columns, row => {
+      packer.add(edit file, row)
+      count += 1
+    })
+
+    table.record_edits(packer.finish(edit file), count)
+    count
+  })
+
+  Console.print("inserted {inserted.with_noun("row", "rows")}")
+}
+
+pub fn select(folder: Path, name: Str) {
+  snapshot = database.snapshot(folder, name)
+  io.with_stdout(print => {
+    print(csv_rows.header_line(snapshot.table.columns))
+    snapshot.each_row(row => print(csv_rows.row_line(row)))
+  })
 }

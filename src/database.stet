@@ -2,14 +2,19 @@
 // Readers take no lock.
 import bytes
 import io
-import ./catalog { Catalog }
+import ./catalog { Catalog, Table }
 import ./checksums
+import ./pages
 import ./problems { Problem }
 import ./schema { Column }
+import ./table_files { TableFile }
+import ./values { Row }
 
 // Returns the catalog as it was last committed.
-pub fn load(folder: Path) -> Catalog {
-  find_catalog(folder) else fail Problem.refused("there's no database here: create a table first")
+pub fn load(folder: Path) -> Catalog { find_catalog(folder) else fail no_database() }
+
+fn no_database() -> Problem {
+  Problem.refused("there's no database here: create a table first")
 }
 
 fn find_catalog(folder: Path) -> Catalog? {
@@ -19,15 +24,58 @@ fn find_catalog(folder: Path) -> Catalog? {
     else fail Problem.damaged("the catalog isn't in a format that this version reads")
 }
 
-fn commit(folder: Path, catalog: Catalog) {
-  io.save("{folder}/catalog", checksums.with_checksum(bytes.encode(catalog)))
+// A table as it was at one moment, whatever is committed afterward.
+pub data Snapshot { table: Table, file: TableFile }
+
+pub fn snapshot(folder: Path, name: Str) -> Snapshot {
+  table = load(folder).table(name)
+  Snapshot { file: table_files.open_to_read(folder, table.file_number, table.file_end), table }
 }
 
-// Adds an empty table, and makes the database if it's the first.
-pub fn create_table(folder: Path, name: Str, columns: [Column]) {
+pub fn Snapshot.each_row<E>(self, handle: fn(Row) fails E) {
+  for page in @table.pages { pages.each_row(@file, page, handle) }
+}
+
+// The right to change the database, which lasts until it's dropped.
+pub type Writer { folder: Path, lock: io.Lock, pub readonly catalog: Catalog }
+
+pub fn writer(folder: Path) -> Writer {
+  lock = io.lock("{folder}/") catch io.Error { reason: :missing, .. } { fail no_database() }
+  Writer { folder, lock, catalog: load(folder) }
+}
+
+// Makes the database if there's none.
+pub fn writer_or_new(folder: Path) -> Writer {
   io.make_folders(folder)
-  _lock = io.lock("{folder}/")
-  var catalog = find_catalog(folder) else Catalog.empty()
-  catalog.create(name, columns)
-  commit(folder, catalog)
+  lock = io.lock("{folder}/")
+  Writer { folder, lock, catalog: find_catalog(folder) else Catalog.empty() }
+}
+
+fn Writer.commit(edit self, take catalog: Catalog) {
+  io.save("{@folder}/catalog", checksums.with_checksum(bytes.encode(catalog)))
+  @catalog = catalog
+}
+
+pub fn Writer.create_table(edit self, name: Str, columns: [Column]) {
+  var catalog = copy @catalog
+  table = catalog.create(name, columns)
+  table_files.create(@folder, table.file_number).sync()
+  @commit(catalog)
+}
+
+// Lets `change` add blocks to a table's file and point the table at them, and commits the outcome.
+// If it fails, nothing is committed.
+pub fn Writer.change_table<T: Owned, E>(
+  edit self,
+  name: Str,
+  change: fn(edit Table, edit TableFile) -> T fails E,
+) -> T {
+  var catalog = copy @catalog, table = catalog.table(name)
+  var file = table_files.open_to_write(@folder, table.file_number, table.file_end)
+  outcome = change(edit table, edit file)
+  table.record_file_end(file.end)
+  catalog.put(table)
+  file.sync()
+  @commit(catalog)
+  outcome
 }

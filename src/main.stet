@@ -14,6 +14,8 @@ data Options {
 type Command =
   | create(table: Text, columns: Definitions)  // add a table, with columns such as id:int town:text
   | tables                                     // list the tables and their columns
+  | insert(table: Text, file: cli.File?)       // add the rows of a CSV file, or of standard input
+  | select(table: Text)                        // print rows as CSV
 
 type Definitions = List<Text> where it.size > 0
 
@@ -23,6 +25,8 @@ fn run(folder: Path, command: Command) {
   match command {
     :create(table, columns) => commands.create(folder, table, columns)
     :tables => commands.tables(folder)
+    :insert(table, file) => commands.insert(folder, table, file?.path())
+    :select(table) => commands.select(folder, table)
   }
 }
 

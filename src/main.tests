@@ -52,3 +52,81 @@ test "two tables can be created at once" with scenarios {
     "db tables",
   ]))
 }
+
+const people = "id,town\n1,Leeds\n2,York\n3,\n4,Leeds\n"
+
+// Runs the scene on a database that has the table people. more.csv has more rows for it.
+fn with_people(scene: fn()) {
+  with_tool(() => {
+    _ = output("create people id:int town:text")
+    _ = output("insert people", people)
+    write_file("more.csv", "id,town\n5,Hull\n6,York\n")
+    scene()
+  })
+}
+
+test "rows are read back as they were inserted" with scenarios {
+  with_people(() => {
+    odd = "-9223372036854775808,\"\"\n,\"two\r\n\nlines, \"\"quoted\"\"\"\n7,Zürich\n"
+    expect output("insert people", "id,town\n{odd}") == "inserted 3 rows\n"
+    expect output("insert people", "\u{feff}town,id\r\nHull,8\r\n\r\nBath,\"\"")
+      == "inserted 2 rows\n"
+    expect output("insert people", "id\n9\n") == "inserted 1 row\n"
+    expect output("select people") == "{people}{odd}8,Hull\n,Bath\n9,\n"
+  })
+}
+
+test "a table of one column keeps its missing values" with scenarios {
+  with_tool(() => {
+    _ = output("create words word:text")
+    expect output("insert words", "word\na\n\n\"\"\n\n") == "inserted 4 rows\n"
+    expect output("select words") == "word\na\n\n\"\"\n\n"
+  })
+}
+
+test "an insert with a mistake adds nothing" with scenarios {
+  with_people(() => {
+    expect_error(1, "insert pets", "there's no table named pets")
+    expect_error(1, "insert people", "the input has no header line")
+    expect_error(1, "insert people", "there's no column named age", "age\n1\n")
+    expect_error(1, "insert people", "the header names id twice", "id,id\n1,2\n")
+    expect_error(1, "insert people", "line 3: expected 1 cell, not 2", "id\n1\n2,3\n")
+    expect_error(
+      1,
+      "insert people",
+      "line 3: id holds 64-bit integers, and \"x\" isn't one",
+      "id\n1\nx\n",
+    )
+    expect run_command("db insert people", input: "town\na\n\"b\n").exit_code == 1
+    expect output("select people") == people
+  })
+}
+
+test "rows that fill several pages keep their order" with scenarios {
+  with_people(() => {
+    rows = List.filled_by(200, id => "{id},{"x".repeat(1000)}\n").join("")
+    for _ in 0..2 { _ = output("insert people", "id,town\n{rows}") }
+    expect output("select people") == "{people}{rows}{rows}"
+  })
+}
+
+test "a damaged or shortened table file is reported" with scenarios {
+  with_people(() => {
+    flip_bit("db/table-1.blocks", 20)
+    expect_error(3, "insert people more.csv", "db/table-1.blocks is damaged in the block at byte 0")
+    expect run_command("db select people").exit_code == 3
+    write_file("db/table-1.blocks", "")
+    expect_error(3, "insert people more.csv", "db/table-1.blocks has been cut short")
+  })
+}
+
+test "whatever fails, an insert happens or not" with scenarios {
+  with_people(() => check_all_or_nothing("db insert people more.csv", reads: ["db select people"]))
+}
+
+test "an insert can run beside another, or beside a reader" with scenarios {
+  first = each("db insert people more.csv", "db select people")
+  with_people(() => check_concurrent(first, "db insert people more.csv", reads: [
+    "db select people",
+  ]))
+}

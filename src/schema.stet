@@ -36,6 +36,11 @@ pub fn parse_columns(definitions: [Text]) -> List<Column> {
   columns
 }
 
+pub fn find_column(columns: [Column], name: Str) -> Size {
+  columns.find_where(column => column.name == name)
+    else fail Problem.refused("there's no column named {name}")
+}
+
 expect parse_columns(["id:int", "_Town2:text"])
   == [Column { name: "id", kind: :int }, Column { name: "_Town2", kind: :text }]
 

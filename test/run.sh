@@ -21,5 +21,10 @@ expect_text() {
 expect_exit 0 create people id:int town:text
 expect_exit 1 create people id:int
 expect_exit 2 create
+printf 'id,town\n1,Leeds\n2,\n' > people.csv
+expect_exit 0 insert people people.csv
+expect_exit 3 insert people missing.csv
+expect_exit 0 select people
+diff people.csv out
 expect_exit 0 tables
 expect_text out 'people id:int town:text'

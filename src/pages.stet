@@ -1,0 +1,68 @@
+// A page is a block that holds rows. Each row has its size before it, so it can be skipped without
+// being decoded.
+import bytes
+import cursor
+import ./table_files { Block, TableFile }
+import ./values { Row }
+
+// A page is closed once it has this many bytes.
+const full_page_bytes = 64 * 1024
+
+pub data Page { block: Block, rows: Size }
+
+// Passes each of the page's rows to `handle`, in order.
+pub fn each_row<E>(file: TableFile, page: Page, handle: fn(Row) fails E) {
+  payload = file.read(page.block)
+  for encoded in split_rows(file, page, payload) { handle(decode_row(file, page, encoded)) }
+}
+
+fn split_rows(file: TableFile, page: Page, payload: [u8]) -> List<[u8]> {
+  from payload
+
+  var input = cursor.new(payload), rows = List<[u8]>()
+  while not input.is_at_end() {
+    rows.push(input.length_prefixed() catch _ { fail file.damage_at(page.block) })
+  }
+
+  if rows.size != page.rows { fail file.damage_at(page.block) }
+  rows
+}
+
+fn decode_row(file: TableFile, page: Page, encoded: [u8]) -> Row {
+  bytes.try_decode<Row>(encoded) else fail file.damage_at(page.block)
+}
+
+// Packs rows into new pages at the end of a file.
+pub type Packer { pages: List<Page> = [], payload: List<u8> = [], rows: Size = 0 }
+
+// Starts after these pages. If the last has room, it's written again with the new rows, so that
+// small inserts don't each leave a page.
+pub fn Packer.after(file: TableFile, pages: [Page]) -> Packer {
+  if pages.last() is some(last) and last.block.size < full_page_bytes {
+    return Packer {
+      pages: pages[..pages.size - 1],
+      payload: file.read(last.block),
+      rows: last.rows,
+    }
+  }
+
+  Packer { pages }
+}
+
+pub fn Packer.add(edit self, edit file: TableFile, row: Row) {
+  cursor.put_length_prefixed(edit @payload, bytes.encode(row))
+  @rows += 1
+  if @payload.size >= full_page_bytes { @close_page(edit file) }
+}
+
+fn Packer.close_page(edit self, edit file: TableFile) {
+  if @rows == 0 { return }
+  @pages.push(Page { block: file.append(replace(edit @payload, [])), rows: @rows })
+  @rows = 0
+}
+
+// Returns all of the table's pages.
+pub fn Packer.finish(take self, edit file: TableFile) -> List<Page> {
+  @close_page(edit file)
+  @pages
+}

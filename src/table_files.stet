@@ -1,0 +1,54 @@
+// Each table has a file of blocks. Blocks are only ever added, so a kill can't harm those that the
+// catalog points to, and a reader can go on with the ones that it started from.
+import io
+import ./checksums
+import ./problems { Problem }
+
+// Where a block is in its file.
+pub data Block { at: Size, size: Size }
+
+pub type TableFile { file: io.File, pub readonly end: Size }
+
+fn path(folder: Path, number: Int) -> Path { "{folder}/table-{number}.blocks" }
+
+// `end` is where the committed blocks end.
+pub fn open_to_read(folder: Path, number: Int, end: Size) -> TableFile {
+  TableFile { file: io.open(path(folder, number)), end }
+}
+
+// Drops whatever an unfinished command left after the committed blocks.
+pub fn open_to_write(folder: Path, number: Int, end: Size) -> TableFile {
+  file = io.open_to_write(path(folder, number), create: false)
+  size = file.size()
+  if size < end { fail cut_short(file) }
+  if size > end { file.resize(end) }
+  TableFile { file, end }
+}
+
+// The number mustn't be one that the catalog uses.
+pub fn create(folder: Path, number: Int) -> TableFile {
+  file = io.open_to_write(path(folder, number))
+  file.resize(0)
+  TableFile { file, end: 0 }
+}
+
+fn cut_short(file: io.File) -> Problem { Problem.damaged("{file.name} has been cut short") }
+
+pub fn TableFile.damage_at(self, block: Block) -> Problem {
+  Problem.damaged("{@file.name} is damaged in the block at byte {block.at}")
+}
+
+pub fn TableFile.read(self, block: Block) -> List<u8> {
+  stored = @file.read_exact(block.at, block.size) else fail cut_short(@file)
+  checksums.verified(stored) else fail @damage_at(block)
+}
+
+pub fn TableFile.append(edit self, take payload: List<u8>) -> Block {
+  stored = checksums.with_checksum(payload)
+  block = Block { at: @end, size: stored.size }
+  @file.write_at(block.at, stored)
+  @end += stored.size
+  block
+}
+
+pub fn TableFile.sync(self) { @file.sync() }

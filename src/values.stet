@@ -1,0 +1,31 @@
+// What a table's cells hold.
+import bytes { Bytes }
+import ./problems { Problem }
+import ./schema { Column }
+
+pub type Value = int(Int) | text(Text)
+
+// A row has a cell for each column, which is none if the value is missing.
+pub data Row { cells: List<Value?> }
+
+pub Row is Bytes { is_saved = true }
+
+// Reads a value as it's written in a CSV file, without quotes.
+pub fn parse(column: Column, text: Str) -> Value {
+  match column.kind {
+    :text => :text(text)
+    :int => :int(text.to_int() else fail not_an_integer(column, text))
+  }
+}
+
+fn not_an_integer(column: Column, text: Str) -> Problem {
+  Problem.refused("{column.name} holds 64-bit integers, and \"{text}\" isn't one")
+}
+
+// The reverse of `parse`.
+pub fn Value.plain_text(self) -> Text {
+  match self {
+    :int(number) => "{number}"
+    :text(text) => text
+  }
+}
