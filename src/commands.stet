@@ -1,8 +1,11 @@
 // What each command does, once its arguments have been read.
 import io
+import ./catalog { Table }
+import ./conditions { Condition }
 import ./csv_rows
 import ./database
 import ./pages { Packer }
+import ./parser
 import ./schema
 
 pub fn create(folder: Path, name: Str, definitions: [Text]) {
@@ -35,10 +38,19 @@ pub fn insert(folder: Path, name: Str, source: Path?) {
   Console.print("inserted {inserted.with_noun("row", "rows")}")
 }
 
-pub fn select(folder: Path, name: Str) {
+fn parse_filter(filter: Str?, table: Table) -> Condition {
+  if filter is some(text) {
+    parser.parse_condition(text, table.columns)
+  } else {
+    conditions.every_row()
+  }
+}
+
+pub fn select(folder: Path, name: Str, filter: Str?) {
   snapshot = database.snapshot(folder, name)
+  condition = parse_filter(filter, snapshot.table)
   io.with_stdout(print => {
     print(csv_rows.header_line(snapshot.table.columns))
-    snapshot.each_row(row => print(csv_rows.row_line(row)))
+    snapshot.each_row(row => if condition.matches(row) { print(csv_rows.row_line(row)) })
   })
 }

@@ -15,10 +15,15 @@ type Command =
   | create(table: Text, columns: Definitions)  // add a table, with columns such as id:int town:text
   | tables                                     // list the tables and their columns
   | insert(table: Text, file: cli.File?)       // add the rows of a CSV file, or of standard input
-  | select(table: Text)                        // print rows as CSV
+  | select(table: Text, Filter)                // print rows as CSV
 
 type Definitions = List<Text> where it.size > 0
 
+data Filter {
+  condition: Text?,  // only the rows that match, as in "town = 'Leeds' and id < 5"
+}
+
+Filter is cli.Cli { condition as "--where CONDITION" }
 Options is cli.Cli { database as "DATABASE", command as "COMMAND" }
 
 fn run(folder: Path, command: Command) {
@@ -26,7 +31,7 @@ fn run(folder: Path, command: Command) {
     :create(table, columns) => commands.create(folder, table, columns)
     :tables => commands.tables(folder)
     :insert(table, file) => commands.insert(folder, table, file?.path())
-    :select(table) => commands.select(folder, table)
+    :select(table, filter) => commands.select(folder, table, filter.condition)
   }
 }
 

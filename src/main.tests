@@ -130,3 +130,10 @@ test "an insert can run beside another, or beside a reader" with scenarios {
     "db select people",
   ]))
 }
+
+test "select prints the rows that match" with scenarios {
+  with_people(() => {
+    expect output(`select people --where "town != 'York' and id > 1"`) == "id,town\n4,Leeds\n"
+    expect_error(1, "select people --where id", "expected a test of id at the end")
+  })
+}

@@ -29,3 +29,19 @@ pub fn Value.plain_text(self) -> Text {
     :text(text) => text
   }
 }
+
+// The value as a condition spells it.
+pub fn Value.literal(self) -> Text {
+  match self {
+    :int(number) => "{number}"
+    :text(text) => "'{text.replace("'", "''")}'"
+  }
+}
+
+// Texts are ordered by their bytes, and come after all the integers.
+pub fn Value.is_before(self, other: Value) -> Bool {
+  match self {
+    :int(number) => other is not :int(other_number) or number < other_number
+    :text(text) => other is :text(other_text) and text < other_text
+  }
+}
