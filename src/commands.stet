@@ -4,6 +4,7 @@ import ./catalog { Table }
 import ./conditions { Condition }
 import ./csv_rows
 import ./database
+import ./edits
 import ./pages { Packer }
 import ./parser
 import ./schema
@@ -53,4 +54,23 @@ pub fn select(folder: Path, name: Str, filter: Str?) {
     print(csv_rows.header_line(snapshot.table.columns))
     snapshot.each_row(row => if condition.matches(row) { print(csv_rows.row_line(row)) })
   })
+}
+
+pub fn update(folder: Path, name: Str, assignments: Str, filter: Str?) {
+  var writer = database.writer(folder)
+  updated = writer.change_table(name, (edit table, edit file) => {
+    action = edits.Edit.update(parser.parse_assignments(assignments, table.columns))
+    edits.apply(edit table, edit file, parse_filter(filter, table), action)
+  })
+
+  Console.print("updated {updated.with_noun("row", "rows")}")
+}
+
+pub fn delete(folder: Path, name: Str, filter: Str?) {
+  var writer = database.writer(folder)
+  deleted = writer.change_table(name, (edit table, edit file) => {
+    edits.apply(edit table, edit file, parse_filter(filter, table), :delete)
+  })
+
+  Console.print("deleted {deleted.with_noun("row", "rows")}")
 }

@@ -33,7 +33,9 @@ pub fn snapshot(folder: Path, name: Str) -> Snapshot {
 }
 
 pub fn Snapshot.each_row<E>(self, handle: fn(Row) fails E) {
-  for page in @table.pages { pages.each_row(@file, page, handle) }
+  for page in @table.pages {
+    for row in pages.read_rows(@file, page) { handle(row) }
+  }
 }
 
 // The right to change the database, which lasts until it's dropped.

@@ -16,11 +16,22 @@ type Command =
   | tables                                     // list the tables and their columns
   | insert(table: Text, file: cli.File?)       // add the rows of a CSV file, or of standard input
   | select(table: Text, Filter)                // print rows as CSV
+  | update(table: Text, Update)                // change rows
+  | delete(table: Text, Filter)                // remove rows
 
 type Definitions = List<Text> where it.size > 0
 
 data Filter {
   condition: Text?,  // only the rows that match, as in "town = 'Leeds' and id < 5"
+}
+
+data Update {
+  assignments: Text,  // the new values, as in "town = 'York', id = null"
+  condition: Text?,   // only the rows that match
+}
+
+Update is cli.Cli {
+  assignments as "--set VALUES", condition as "--where CONDITION"
 }
 
 Filter is cli.Cli { condition as "--where CONDITION" }
@@ -32,6 +43,8 @@ fn run(folder: Path, command: Command) {
     :tables => commands.tables(folder)
     :insert(table, file) => commands.insert(folder, table, file?.path())
     :select(table, filter) => commands.select(folder, table, filter.condition)
+    :update(table, update) => commands.update(folder, table, update.assignments, update.condition)
+    :delete(table, filter) => commands.delete(folder, table, filter.condition)
   }
 }
 

@@ -120,20 +120,77 @@ test "a damaged or shortened table file is reported" with scenarios {
   })
 }
 
-test "whatever fails, an insert happens or not" with scenarios {
-  with_people(() => check_all_or_nothing("db insert people more.csv", reads: ["db select people"]))
-}
-
-test "an insert can run beside another, or beside a reader" with scenarios {
-  first = each("db insert people more.csv", "db select people")
-  with_people(() => check_concurrent(first, "db insert people more.csv", reads: [
-    "db select people",
-  ]))
-}
-
 test "select prints the rows that match" with scenarios {
   with_people(() => {
     expect output(`select people --where "town != 'York' and id > 1"`) == "id,town\n4,Leeds\n"
     expect_error(1, "select people --where id", "expected a test of id at the end")
   })
+}
+
+test "update and delete count the rows that they change" with scenarios {
+  with_people(() => {
+    expect output(`update people --set "town = 'York'" --where "id < 4"`) == "updated 2 rows\n"
+    expect output(`update people --set "id = 9, town = NULL" --where id=1`) == "updated 1 row\n"
+    expect output(`delete people --where "town = 'York'"`) == "deleted 2 rows\n"
+    expect_error(1, "update people --set id=1,id=2", "id is set twice")
+    expect_error(1, `update people --set "id=1 town=null"`, `expected "," before "town=null"`)
+    expect output("select people") == "id,town\n9,\n4,Leeds\n"
+    expect output("delete people") == "deleted 2 rows\n"
+    expect output("select people") == "id,town\n"
+  })
+}
+
+type Id = Int where 0 <= it <= 5
+type Step = insert(List<Id>) | renumber(from: Id, to: Id) | delete(Id)
+
+// Three of these rows fill a page, so edits keep, split and empty pages.
+fn wide_rows(ids: [Int]) -> Text {
+  "id,pad\n{ids.map(id => "{id},{"x".repeat(25_000)}\n").join("")}"
+}
+
+type Steps = List<Step> where it.size <= 8
+
+test "edits match a list of rows" (steps: Steps) with scenarios {
+  with_tool(() => {
+    _ = output("create wide id:int pad:text")
+    var ids = List<Int>()
+    for step in steps {
+      match step {
+        :insert(added) => {
+          _ = output("insert wide", wide_rows(added))
+          ids.extend(added)
+        }
+        :renumber(from, to) => {
+          _ = output("update wide --set id={to} --where id={from}")
+          ids = ids.map(id => if id == from { to } else { id })
+        }
+        :delete(gone) => {
+          _ = output("delete wide --where id={gone}")
+          ids.retain(id => id != gone)
+        }
+      }
+    }
+
+    expect output("select wide") == wide_rows(ids)
+  })
+}
+
+// The commands that write, and the commands that show all that they change.
+const writes: List<Text> = [
+  "db insert people more.csv",
+  "db update people --set id=7 --where id=2",
+  `db delete people --where "id > 2"`,
+]
+
+const reads: List<Text> = ["db select people"]
+
+test "whatever fails, a command happens entirely or not at all" with scenarios {
+  command = each(writes)
+  with_people(() => check_all_or_nothing(command, reads: reads))
+}
+
+test "two commands at once act as if one ran after the other" with scenarios {
+  first = each(writes + reads)
+  second = each(writes)
+  with_people(() => check_concurrent(first, second, reads: reads))
 }

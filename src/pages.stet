@@ -10,10 +10,9 @@ const full_page_bytes = 64 * 1024
 
 pub data Page { block: Block, rows: Size }
 
-// Passes each of the page's rows to `handle`, in order.
-pub fn each_row<E>(file: TableFile, page: Page, handle: fn(Row) fails E) {
+pub fn read_rows(file: TableFile, page: Page) -> List<Row> {
   payload = file.read(page.block)
-  for encoded in split_rows(file, page, payload) { handle(decode_row(file, page, encoded)) }
+  split_rows(file, page, payload).map(encoded => decode_row(file, page, encoded))
 }
 
 fn split_rows(file: TableFile, page: Page, payload: [u8]) -> List<[u8]> {
@@ -53,6 +52,12 @@ pub fn Packer.add(edit self, edit file: TableFile, row: Row) {
   cursor.put_length_prefixed(edit @payload, bytes.encode(row))
   @rows += 1
   if @payload.size >= full_page_bytes { @close_page(edit file) }
+}
+
+// Adds a page that's already in the file.
+pub fn Packer.keep(edit self, edit file: TableFile, page: Page) {
+  @close_page(edit file)
+  @pages.push(page)
 }
 
 fn Packer.close_page(edit self, edit file: TableFile) {

@@ -1,12 +1,14 @@
-// Reads conditions. Their keywords may be in either case.
+// Reads conditions and assignments. Their keywords may be in either case.
 //
 //     condition = conjunction ("or" conjunction)*
 //     conjunction = term ("and" term)*
 //     term = "not" term | "(" condition ")" | column test
 //     test = operator value | "is" ["not"] "null"
 //       | ["not"] "between" value "and" value | ["not"] "in" "(" value ("," value)* ")"
+//     assignments = column "=" (value | "null") ("," assignments)?
 import scan { Scanner }
 import ./conditions { Condition, Operator, Test }
+import ./edits { Assignment }
 import ./problems { Problem }
 import ./schema { Column, name_characters }
 import ./values { Value }
@@ -21,6 +23,27 @@ pub fn parse_condition(text: Str, columns: [Column]) -> Condition {
 
   if input.skip_to_token() is not none { fail expected(edit input, "\"and\" or \"or\"") }
   condition
+}
+
+pub fn parse_assignments(text: Str, columns: [Column]) -> List<Assignment> {
+  var input = scan.new(text), assignments = List<Assignment>()
+  loop {
+    column = read_column(edit input, columns)
+    if assignments.any(earlier => earlier.column == column) {
+      fail Problem.refused("{columns[column].name} is set twice")
+    }
+
+    expect_symbol(edit input, "=")
+    value = if eat_keyword(edit input, "null") {
+      none
+    } else {
+      read_value(edit input, columns[column])
+    }
+
+    assignments.push(Assignment { column, value })
+    if input.skip_to_token() is none { return assignments }
+    expect_symbol(edit input, ",")
+  }
 }
 
 fn expected(edit input: Scanner, what: Str) -> Problem {
