@@ -26,6 +26,15 @@ pub fn Table.record_edits(edit self, take pages: List<Page>, count: Size) {
 
 pub fn Table.record_file_end(edit self, end: Size) { @file_end = end }
 
+// The bytes of its file that the table still uses.
+pub fn Table.live_bytes(self) -> Size { @pages.sum(page => page.block.size) }
+
+// Points the table at a copy of its rows in another file.
+pub fn Table.record_move(edit self, file_number: Int, take pages: List<Page>) {
+  @file_number = file_number
+  @pages = pages
+}
+
 pub type Catalog { pub readonly tables: List<Table> = [], next_file_number: Int = 1 }
 
 pub Catalog is Bytes { is_saved = true }
@@ -46,7 +55,7 @@ pub fn Catalog.put(edit self, take table: Table) {
 }
 
 // A number is never committed twice, so a reader can't open another table's file by mistake.
-fn Catalog.new_file_number(edit self) -> Int {
+pub fn Catalog.new_file_number(edit self) -> Int {
   @next_file_number += 1
   @next_file_number - 1
 }
@@ -61,3 +70,5 @@ pub fn Catalog.create(edit self, name: Str, columns: [Column]) -> Table {
   @tables.push(table)
   table
 }
+
+pub fn Catalog.drop(edit self, name: Str) { _ = @tables.remove(@position(name)) }

@@ -16,6 +16,12 @@ pub fn create(folder: Path, name: Str, definitions: [Text]) {
   Console.print("created {name}")
 }
 
+pub fn drop(folder: Path, name: Str) {
+  var writer = database.writer(folder)
+  writer.drop_table(name)
+  Console.print("dropped {name}")
+}
+
 pub fn tables(folder: Path) {
   for table in database.load(folder).tables {
     definitions = table.columns.map(column => "{column.name}:{column.kind.name}")

@@ -28,8 +28,18 @@ fn find_catalog(folder: Path) -> Catalog? {
 pub data Snapshot { table: Table, file: TableFile }
 
 pub fn snapshot(folder: Path, name: Str) -> Snapshot {
-  table = load(folder).table(name)
-  Snapshot { file: table_files.open_to_read(folder, table.file_number, table.file_end), table }
+  var table = load(folder).table(name)
+  loop {
+    file = table_files.open_to_read(folder, table.file_number, table.file_end) catch failure {
+      // A writer may have moved or dropped the table since the catalog was read.
+      latest = load(folder).table(name)
+      if latest.file_number == table.file_number { fail failure }
+      table = latest
+      continue
+    }
+
+    return Snapshot { table, file }
+  }
 }
 
 pub fn Snapshot.each_row<E>(self, handle: fn(Row) fails E) {
@@ -50,12 +60,35 @@ pub fn writer(folder: Path) -> Writer {
 pub fn writer_or_new(folder: Path) -> Writer {
   io.make_folders(folder)
   lock = io.lock("{folder}/")
-  Writer { folder, lock, catalog: find_catalog(folder) else Catalog.empty() }
+  if find_catalog(folder) is some(catalog) { return Writer { folder, lock, catalog } }
+
+  // A new catalog would have these files overwritten or removed.
+  if not table_files.list(folder).all(number => table_files.is_empty(folder, number)) {
+    fail Problem.damaged("there are table files here, but the catalog is missing")
+  }
+
+  Writer { folder, lock, catalog: Catalog.empty() }
 }
 
 fn Writer.commit(edit self, take catalog: Catalog) {
   io.save("{@folder}/catalog", checksums.with_checksum(bytes.encode(catalog)))
   @catalog = catalog
+
+  // The change has been made, so this mustn't fail the command. The next commit tries again.
+  @remove_unused_files() catch error { Log.line("statcat: an unused file is left: {error}") }
+}
+
+fn Writer.remove_unused_files(self) {
+  used = Set.of(@catalog.tables.map(table => table.file_number))
+  for number in table_files.list(@folder) {
+    if not used.has(number) { table_files.remove(@folder, number) }
+  }
+}
+
+pub fn Writer.drop_table(edit self, name: Str) {
+  var catalog = copy @catalog
+  catalog.drop(name)
+  @commit(catalog)
 }
 
 pub fn Writer.create_table(edit self, name: Str, columns: [Column]) {
@@ -75,9 +108,27 @@ pub fn Writer.change_table<T: Owned, E>(
   var catalog = copy @catalog, table = catalog.table(name)
   var file = table_files.open_to_write(@folder, table.file_number, table.file_end)
   outcome = change(edit table, edit file)
+  if is_wasteful(file.end, table.live_bytes()) {
+    file = @compact(edit table, file, catalog.new_file_number())
+  }
+
   table.record_file_end(file.end)
   catalog.put(table)
   file.sync()
   @commit(catalog)
   outcome
+}
+
+const tolerated_waste_bytes = 256 * 1024
+
+// Waiting until half of a file is unused means that copying never costs more than the edits did.
+fn is_wasteful(file_bytes: Size, live_bytes: Size) -> Bool {
+  file_bytes - live_bytes > max(live_bytes, tolerated_waste_bytes)
+}
+
+// Moves the table to a new file, and returns that.
+fn Writer.compact(self, edit table: Table, source: TableFile, number: Int) -> TableFile {
+  var target = table_files.create(@folder, number)
+  table.record_move(number, pages.repack(source, table.pages, edit target))
+  target
 }

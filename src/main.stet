@@ -13,6 +13,7 @@ data Options {
 
 type Command =
   | create(table: Text, columns: Definitions)  // add a table, with columns such as id:int town:text
+  | drop(table: Text)                          // remove a table
   | tables                                     // list the tables and their columns
   | insert(table: Text, file: cli.File?)       // add the rows of a CSV file, or of standard input
   | select(table: Text, Filter)                // print rows as CSV
@@ -40,6 +41,7 @@ Options is cli.Cli { database as "DATABASE", command as "COMMAND" }
 fn run(folder: Path, command: Command) {
   match command {
     :create(table, columns) => commands.create(folder, table, columns)
+    :drop(table) => commands.drop(folder, table)
     :tables => commands.tables(folder)
     :insert(table, file) => commands.insert(folder, table, file?.path())
     :select(table, filter) => commands.select(folder, table, filter.condition)

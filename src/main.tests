@@ -1,6 +1,7 @@
 // These tests run the real main on a simulated machine.
 import server/scenarios {
-  CommandResult, check_all_or_nothing, check_concurrent, read_file_bytes, run_command, write_file,
+  CommandResult, check_all_or_nothing, check_concurrent, read_file_bytes, remove_file, run_command,
+  write_file,
 }
 
 fn with_tool(scene: fn()) { scenarios.run(main, autostart: false, scene) }
@@ -180,17 +181,79 @@ const writes: List<Text> = [
   "db insert people more.csv",
   "db update people --set id=7 --where id=2",
   `db delete people --where "id > 2"`,
+  "db drop people",
 ]
 
 const reads: List<Text> = ["db select people"]
 
+// If a dropped table's file can't be removed, it stays until the next commit.
+fn unused_after(command: Str) -> List<Text> {
+  if command == "db drop people" { ["db/table-1.blocks"] } else { [] }
+}
+
 test "whatever fails, a command happens entirely or not at all" with scenarios {
   command = each(writes)
-  with_people(() => check_all_or_nothing(command, reads: reads))
+  with_people(
+    () => check_all_or_nothing(command, reads: reads, ignored_files: unused_after(command))
+  )
 }
 
 test "two commands at once act as if one ran after the other" with scenarios {
   first = each(writes + reads)
   second = each(writes)
   with_people(() => check_concurrent(first, second, reads: reads))
+}
+
+test "drop removes a table's file, and no file that isn't the engine's" with scenarios {
+  with_people(() => {
+    write_file("db/table-01.blocks", "someone else's")
+    expect output("drop people") == "dropped people\n"
+    expect read_file_bytes("db/table-1.blocks") is none
+    expect read_file_bytes("db/table-01.blocks") is not none
+    _ = output("create people id:int")
+    expect output("select people") == "id\n"
+  })
+}
+
+test "the next commit removes a file that a killed command left" with scenarios {
+  with_people(() => {
+    write_file("db/table-7.blocks", "unfinished")
+    _ = output("insert people more.csv")
+    expect read_file_bytes("db/table-7.blocks") is none
+  })
+}
+
+test "a database that has lost its catalog isn't started afresh" with scenarios {
+  with_people(() => {
+    remove_file("db/catalog")
+    expect_error(3, "create pets id:int", "there are table files here, but the catalog is missing")
+  })
+}
+
+// This leaves so much of the file unused that the table is moved to a new one.
+const compacting_delete = "db delete wide --where id=0"
+
+fn with_wide_table(scene: fn()) {
+  with_tool(() => {
+    _ = output("create wide id:int pad:text")
+    _ = output("insert wide", "id,pad\n1,a\n0,{"x".repeat(300_000)}\n2,b\n")
+    scene()
+  })
+}
+
+test "the space of deleted rows is given back" with scenarios {
+  with_wide_table(() => {
+    expect run_command(compacting_delete).exit_code == 0
+    expect output("select wide") == "id,pad\n1,a\n2,b\n"
+    expect read_file_bytes("db/table-1.blocks") is none
+    expect read_file_bytes("db/table-2.blocks") is some(contents) and contents.size < 100
+  })
+}
+
+test "whatever fails while a table is moved, it keeps its rows" with scenarios {
+  with_wide_table(() => check_all_or_nothing(compacting_delete, reads: ["db select wide"]))
+}
+
+test "a table can be read while it's moved" with scenarios {
+  with_wide_table(() => check_concurrent("db select wide", compacting_delete))
 }

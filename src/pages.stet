@@ -49,7 +49,11 @@ pub fn Packer.after(file: TableFile, pages: [Page]) -> Packer {
 }
 
 pub fn Packer.add(edit self, edit file: TableFile, row: Row) {
-  cursor.put_length_prefixed(edit @payload, bytes.encode(row))
+  @add_encoded(edit file, bytes.encode(row))
+}
+
+fn Packer.add_encoded(edit self, edit file: TableFile, encoded: [u8]) {
+  cursor.put_length_prefixed(edit @payload, encoded)
   @rows += 1
   if @payload.size >= full_page_bytes { @close_page(edit file) }
 }
@@ -70,4 +74,15 @@ fn Packer.close_page(edit self, edit file: TableFile) {
 pub fn Packer.finish(take self, edit file: TableFile) -> List<Page> {
   @close_page(edit file)
   @pages
+}
+
+// Copies the rows of these pages into full pages of another file.
+pub fn repack(source: TableFile, pages: [Page], edit target: TableFile) -> List<Page> {
+  var packer = Packer {}
+  for page in pages {
+    payload = source.read(page.block)
+    for encoded in split_rows(source, page, payload) { packer.add_encoded(edit target, encoded) }
+  }
+
+  packer.finish(edit target)
 }

@@ -9,7 +9,21 @@ pub data Block { at: Size, size: Size }
 
 pub type TableFile { file: io.File, pub readonly end: Size }
 
-fn path(folder: Path, number: Int) -> Path { "{folder}/table-{number}.blocks" }
+fn file_name(number: Int) -> Text { "table-{number}.blocks" }
+
+fn path(folder: Path, number: Int) -> Path { "{folder}/{file_name(number)}" }
+
+// Returns the numbers of the table files in the folder, and ignores any other files.
+pub fn list(folder: Path) -> List<Int> {
+  io.list_names(folder).filter_map(name => {
+    number = try name.trim_prefix("table-").trim_suffix(".blocks").to_int()
+    if name == file_name(number) { number } else { none }
+  })
+}
+
+pub fn is_empty(folder: Path, number: Int) -> Bool { io.open(path(folder, number)).size() == 0 }
+
+pub fn remove(folder: Path, number: Int) { io.remove(path(folder, number)) }
 
 // `end` is where the committed blocks end.
 pub fn open_to_read(folder: Path, number: Int, end: Size) -> TableFile {
@@ -39,8 +53,10 @@ pub fn TableFile.damage_at(self, block: Block) -> Problem {
 }
 
 pub fn TableFile.read(self, block: Block) -> List<u8> {
-  stored = @file.read_exact(block.at, block.size) else fail cut_short(@file)
-  checksums.verified(stored) else fail @damage_at(block)
+  var stored = @file.read_exact(block.at, block.size) else fail cut_short(@file)
+  payload_size = checksums.verified(stored)?.size else fail @damage_at(block)
+  stored.truncate(payload_size)
+  stored
 }
 
 pub fn TableFile.append(edit self, take payload: List<u8>) -> Block {
