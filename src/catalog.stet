@@ -1,9 +1,21 @@
-// What the database knows about its tables. The catalog is saved whole, so a table's pages and its
-// edit count always change together.
+// What the database knows about its tables. The catalog is saved whole, so a table's pages, its
+// edit count and its statistics always change together.
 import bytes { Bytes }
+import ./column_statistics { Detail }
+import ./frequencies { Positive }
 import ./pages { Page }
 import ./problems { Problem }
 import ./schema { Column }
+import ./table_files { Block }
+
+// How a table is sampled.
+pub data Settings { sample_rows: Positive = 30_000, detail: Detail = Detail {} }
+
+pub data LastSample {
+  number: Positive,  // A table's first sample is number 1.
+  table_rows: Size,
+  statistics: Block,
+}
 
 pub type Table {
   pub readonly name: Text,
@@ -11,8 +23,12 @@ pub type Table {
   pub readonly file_number: Int,
   pub readonly file_end: Size = 0,  // Where the file's committed blocks end.
   pub readonly pages: List<Page> = [],
-  pub readonly edits: Size = 0,  // How many rows have been inserted, changed or deleted.
+  pub readonly edits: Size = 0,  // Rows inserted, changed or deleted since the last sample.
+  pub readonly last_sample: LastSample? = none,
+  pub settings: Settings = Settings {},
 }
+  // Rule 5: only new statistics lower the edit count.
+  claim every method except [record_statistics] { @edits >= old @edits }
 
 pub Table is Bytes
 
@@ -20,19 +36,33 @@ pub fn Table.rows(self) -> Size { @pages.sum(page => page.rows) }
 
 // Gives the table the pages that came from editing `count` rows.
 pub fn Table.record_edits(edit self, take pages: List<Page>, count: Size) {
+  claim @edits == old @edits + count
+
   @pages = pages
   @edits += count
+}
+
+// Gives the table statistics of the rows that it has now.
+pub fn Table.record_statistics(edit self, statistics: Block) {
+  number = (@last_sample?.number else 0) + 1
+  @last_sample = LastSample { number, table_rows: @rows(), statistics }
+  @edits = 0
 }
 
 pub fn Table.record_file_end(edit self, end: Size) { @file_end = end }
 
 // The bytes of its file that the table still uses.
-pub fn Table.live_bytes(self) -> Size { @pages.sum(page => page.block.size) }
+pub fn Table.live_bytes(self) -> Size {
+  @pages.sum(page => page.block.size) + (@last_sample?.statistics.size else 0)
+}
 
-// Points the table at a copy of its rows in another file.
-pub fn Table.record_move(edit self, file_number: Int, take pages: List<Page>) {
+// Points the table at copies of its rows and its statistics in another file.
+pub fn Table.record_move(edit self, file_number: Int, take pages: List<Page>, statistics: Block?) {
   @file_number = file_number
   @pages = pages
+  if edit @last_sample is some(last) {
+    last.statistics = statistics else panic("the statistics were copied too")
+  }
 }
 
 pub type Catalog { pub readonly tables: List<Table> = [], next_file_number: Int = 1 }

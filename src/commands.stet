@@ -3,11 +3,14 @@ import io
 import ./catalog { Table }
 import ./conditions { Condition }
 import ./csv_rows
-import ./database
+import ./database { Snapshot }
 import ./edits
+import ./frequencies { Positive }
 import ./pages { Packer }
 import ./parser
+import ./reports
 import ./schema
+import ./statistics
 
 pub fn create(folder: Path, name: Str, definitions: [Text]) {
   columns = schema.parse_columns(definitions)
@@ -42,7 +45,7 @@ pub fn insert(folder: Path, name: Str, source: Path?) {
     count
   })
 
-  Console.print("inserted {inserted.with_noun("row", "rows")}")
+  Console.print("inserted {reports.counted(inserted, "row")}")
 }
 
 fn parse_filter(filter: Str?, table: Table) -> Condition {
@@ -69,7 +72,7 @@ pub fn update(folder: Path, name: Str, assignments: Str, filter: Str?) {
     edits.apply(edit table, edit file, parse_filter(filter, table), action)
   })
 
-  Console.print("updated {updated.with_noun("row", "rows")}")
+  Console.print("updated {reports.counted(updated, "row")}")
 }
 
 pub fn delete(folder: Path, name: Str, filter: Str?) {
@@ -78,5 +81,34 @@ pub fn delete(folder: Path, name: Str, filter: Str?) {
     edits.apply(edit table, edit file, parse_filter(filter, table), :delete)
   })
 
-  Console.print("deleted {deleted.with_noun("row", "rows")}")
+  Console.print("deleted {reports.counted(deleted, "row")}")
+}
+
+pub fn analyze(folder: Path, name: Str, rows: Positive?, common: Size?, buckets: Positive?) {
+  var writer = database.writer(folder)
+  coverage = writer.change_table(name, (edit table, edit file) => {
+    edit settings = table.settings
+    settings.sample_rows = rows else settings.sample_rows
+    settings.detail.common = common else settings.detail.common
+    settings.detail.buckets = buckets else settings.detail.buckets
+    statistics.renew(edit table, edit file)
+  })
+
+  Console.print("{name}: {reports.sample_size(coverage)}")
+}
+
+pub fn stats(folder: Path, name: Str, column_name: Str?) {
+  Snapshot { table, file } = database.snapshot(folder, name)
+  column = column_name.map(each => schema.find_column(table.columns, each))
+  known = statistics.load(table, file)
+  var report = reports.freshness(table, known)
+  if known is some(found) {
+    report += "\n"
+    report += match column {
+      some(index) => reports.column_detail(found.columns[index])
+      none => reports.overview(table, found)
+    }
+  }
+
+  io.write_stdout(report)
 }

@@ -44,7 +44,7 @@ pub fn snapshot(folder: Path, name: Str) -> Snapshot {
 
 pub fn Snapshot.each_row<E>(self, handle: fn(Row) fails E) {
   for page in @table.pages {
-    for row in pages.read_rows(@file, page) { handle(row) }
+    for row in page.read_rows(@file) { handle(row) }
   }
 }
 
@@ -129,6 +129,8 @@ fn is_wasteful(file_bytes: Size, live_bytes: Size) -> Bool {
 // Moves the table to a new file, and returns that.
 fn Writer.compact(self, edit table: Table, source: TableFile, number: Int) -> TableFile {
   var target = table_files.create(@folder, number)
-  table.record_move(number, pages.repack(source, table.pages, edit target))
+  moved_pages = pages.repack(source, table.pages, edit target)
+  moved_statistics = table.last_sample.map(last => target.append(source.read(last.statistics)))
+  table.record_move(number, moved_pages, moved_statistics)
   target
 }

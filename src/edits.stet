@@ -14,7 +14,7 @@ pub fn apply(edit table: Table, edit file: TableFile, condition: Condition, acti
   var packer = Packer.after(file, []), count: Size = 0
   for page in table.pages {
     var kept = List<Row>(), changed: Size = 0
-    for row in take pages.read_rows(file, page) {
+    for row in take page.read_rows(file) {
       if not condition.matches(row) or not changes(action, row) {
         kept.push(row)
         continue

@@ -3,6 +3,7 @@ import cli
 import io
 import system
 import ./commands
+import ./frequencies { Positive }
 import ./problems { Problem }
 
 // Stores tables, keeps their statistics fresh and explains its row estimates.
@@ -19,6 +20,8 @@ type Command =
   | select(table: Text, Filter)                // print rows as CSV
   | update(table: Text, Update)                // change rows
   | delete(table: Text, Filter)                // remove rows
+  | analyze(table: Text, Sampling)             // sample a table now, and replace its statistics
+  | stats(table: Text, column: Text?)          // show the statistics of a table, or of one column
 
 type Definitions = List<Text> where it.size > 0
 
@@ -29,6 +32,13 @@ data Filter {
 data Update {
   assignments: Text,  // the new values, as in "town = 'York', id = null"
   condition: Text?,   // only the rows that match
+}
+
+// The table keeps these for its later samples.
+data Sampling {
+  rows: Positive?,     // how many rows to sample (at first 30000)
+  common: Size?,       // how many common values to keep (at first 100)
+  buckets: Positive?,  // how many range buckets to make (at first 100)
 }
 
 Update is cli.Cli {
@@ -47,6 +57,9 @@ fn run(folder: Path, command: Command) {
     :select(table, filter) => commands.select(folder, table, filter.condition)
     :update(table, update) => commands.update(folder, table, update.assignments, update.condition)
     :delete(table, filter) => commands.delete(folder, table, filter.condition)
+    :analyze(table, chosen) =>
+      commands.analyze(folder, table, chosen.rows, chosen.common, chosen.buckets)
+    :stats(table, column) => commands.stats(folder, table, column)
   }
 }
 

@@ -176,15 +176,25 @@ test "edits match a list of rows" (steps: Steps) with scenarios {
   })
 }
 
+// The table has statistics, and an edit that they don't know of.
+fn with_stale_people(scene: fn()) {
+  with_people(() => {
+    _ = output("analyze people")
+    _ = output("insert people", "id,town\n8,Bath\n")
+    scene()
+  })
+}
+
 // The commands that write, and the commands that show all that they change.
 const writes: List<Text> = [
   "db insert people more.csv",
   "db update people --set id=7 --where id=2",
   `db delete people --where "id > 2"`,
   "db drop people",
+  "db analyze people --common 1",
 ]
 
-const reads: List<Text> = ["db select people"]
+const reads: List<Text> = ["db select people", "db stats people town"]
 
 // If a dropped table's file can't be removed, it stays until the next commit.
 fn unused_after(command: Str) -> List<Text> {
@@ -193,7 +203,7 @@ fn unused_after(command: Str) -> List<Text> {
 
 test "whatever fails, a command happens entirely or not at all" with scenarios {
   command = each(writes)
-  with_people(
+  with_stale_people(
     () => check_all_or_nothing(command, reads: reads, ignored_files: unused_after(command))
   )
 }
@@ -201,7 +211,7 @@ test "whatever fails, a command happens entirely or not at all" with scenarios {
 test "two commands at once act as if one ran after the other" with scenarios {
   first = each(writes + reads)
   second = each(writes)
-  with_people(() => check_concurrent(first, second, reads: reads))
+  with_stale_people(() => check_concurrent(first, second, reads: reads))
 }
 
 test "drop removes a table's file, and no file that isn't the engine's" with scenarios {
@@ -256,4 +266,70 @@ test "whatever fails while a table is moved, it keeps its rows" with scenarios {
 
 test "a table can be read while it's moved" with scenarios {
   with_wide_table(() => check_concurrent("db select wide", compacting_delete))
+}
+
+test "analyze replaces the statistics, and stats shows them" with scenarios {
+  with_people(() => {
+    expect output("stats people") == "people: 4 rows; never sampled\n"
+    expect output("analyze people --common 1 --buckets 2") == "people: sampled 4 of 4 rows\n"
+    _ = output("insert people more.csv")
+    expect output("stats people") == """
+      people: 6 rows; sampled 4 of 4 rows, 2 edits ago
+
+      column  missing  + common  + in buckets  = sampled  distinct
+      id            0         0             4          4         4
+      town          1         2             1          4         2
+
+      """
+
+    // The table has kept its settings.
+    _ = output("analyze people")
+    expect output("stats people town") == """
+      people: 6 rows; sampled 6 of 6 rows, 0 edits ago
+
+      kind     values            sampled  distinct
+      missing                          1
+      common   'Leeds'                 2
+      bucket   'Hull' to 'York'        2         2
+      bucket   'York'                  1         1
+      total                            6         3
+
+      """
+    expect_error(1, "stats people age", "there's no column named age")
+    expect run_command("db analyze people --rows 0").exit_code == 2
+  })
+}
+
+test "an empty table can be sampled" with scenarios {
+  with_tool(() => {
+    _ = output("create empty id:int")
+    expect output("analyze empty") == "empty: sampled 0 of 0 rows\n"
+    expect output("stats empty id").contains("total")
+  })
+}
+
+test "a sample is drawn from every page, with no row twice" with scenarios {
+  with_tool(() => {
+    _ = output("create wide id:int pad:text")
+    _ = output("insert wide", wide_rows(List.filled_by(20, id => id)))
+    expect output("analyze wide --rows 19 --common 0") == "wide: sampled 19 of 20 rows\n"
+    buckets = output("stats wide id")
+      .lines()
+      .filter(line => line.starts_with("bucket"))
+      .map(line => copy line)
+    expect Set.of(buckets).size == 19
+  })
+}
+
+test "a table that's moved keeps its statistics and its edit count" with scenarios {
+  with_tool(() => {
+    _ = output("create wide id:int pad:text")
+    _ = output("insert wide", wide_rows([1]))
+    _ = output("analyze wide")
+    before = output("stats wide id")
+    _ = output("insert wide", wide_rows([0; 20]))
+    _ = output("delete wide --where id=0")
+    expect read_file_bytes("db/table-1.blocks") is none
+    expect output("stats wide id") == before.replace("0 edits", "40 edits")
+  })
 }

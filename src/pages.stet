@@ -10,9 +10,16 @@ const full_page_bytes = 64 * 1024
 
 pub data Page { block: Block, rows: Size }
 
-pub fn read_rows(file: TableFile, page: Page) -> List<Row> {
-  payload = file.read(page.block)
-  split_rows(file, page, payload).map(encoded => decode_row(file, page, encoded))
+pub fn Page.read_rows(self, file: TableFile) -> List<Row> {
+  payload = file.read(@block)
+  split_rows(file, self, payload).map(encoded => decode_row(file, self, encoded))
+}
+
+// Returns the rows at these positions in the page.
+pub fn Page.read_chosen_rows(self, file: TableFile, positions: [Int]) -> List<Row> {
+  payload = file.read(@block)
+  encoded = split_rows(file, self, payload)
+  positions.map(position => decode_row(file, self, encoded[position]))
 }
 
 fn split_rows(file: TableFile, page: Page, payload: [u8]) -> List<[u8]> {

@@ -1,0 +1,79 @@
+// Statistics, as text for people.
+import unicode
+import ./catalog { Table }
+import ./column_statistics { ColumnStatistics, Span }
+import ./frequencies { Coverage }
+import ./statistics { Statistics }
+
+pub fn counted(count: Int, noun: Str) -> Text {
+  "{count.with_commas()} {noun}{if count == 1 { "" } else { "s" }}"
+}
+
+pub fn percent(part: Int, whole: Int) -> Text { "{(100.0 * F64(part) / F64(whole)).to_fixed(1)}%" }
+
+pub fn sample_size(coverage: Coverage) -> Text {
+  "sampled {coverage.sampled.with_commas()} of {counted(coverage.table_rows, "row")}"
+}
+
+// Lines up the rows under their headings. The first `labels` columns are text, and the rest are
+// numbers.
+pub fn columns_of(headings: [Text], rows: [List<Text>], labels: Size) -> Text {
+  alignments =
+    List.filled_by(headings.size, index => if index < labels { unicode.Align.left } else { :right })
+  unicode.format_table([copy headings] + rows, alignments)
+}
+
+// How old the statistics are.
+pub fn freshness(table: Table, known: Statistics?) -> Text {
+  history = if known is some(found) {
+    "{sample_size(found.coverage)}, {counted(table.edits, "edit")} ago"
+  } else {
+    "never sampled"
+  }
+
+  "{table.name}: {counted(table.rows(), "row")}; {history}\n"
+}
+
+pub fn overview(table: Table, known: Statistics) -> Text {
+  var rows = List<List<Text>>()
+  for index, column in known.columns {
+    counts = [
+      column.missing,
+      column.common.sum(each => each.rows),
+      column.buckets.sum(each => each.rows),
+      column.sampled,
+      column.distinct,
+    ]
+
+    rows.push([copy table.columns[index].name] + counts.map(count => count.with_commas()))
+  }
+
+  columns_of(["column", "missing", "+ common", "+ in buckets", "= sampled", "distinct"], rows, 1)
+}
+
+pub fn column_detail(column: ColumnStatistics) -> Text {
+  var rows: List<List<Text>> = [["missing", "", column.missing.with_commas()]]
+  for each in column.common {
+    rows.push(["common", each.item.literal(), each.rows.with_commas()])
+  }
+
+  for each in column.buckets {
+    rows.push([
+      "bucket",
+      span_text(each.span),
+      each.rows.with_commas(),
+      each.span.distinct.with_commas(),
+    ])
+  }
+
+  rows.push(["total", "", column.sampled.with_commas(), column.distinct.with_commas()])
+  columns_of(["kind", "values", "sampled", "distinct"], rows, 2)
+}
+
+fn span_text(span: Span) -> Text {
+  if span.low == span.high {
+    span.low.literal()
+  } else {
+    "{span.low.literal()} to {span.high.literal()}"
+  }
+}

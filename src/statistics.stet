@@ -1,0 +1,40 @@
+// A table's statistics, and how they're renewed and stored.
+import bytes { Bytes }
+import random
+import ./catalog { LastSample, Settings, Table }
+import ./column_statistics { ColumnStatistics }
+import ./frequencies { Coverage }
+import ./sampling
+import ./table_files { TableFile }
+import ./values { Row }
+
+pub data Statistics { coverage: Coverage, columns: List<ColumnStatistics> }
+
+pub Statistics is Bytes { is_saved = true }
+
+// Works out the statistics of a table that has `table_rows` rows, from a sample of them.
+pub fn of_sample(sample: [Row], width: Size, table_rows: Size, settings: Settings) -> Statistics {
+  claim every column in result.columns { column.sampled == sample.size }
+
+  coverage = Coverage { sampled: sample.size, table_rows }
+  cells = List.filled_by(width, column => sample.map(row => copy row.cells[column]))
+  columns = cells.map(column => column_statistics.summarize(column, coverage, settings.detail))
+  Statistics { coverage, columns }
+}
+
+// Samples the table, and points it at the new statistics. The old ones stay in the file, for
+// readers that have started and in case this is never committed.
+pub fn renew(edit table: Table, edit file: TableFile) -> Coverage {
+  // Each sample differs from the last, but the same history gives the same statistics.
+  var rng = random.new(table.last_sample?.number else 0)
+  sample = sampling.draw(file, table.pages, table.settings.sample_rows, edit rng)
+  fresh = of_sample(sample, table.columns.size, table.rows(), table.settings)
+  table.record_statistics(file.append(bytes.encode(fresh)))
+  fresh.coverage
+}
+
+// Returns none if the table has never been sampled.
+pub fn load(table: Table, file: TableFile) -> Statistics? {
+  block = try table.last_sample?.statistics
+  bytes.try_decode<Statistics>(file.read(block)) else fail file.damage_at(block)
+}
