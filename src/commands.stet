@@ -5,10 +5,12 @@ import ./conditions { Condition }
 import ./csv_rows
 import ./database { Snapshot }
 import ./edits
-import ./frequencies { Positive }
+import ./frequencies { Coverage, Positive }
 import ./pages { Packer }
 import ./parser
+import ./problems { Problem }
 import ./reports
+import ./schedule
 import ./schema
 import ./statistics
 
@@ -111,4 +113,36 @@ pub fn stats(folder: Path, name: Str, column_name: Str?) {
   }
 
   io.write_stdout(report)
+}
+
+pub fn status(folder: Path, threshold_percent: Size) {
+  io.write_stdout(reports.status(database.load(folder), threshold_percent))
+}
+
+fn resample(edit writer: database.Writer, name: Str) -> Coverage {
+  writer.change_table(name, (edit table, edit file) => statistics.renew(edit table, edit file))
+}
+
+// The lock is held throughout, so no edit can put the queue out of date.
+pub fn refresh(folder: Path, threshold_percent: Size, limit: Size?) {
+  var writer = database.writer(folder), refreshed = 0, unreadable = 0
+  due = schedule.queue(writer.catalog.tables).filter(entry => entry.is_due(threshold_percent))
+  if due.is_empty() { Console.print("no table is due") }
+  for entry in due {
+    if refreshed == limit { break }
+
+    // A damaged table stays at the head of the queue, and mustn't keep the others from their turn.
+    coverage = resample(edit writer, entry.name) catch Problem.damaged(why) {
+      io.print_error("statcat: {entry.name}: {why}")
+      unreadable += 1
+      continue
+    }
+
+    refreshed += 1
+    Console.print("{entry.name}: {reports.sample_size(coverage)}")
+  }
+
+  if unreadable > 0 {
+    fail Problem.damaged("{reports.counted(unreadable, "table")} couldn't be sampled")
+  }
 }

@@ -53,6 +53,10 @@ pub type Writer { folder: Path, lock: io.Lock, pub readonly catalog: Catalog }
 
 pub fn writer(folder: Path) -> Writer {
   lock = io.lock("{folder}/") catch io.Error { reason: :missing, .. } { fail no_database() }
+
+  // The last writer may have stopped before its catalog was durable. This one may find nothing left
+  // to do, and its answer has to outlast a power cut too.
+  io.sync(folder)
   Writer { folder, lock, catalog: load(folder) }
 }
 

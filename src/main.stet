@@ -5,6 +5,7 @@ import system
 import ./commands
 import ./frequencies { Positive }
 import ./problems { Problem }
+import ./schedule
 
 // Stores tables, keeps their statistics fresh and explains its row estimates.
 data Options {
@@ -14,14 +15,16 @@ data Options {
 
 type Command =
   | create(table: Text, columns: Definitions)  // add a table, with columns such as id:int town:text
-  | drop(table: Text)                          // remove a table
-  | tables                                     // list the tables and their columns
-  | insert(table: Text, file: cli.File?)       // add the rows of a CSV file, or of standard input
-  | select(table: Text, Filter)                // print rows as CSV
-  | update(table: Text, Update)                // change rows
-  | delete(table: Text, Filter)                // remove rows
-  | analyze(table: Text, Sampling)             // sample a table now, and replace its statistics
-  | stats(table: Text, column: Text?)          // show the statistics of a table, or of one column
+  | drop(table: Text)  // remove a table
+  | tables  // list the tables and their columns
+  | insert(table: Text, file: cli.File?)  // add the rows of a CSV file, or of standard input
+  | select(table: Text, Filter)  // print rows as CSV
+  | update(table: Text, Update)  // change rows
+  | delete(table: Text, Filter)  // remove rows
+  | analyze(table: Text, Sampling)  // sample a table now, and replace its statistics
+  | stats(table: Text, column: Text?)  // show the statistics of a table, or of one column
+  | status(Threshold)  // list the tables, with the largest changed share first
+  | refresh(Refresh)  // sample the tables that are due, in that order
 
 type Definitions = List<Text> where it.size > 0
 
@@ -40,6 +43,18 @@ data Sampling {
   common: Size?,       // how many common values to keep (at first 100)
   buckets: Positive?,  // how many range buckets to make (at first 100)
 }
+
+data Threshold {
+  threshold: Size = schedule.usual_threshold_percent,  // the changed share that makes a table due
+}
+
+data Refresh {
+  threshold: Size = schedule.usual_threshold_percent,  // the changed share that makes a table due
+  limit: Size?,                                        // sample at most this many tables
+}
+
+Threshold is cli.Cli { threshold as "--threshold PERCENT" }
+Refresh is cli.Cli { threshold as "--threshold PERCENT" }
 
 Update is cli.Cli {
   assignments as "--set VALUES", condition as "--where CONDITION"
@@ -60,6 +75,8 @@ fn run(folder: Path, command: Command) {
     :analyze(table, chosen) =>
       commands.analyze(folder, table, chosen.rows, chosen.common, chosen.buckets)
     :stats(table, column) => commands.stats(folder, table, column)
+    :status(chosen) => commands.status(folder, chosen.threshold)
+    :refresh(chosen) => commands.refresh(folder, chosen.threshold, chosen.limit)
   }
 }
 

@@ -191,10 +191,11 @@ const writes: List<Text> = [
   "db update people --set id=7 --where id=2",
   `db delete people --where "id > 2"`,
   "db drop people",
+  "db refresh",
   "db analyze people --common 1",
 ]
 
-const reads: List<Text> = ["db select people", "db stats people town"]
+const reads: List<Text> = ["db select people", "db stats people town", "db status"]
 
 // If a dropped table's file can't be removed, it stays until the next commit.
 fn unused_after(command: Str) -> List<Text> {
@@ -331,5 +332,65 @@ test "a table that's moved keeps its statistics and its edit count" with scenari
     _ = output("delete wide --where id=0")
     expect read_file_bytes("db/table-1.blocks") is none
     expect output("stats wide id") == before.replace("0 edits", "40 edits")
+  })
+}
+
+fn insert_ids(table: Str, count: Size) {
+  _ = output("insert {table}", "id\n{List.filled_by(count, id => "{id}\n").join("")}")
+}
+
+// Makes a table that was sampled with `rows` rows, and has had `edits` more since.
+fn add_edited_table(name: Str, rows: Size, edits: Size) {
+  _ = output("create {name} id:int")
+  insert_ids(name, rows)
+  _ = output("analyze {name}")
+  insert_ids(name, edits)
+}
+
+test "the largest changed share is refreshed first, and not the most edits" with scenarios {
+  with_tool(() => {
+    add_edited_table("quiet", 100, 9)
+    add_edited_table("big", 200, 20)
+    add_edited_table("small", 4, 2)
+    add_edited_table("tied", 10, 5)
+    _ = output("create empty id:int")
+    _ = output("create new id:int")
+    insert_ids("new", 1)
+    expect output("status") == """
+      table  state  rows  when sampled  edits  changed
+      new    due       1         never      1      all
+      tied   due      15            10      5    50.0%
+      small  due       6             4      2    50.0%
+      big    due     220           200     20    10.0%
+      quiet  ok      109           100      9     9.0%
+      empty  ok        0         never      0     0.0%
+
+      """
+
+    expect output("refresh --limit 2") == "new: sampled 1 of 1 row\ntied: sampled 15 of 15 rows\n"
+    expect output("refresh") == "small: sampled 6 of 6 rows\nbig: sampled 220 of 220 rows\n"
+    expect output("refresh") == "no table is due\n"
+    expect output("refresh --threshold 0") == "quiet: sampled 109 of 109 rows\n"
+  })
+}
+
+test "inserts, updates and deletes all count as edits, unless they change nothing" with scenarios {
+  with_stale_people(() => {
+    _ = output(`update people --set "town = 'Leeds'" --where "id <= 2"`)
+    _ = output(`delete people --where "id between 3 and 7"`)
+    expect_error(1, "insert people", "line 3: expected 1 cell, not 2", "id\n1\n2,3\n")
+    expect output("stats people").starts_with("people: 3 rows; sampled 4 of 4 rows, 4 edits ago\n")
+  })
+}
+
+test "a damaged table doesn't hold up the rest, and keeps its edit count" with scenarios {
+  is_lost = each(false, true)
+  with_people(() => {
+    add_edited_table("other", 2, 1)
+    if is_lost { remove_file("db/table-1.blocks") } else { flip_bit("db/table-1.blocks", 20) }
+    outcome = run_command("db refresh --limit 1")
+    expect outcome.exit_code == 3 and outcome.stdout == "other: sampled 3 of 3 rows\n"
+    expect outcome.stderr.starts_with("statcat: people: ")
+    expect output("status").contains("people  due       4         never      4      all")
   })
 }

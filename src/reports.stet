@@ -1,8 +1,9 @@
 // Statistics, as text for people.
 import unicode
-import ./catalog { Table }
+import ./catalog { Catalog, Table }
 import ./column_statistics { ColumnStatistics, Span }
 import ./frequencies { Coverage }
+import ./schedule
 import ./statistics { Statistics }
 
 pub fn counted(count: Int, noun: Str) -> Text {
@@ -21,6 +22,24 @@ pub fn columns_of(headings: [Text], rows: [List<Text>], labels: Size) -> Text {
   alignments =
     List.filled_by(headings.size, index => if index < labels { unicode.Align.left } else { :right })
   unicode.format_table([copy headings] + rows, alignments)
+}
+
+pub fn status(catalog: Catalog, threshold_percent: Size) -> Text {
+  rows = schedule.queue(catalog.tables).map(entry => {
+    table = catalog.table(entry.name)
+    line: List<Text> = [
+      entry.name,
+      if entry.is_due(threshold_percent) { "due" } else { "ok" },
+      table.rows().with_commas(),
+      table.last_sample?.table_rows.with_commas() else "never",
+      table.edits.with_commas(),
+      if entry.share.base == 0 { "all" } else { percent(entry.share.edits, entry.share.base) },
+    ]
+
+    line
+  })
+
+  columns_of(["table", "state", "rows", "when sampled", "edits", "changed"], rows, 2)
 }
 
 // How old the statistics are.

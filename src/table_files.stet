@@ -32,7 +32,13 @@ pub fn open_to_read(folder: Path, number: Int, end: Size) -> TableFile {
 
 // Drops whatever an unfinished command left after the committed blocks.
 pub fn open_to_write(folder: Path, number: Int, end: Size) -> TableFile {
-  file = io.open_to_write(path(folder, number), create: false)
+  file = io.open_to_write(
+    path(folder, number),
+    create: false,
+  ) catch io.Error { reason: :missing, .. } {
+    fail Problem.damaged("{file_name(number)} is missing")
+  }
+
   size = file.size()
   if size < end { fail cut_short(file) }
   if size > end { file.resize(end) }
