@@ -45,3 +45,13 @@ pub fn Value.is_before(self, other: Value) -> Bool {
     :text(text) => other is :text(other_text) and text < other_text
   }
 }
+
+pub fn first() -> Value { :int(Int.min_value()) }
+
+// The very next value in that order, with nothing in between.
+pub fn Value.next(self) -> Value {
+  match self {
+    :int(number) => if number == Int.max_value() { :text("") } else { :int(number + 1) }
+    :text(text) => :text("{text}\u{0}")
+  }
+}

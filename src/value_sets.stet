@@ -1,0 +1,103 @@
+// The cells that a condition on one column lets through. Putting "x > 3 and x < 9" in this form
+// makes it one range, and not two tests that might be taken for independent.
+import ./conditions { Test }
+import ./values { Value }
+
+// The edges are in order. The set has the values from the first up to but not including the second,
+// those from the third up to the fourth, and so on. An odd edge at the end starts an endless range.
+pub type ValueSet { pub readonly has_missing: Bool = false, edges: List<Value> = [] }
+
+// The values from `from` up to but not including `to`.
+pub data Range { from: Value, to: Value }
+
+pub fn Range.is_one_value(self) -> Bool { @to == @from.next() }
+
+// The cells for which the test is known to be true, or known to be false.
+pub fn where_test_is(truth: Bool, test: Test) -> ValueSet {
+  passing = match test {
+    :compare(:equal, value) => only(value)
+    :compare(:unequal, value) => only(value).other_values()
+    :compare(:at_least, value) => starting_at(value)
+    :compare(:less, value) => starting_at(value).other_values()
+    :compare(:greater, value) => starting_at(value.next())
+    :compare(:at_most, value) => starting_at(value.next()).other_values()
+    :between(low, high) => intersection([starting_at(low), starting_at(high.next()).other_values()])
+    :one_of(listed) => union(listed.map(value => only(value)))
+    :is_missing => ValueSet { has_missing: true }
+  }
+
+  if truth { passing } else { passing.other_values() }
+}
+
+fn only(value: Value) -> ValueSet { ValueSet { edges: [value, value.next()] } }
+
+fn starting_at(value: Value) -> ValueSet { ValueSet { edges: [value] } }
+
+// The values that aren't in this set. A missing cell isn't one.
+pub fn ValueSet.other_values(self) -> ValueSet {
+  if @edges.first() == values.first() { return ValueSet { edges: @edges[1..] } }
+  ValueSet { edges: [values.first()] + @edges }
+}
+
+pub fn union(sets: [ValueSet]) -> ValueSet { in_at_least(1, sets) }
+
+pub fn intersection(sets: [ValueSet]) -> ValueSet {
+  require not sets.is_empty()
+
+  in_at_least(sets.size, sets)
+}
+
+// The cells that are in at least `needed` of the sets.
+fn in_at_least(needed: Size, sets: [ValueSet]) -> ValueSet {
+  var crossings = List<(Value, Int)>()
+  for set in sets {
+    for index, edge in set.edges {
+      crossings.push((edge, if index % 2 == 0 { 1 } else { -1 }))
+    }
+  }
+
+  crossings.sort_with((a, b) => a.0.is_before(b.0))
+  var edges = List<Value>(), depth = 0
+  for together in crossings.chunks_by(crossing => copy crossing.0) {
+    was_inside = depth >= needed
+    depth += together.sum(crossing => crossing.1)
+    if (depth >= needed) != was_inside { edges.push(together[0].0) }
+  }
+
+  ValueSet { has_missing: sets.count(set => set.has_missing) >= needed, edges }
+}
+
+fn ValueSet.edges_up_to(self, value: Value) -> Size {
+  @edges.partition_point(edge => not value.is_before(edge))
+}
+
+pub fn ValueSet.has_value(self, value: Value) -> Bool { @edges_up_to(value) % 2 == 1 }
+
+pub fn ValueSet.has(self, cell: Value?) -> Bool {
+  if cell is some(value) { @has_value(value) } else { @has_missing }
+}
+
+// The parts of `bounds` that are in the set, and those that aren't.
+pub fn ValueSet.divide(self, bounds: Range) -> (List<Range>, List<Range>) {
+  var inside = List<Range>(), outside = List<Range>()
+  var from = copy bounds.from, passed = @edges_up_to(from)
+  while from != bounds.to {
+    to = if @edges.get(passed) is some(edge) and edge.is_before(bounds.to) {
+      edge
+    } else {
+      bounds.to
+    }
+
+    edit side = if passed % 2 == 1 { inside } else { outside }
+    side.push(Range { from: replace(edit from, to), to })
+    passed += 1
+  }
+
+  (inside, outside)
+}
+
+// How many values the set has, if they're all separate ones.
+pub fn ValueSet.separate_values(self) -> Size? {
+  is_list = @edges.chunks(2).all(pair => pair is [from, to] and to == from.next())
+  if is_list { @edges.size / 2 } else { none }
+}
