@@ -41,3 +41,27 @@ pub fn AnyTest.on(self, column: Size) -> Test {
     :is_missing => :is_missing
   }
 }
+
+pub type ColumnIndex = Int where 0 <= it <= 2
+
+pub type AnyCondition =
+  | cell(ColumnIndex, AnyTest)
+  | negated(AnyCondition)
+  | both(AnyCondition, AnyCondition)
+  | either(AnyCondition, AnyCondition)
+
+// Columns from `width` on are folded onto the earlier ones.
+pub fn AnyCondition.within(self, width: Size) -> Condition {
+  match self {
+    :cell(column, test) => :cell(column % width, test.on(column % width))
+    :negated(inner) => :negated(inner.within(width))
+    :both(a, b) => :all_of([a.within(width), b.within(width)])
+    :either(a, b) => :any_of([a.within(width), b.within(width)])
+  }
+}
+
+pub data AnyRow { picks: [Pick?; 3] }
+
+pub fn AnyRow.row(self) -> Row {
+  Row { cells: List.filled_by(3, column => @picks[column].map(pick => pick.value_for(column))) }
+}
