@@ -5,6 +5,8 @@ import ./conditions { Condition }
 import ./csv_rows
 import ./database { Snapshot }
 import ./edits
+import ./estimates
+import ./explanations
 import ./frequencies { Coverage, Positive }
 import ./pages { Packer }
 import ./parser
@@ -113,6 +115,18 @@ pub fn stats(folder: Path, name: Str, column_name: Str?) {
   }
 
   io.write_stdout(report)
+}
+
+pub fn explain(folder: Path, name: Str, condition: Str) {
+  snapshot = database.snapshot(folder, name)
+  table = snapshot.table
+  known = statistics.load(table, snapshot.file)
+  estimate = estimates.estimate(parser.parse_condition(condition, table.columns), known)
+  var explanation = explanations.of_estimate(estimate)
+  snapshot.each_row(row => explanation.count(row))
+  io.write_stdout(
+    "{reports.freshness(table, known)}\n{explanation.text(table.columns, table.rows())}"
+  )
 }
 
 pub fn status(folder: Path, threshold_percent: Size) {

@@ -23,6 +23,7 @@ type Command =
   | delete(table: Text, Filter)  // remove rows
   | analyze(table: Text, Sampling)  // sample a table now, and replace its statistics
   | stats(table: Text, column: Text?)  // show the statistics of a table, or of one column
+  | explain(table: Text, condition: Text)  // estimate how many rows match, and count them
   | status(Threshold)  // list the tables, with the largest changed share first
   | refresh(Refresh)  // sample the tables that are due, in that order
 
@@ -75,6 +76,7 @@ fn run(folder: Path, command: Command) {
     :analyze(table, chosen) =>
       commands.analyze(folder, table, chosen.rows, chosen.common, chosen.buckets)
     :stats(table, column) => commands.stats(folder, table, column)
+    :explain(table, condition) => commands.explain(folder, table, condition)
     :status(chosen) => commands.status(folder, chosen.threshold)
     :refresh(chosen) => commands.refresh(folder, chosen.threshold, chosen.limit)
   }

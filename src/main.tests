@@ -394,3 +394,40 @@ test "a damaged table doesn't hold up the rest, and keeps its edit count" with s
     expect output("status").contains("people  due       4         never      4      all")
   })
 }
+
+test "explain shows each step's reasoning beside its true count" with scenarios {
+  with_people(() => {
+    expect output(`explain people "id > 1"`) == """
+      people: 4 rows; never sampled
+
+      estimate    actual  condition
+             1         3  id > 1
+                          | no rows have been sampled, so this is a fixed guess: 33.33%
+
+      """
+
+    _ = output("analyze people --common 1 --buckets 2")
+    expect output(`explain people "id > 1 and (town = 'Leeds' or town is null)"`) == """
+      people: 4 rows; sampled 4 of 4 rows, 0 edits ago
+
+      estimate    actual  condition
+             2         2  id > 1 and (town = 'Leeds' or town is null)
+                          | taken as independent: 75% x 75% = 56.25%
+             3         3    id > 1
+                            | 2 in 1 bucket + about 1 in part of 1 bucket, of 4 sampled rows: 75%
+             3         3    town = 'Leeds' or town is null
+                            | 1 missing + 2 in 1 common value, of 4 sampled rows: 75%
+
+      """
+  })
+}
+
+test "a stale estimate stays within the table that's left" with scenarios {
+  with_people(() => {
+    _ = output("analyze people")
+    _ = output(`delete people --where "id > 1"`)
+    expect output(`explain people "id > 0"`).contains("\n       1         1  id > 0\n")
+    _ = output("delete people")
+    expect output(`explain people "id > 0"`).contains("\n       0         0  id > 0\n")
+  })
+}

@@ -1,0 +1,115 @@
+// Sets each step of an estimate beside its true count.
+import printf
+import ./estimates { Estimate, Reason }
+import ./evidence { Evidence }
+import ./fractions { Fraction, Weighted }
+import ./reports { counted }
+import ./schema { Column }
+import ./values { Row }
+
+type Step { estimate: read Estimate, depth: Size, actual: Size = 0 }
+
+pub type Explanation { steps: List<Step> }
+
+// Its true counts start at zero, so pass every row to `count`.
+pub fn of_estimate(estimate: Estimate) -> Explanation {
+  from estimate
+
+  Explanation { steps: steps_of(estimate, 0) }
+}
+
+fn steps_of(estimate: Estimate, depth: Size) -> List<Step> {
+  from estimate
+
+  var steps: List<Step> = [Step { estimate, depth }]
+  for part in estimate.parts { steps.append(steps_of(part, depth + 1)) }
+  steps
+}
+
+pub fn Explanation.count(edit self, row: Row) {
+  for edit step in @steps { step.actual += Int(step.estimate.condition.matches(row)) }
+}
+
+pub fn Explanation.text(self, columns: [Column], table_rows: Size) -> Text {
+  width = max(table_rows.with_commas().size, "estimate".size)
+  var text = line(width, "estimate", "actual", "condition")
+  for step in @steps {
+    indent = "  ".repeat(step.depth)
+    estimated = step.estimate.rows(table_rows).with_commas()
+    text += line(
+      width,
+      estimated,
+      step.actual.with_commas(),
+      indent + step.estimate.condition.spelled(columns),
+    )
+    for reason in reasoning(step.estimate) { text += line(width, "", "", "{indent}| {reason}") }
+  }
+
+  text
+}
+
+fn line(width: Size, estimated: Str, actual: Str, remark: Str) -> Text {
+  "{estimated.pad_start(width)}  {actual.pad_start(width)}  {printf.replace_control_chars(remark)}\n"
+}
+
+fn reasoning(estimate: Estimate) -> List<Text> {
+  total = percent(estimate.matching)
+  match estimate.reason {
+    :no_statistics => ["no rows have been sampled, so this is a fixed guess: {total}"]
+    :sampled(found) => ["{evidence_text(found, "common value", "bucket")}: {total}"]
+    :combined(joiner) => {
+      factors = estimate.parts.map(part => percent(part.matching))
+      formula = match joiner {
+        :all => factors.join(" x ")
+        :any => "100% - {factors.map(factor => "(100% - {factor})").join(" x ")}"
+      }
+
+      ["taken as independent: {formula} = {total}"]
+    }
+  }
+}
+
+// Says which of the sampled rows are thought to match, as in "12 in 1 common value + 30 in 2
+// buckets, of 100 sampled rows".
+fn evidence_text(found: Evidence, common_noun: Str, bucket_noun: Str) -> Text {
+  var sources = List<Text>()
+  if is_whole(found.missing) and found.missing.rows > 0 {
+    sources.push("{found.missing.rows.with_commas()} missing")
+  }
+
+  common = found.common.filter(group => is_whole(group))
+  whole = found.buckets.filter(group => is_whole(group))
+  partial =
+    found.buckets.filter(group => not is_whole(group) and group.matching != fractions.zero())
+  if not common.is_empty() {
+    sources.push("{rows_in(common).with_commas()} in {counted(common.size, common_noun)}")
+  }
+
+  if not whole.is_empty() {
+    sources.push("{rows_in(whole).with_commas()} in {counted(whole.size, bucket_noun)}")
+  }
+
+  if not partial.is_empty() {
+    matching = partial.sum(group => F64(group.rows) * group.matching.float())
+    sources.push("about {rounded(matching)} in part of {counted(partial.size, bucket_noun)}")
+  }
+
+  sampled = found.missing.rows + rows_in(found.common) + rows_in(found.buckets)
+  "{if sources.is_empty() { "none" } else { sources.join(" + ") }}, of {counted(sampled, "sampled row")}"
+}
+
+fn is_whole(group: Weighted) -> Bool { group.matching == fractions.one() }
+
+fn rows_in(groups: [Weighted]) -> Int { groups.sum(group => group.rows) }
+
+fn percent(fraction: Fraction) -> Text { "{rounded(fraction.float() * 100.0)}%" }
+
+// Shows two decimal places, or enough for three digits of a number below 1.
+fn rounded(number: F64) -> Text {
+  var places = 2
+  while 0.0 < number * F64(10).powi(places) < 100.0 { places += 1 }
+  number.to_fixed(places).without_trailing_zeros()
+}
+
+expect [0.0, 100.0, 12.345, 0.5, 0.00012345].map(number => rounded(number))
+  == ["0", "100", "12.35", "0.5", "0.000123"]
