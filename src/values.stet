@@ -55,3 +55,8 @@ pub fn Value.next(self) -> Value {
     :text(text) => :text("{text}\u{0}")
   }
 }
+
+// Orders cells, with the missing ones first.
+pub fn is_cell_before(cell: Value?, other: Value?) -> Bool {
+  other is some(later) and (cell is not some(earlier) or earlier.is_before(later))
+}
