@@ -9,7 +9,11 @@ import ./schema { Column }
 import ./table_files { Block }
 
 // How a table is sampled.
-pub data Settings { sample_rows: Positive = 30_000, detail: Detail = Detail {} }
+pub data Settings {
+  sample_rows: Positive = 30_000,
+  detail: Detail = Detail {},
+  pairs: Size = 30,  // How many related pairs of columns get joint statistics.
+}
 
 pub data LastSample {
   number: Positive,  // A table's first sample is number 1.

@@ -1,4 +1,5 @@
 // What each command does, once its arguments have been read.
+import cli
 import io
 import ./catalog { Table }
 import ./conditions { Condition }
@@ -88,13 +89,24 @@ pub fn delete(folder: Path, name: Str, filter: Str?) {
   Console.print("deleted {reports.counted(deleted, "row")}")
 }
 
-pub fn analyze(folder: Path, name: Str, rows: Positive?, common: Size?, buckets: Positive?) {
+// The options of analyze. The table keeps them for its later samples.
+pub data Sampling {
+  rows: Positive?,     // how many rows to sample (at first 30000)
+  common: Size?,       // how many common values to keep (at first 100)
+  buckets: Positive?,  // how many range buckets to make (at first 100)
+  pairs: Size?,        // how many related pairs of columns to keep (at first 30)
+}
+
+pub Sampling is cli.Cli
+
+pub fn analyze(folder: Path, name: Str, chosen: Sampling) {
   var writer = database.writer(folder)
   coverage = writer.change_table(name, (edit table, edit file) => {
     edit settings = table.settings
-    settings.sample_rows = rows else settings.sample_rows
-    settings.detail.common = common else settings.detail.common
-    settings.detail.buckets = buckets else settings.detail.buckets
+    settings.sample_rows = chosen.rows else settings.sample_rows
+    settings.detail.common = chosen.common else settings.detail.common
+    settings.detail.buckets = chosen.buckets else settings.detail.buckets
+    settings.pairs = chosen.pairs else settings.pairs
     statistics.renew(edit table, edit file)
   })
 

@@ -2,8 +2,7 @@
 import cli
 import io
 import system
-import ./commands
-import ./frequencies { Positive }
+import ./commands { Sampling }
 import ./problems { Problem }
 import ./schedule
 
@@ -38,13 +37,6 @@ data Update {
   condition: Text?,   // only the rows that match
 }
 
-// The table keeps these for its later samples.
-data Sampling {
-  rows: Positive?,     // how many rows to sample (at first 30000)
-  common: Size?,       // how many common values to keep (at first 100)
-  buckets: Positive?,  // how many range buckets to make (at first 100)
-}
-
 data Threshold {
   threshold: Size = schedule.usual_threshold_percent,  // the changed share that makes a table due
 }
@@ -73,8 +65,7 @@ fn run(folder: Path, command: Command) {
     :select(table, filter) => commands.select(folder, table, filter.condition)
     :update(table, update) => commands.update(folder, table, update.assignments, update.condition)
     :delete(table, filter) => commands.delete(folder, table, filter.condition)
-    :analyze(table, chosen) =>
-      commands.analyze(folder, table, chosen.rows, chosen.common, chosen.buckets)
+    :analyze(table, chosen) => commands.analyze(folder, table, chosen)
     :stats(table, column) => commands.stats(folder, table, column)
     :explain(table, condition) => commands.explain(folder, table, condition)
     :status(chosen) => commands.status(folder, chosen.threshold)

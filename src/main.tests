@@ -431,3 +431,27 @@ test "a stale estimate stays within the table that's left" with scenarios {
     expect output(`explain people "id > 0"`).contains("\n       0         0  id > 0\n")
   })
 }
+
+// Each of 20 postal codes has 10 rows, and each of 5 towns has 4 of the codes.
+fn with_addresses(scene: fn()) {
+  towns = ["Bath", "Hull", "Leeds", "Wells", "York"]
+  with_tool(() => {
+    _ = output("create addresses town:text code:int")
+    rows = List.filled_by(200, row => "{towns[row % 5]},{row % 20}\n")
+    _ = output("insert addresses", "town,code\n{rows.join("")}")
+    _ = output("analyze addresses")
+    scene()
+  })
+}
+
+test "related columns get joint statistics" with scenarios {
+  with_addresses(() => {
+    expect output("stats addresses").ends_with("""
+      related columns     strength  common  + in buckets  = sampled
+      code predicts town      100%     200             0        200
+
+      """)
+    _ = output("analyze addresses --pairs 0")
+    expect not output("stats addresses").contains("related")
+  })
+}

@@ -3,7 +3,9 @@ import unicode
 import ./catalog { Catalog, Table }
 import ./column_statistics { ColumnStatistics, Span }
 import ./frequencies { Coverage }
+import ./relations { Relation }
 import ./schedule
+import ./schema { Column }
 import ./statistics { Statistics }
 
 pub fn counted(count: Int, noun: Str) -> Text {
@@ -54,6 +56,34 @@ pub fn freshness(table: Table, known: Statistics?) -> Text {
 }
 
 pub fn overview(table: Table, known: Statistics) -> Text {
+  columns = column_overview(table, known)
+  if known.joints.is_empty() { columns } else { "{columns}\n{joint_overview(table, known)}" }
+}
+
+pub fn relation_text(relation: Relation, columns: [Column]) -> Text {
+  (predictor, predicted) = (columns[relation.predictor].name, columns[relation.predicted].name)
+  match relation.basis {
+    :values => "{predictor} predicts {predicted}"
+    :ranges => "{predictor} moves with {predicted}"
+  }
+}
+
+fn joint_overview(table: Table, known: Statistics) -> Text {
+  var rows = List<List<Text>>()
+  for joint in known.joints {
+    rows.push([
+      relation_text(joint.relation, table.columns),
+      "{(100.0 * joint.relation.strength).to_fixed(0)}%",
+      joint.common.sum(each => each.rows).with_commas(),
+      joint.buckets.sum(each => each.rows).with_commas(),
+      joint.sampled.with_commas(),
+    ])
+  }
+
+  columns_of(["related columns", "strength", "common", "+ in buckets", "= sampled"], rows, 1)
+}
+
+fn column_overview(table: Table, known: Statistics) -> Text {
   var rows = List<List<Text>>()
   for index, column in known.columns {
     counts = [

@@ -4,11 +4,17 @@ import random
 import ./catalog { LastSample, Settings, Table }
 import ./column_statistics { ColumnStatistics }
 import ./frequencies { Coverage }
+import ./joint_statistics { JointStatistics, Pair }
+import ./relations
 import ./sampling
 import ./table_files { TableFile }
 import ./values { Row }
 
-pub data Statistics { coverage: Coverage, columns: List<ColumnStatistics> }
+pub data Statistics {
+  coverage: Coverage,
+  columns: List<ColumnStatistics>,
+  joints: List<JointStatistics>,  // The most strongly related pair comes first.
+}
 
 pub Statistics is Bytes { is_saved = true }
 
@@ -19,7 +25,17 @@ pub fn of_sample(sample: [Row], width: Size, table_rows: Size, settings: Setting
   coverage = Coverage { sampled: sample.size, table_rows }
   cells = List.filled_by(width, column => sample.map(row => copy row.cells[column]))
   columns = cells.map(column => column_statistics.summarize(column, coverage, settings.detail))
-  Statistics { coverage, columns }
+  related = relations.learn(cells)
+  joints = related.first_items(settings.pairs).map(relation => {
+    pairs = sample.map(row => Pair {
+      first: row.cells[relation.predictor],
+      second: row.cells[relation.predicted],
+    })
+
+    joint_statistics.summarize(relation, pairs, coverage, settings.detail)
+  })
+
+  Statistics { coverage, columns, joints }
 }
 
 // Samples the table, and points it at the new statistics. The old ones stay in the file, for
