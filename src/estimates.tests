@@ -1,6 +1,10 @@
+import random
 import ./catalog { Settings }
-import ./samples { AnyCondition, AnyRow }
-import ./values { Row }
+import ./joint_statistics { Pair }
+import ./parser
+import ./schema { Column }
+import ./samples { AnyCondition, AnyRow, AnyTest }
+import ./values { Row, Value }
 
 fn count(rows: [Row], condition: Condition) -> Int { rows.count(row => condition.matches(row)) }
 
@@ -11,6 +15,33 @@ test "an estimate on one column is exact if every value is common" (
   rows = picks.map(pick => pick.row())
   known = statistics.of_sample(rows, 3, rows.size, Settings {})
   condition = shape.within(1)
+  expect estimate(condition, known).rows(rows.size) == count(rows, condition)
+}
+
+// Statistics that take every two of the three columns for related, whatever the rows are.
+fn with_every_pair(rows: [Row], table_rows: Size, settings: Settings) -> Statistics {
+  var known = statistics.of_sample(rows, 3, table_rows, settings)
+  known.joints = [(1, 0), (1, 2), (0, 2)].map(((predictor, predicted)) => {
+    relation = Relation { predictor, predicted, basis: :values, strength: 1.0 }
+    pairs = rows.map(row => Pair { first: row.cells[predictor], second: row.cells[predicted] })
+    joint_statistics.summarize(relation, pairs, known.coverage, settings.detail)
+  })
+
+  known
+}
+
+test "an estimate on two related columns is exact if every pair is common" (
+  picks: List<AnyRow>,
+  a: AnyTest,
+  b: AnyTest,
+  is_and: Bool,
+  is_negated: Bool,
+) {
+  rows = picks.map(pick => pick.row())
+  parts: List<Condition> = [:cell(0, a.on(0)), :cell(1, b.on(1))]
+  group = if is_and { Condition.all_of(parts) } else { Condition.any_of(parts) }
+  condition = if is_negated { Condition.negated(group) } else { group }
+  known = with_every_pair(rows, rows.size, Settings {})
   expect estimate(condition, known).rows(rows.size) == count(rows, condition)
 }
 
@@ -27,16 +58,64 @@ test "coarse statistics give an estimate for any condition" (
   rows = picks.map(pick => pick.row())
   var settings = Settings {}
   (settings.detail.common, settings.detail.buckets) = (common, buckets + 1)
-  known = statistics.of_sample(rows, 3, rows.size + unsampled, settings)
+  known = with_every_pair(rows, rows.size + unsampled, settings)
   whole = estimate(shape.within(3), known)
   expect 0 <= whole.rows(rows_now) <= rows_now
 
   // An "and" is no more than any of its parts, and an "or" is no less.
   for part in whole.parts {
-    if whole.reason is :combined(:all) {
+    if whole.reason is :combined(:all, _) {
       expect whole.rows(rows_now) <= part.rows(rows_now)
     } else {
       expect whole.rows(rows_now) >= part.rows(rows_now)
     }
+  }
+}
+
+const order_columns: List<Column> = [
+  Column { name: "code", kind: :int },
+  Column { name: "town", kind: :text },
+  Column { name: "region", kind: :int },
+  Column { name: "ordered", kind: :int },
+  Column { name: "shipped", kind: :int },
+]
+
+fn town_of(code: Int) -> Text { "town{code / 10 * 37 % 100}" }
+
+// There are too many postal codes for most of them to be common.
+fn orders() -> List<Row> {
+  var rng = random.new(1)
+  List.filled_by(30_000, _ => {
+    (code, day) = (rng.below(1000), rng.below(2000))
+    cells: List<Value?> = [
+      Value.int(code),
+      Value.text(town_of(code)),
+      Value.int(code / 200),
+      Value.int(day),
+      Value.int(day + rng.below(30)),
+    ]
+    Row { cells }
+  })
+}
+
+test "joint statistics come within a factor of two, where independence is far out" {
+  rows = orders()
+  known = statistics.of_sample(rows[..10_000], 5, rows.size, Settings {})
+  for text in [
+    "code = 555 and town = '{town_of(555)}'",
+    "code in (12, 13, 870) and town in ('{town_of(12)}', '{town_of(870)}')",
+    "region = 2 and town = '{town_of(431)}' and code = 431",
+    "code between 310 and 319 and town = '{town_of(310)}'",
+    "ordered between 500 and 599 and shipped between 500 and 620",
+    "ordered < 900 and shipped > 1000",
+    "code = 555 and region = 0",
+  ] {
+    condition = parser.parse_condition(text, order_columns)
+    whole = estimate(condition, known)
+    (guess, actual) = (whole.rows(rows.size), count(rows, condition))
+    expect guess <= 2 * actual and actual <= 2 * guess
+
+    independent = if_independent(:all, whole.parts).of_rows(rows.size)
+    expect independent > 4 * actual or actual > 4 * independent
   }
 }

@@ -2,6 +2,7 @@
 import ./column_statistics { ColumnStatistics, Span }
 import ./fractions { Amount, Fraction, Weighted }
 import ./frequencies { Coverage }
+import ./joint_statistics { JointStatistics, Pair, PairBucket }
 import ./value_sets { Range, ValueSet }
 import ./values { Value }
 
@@ -14,7 +15,7 @@ pub data Evidence {
 }
 
 pub fn for_column(column: ColumnStatistics, coverage: Coverage, set: ValueSet) -> Evidence {
-  common_values = Set.of(column.common.map(each => each.item))
+  exceptions = exceptions_in(column)
   missing = Weighted { rows: column.missing, matching: all_or_none(set.has_missing) }
   common = column.common.map(each => Weighted {
     rows: each.rows,
@@ -23,10 +24,83 @@ pub fn for_column(column: ColumnStatistics, coverage: Coverage, set: ValueSet) -
 
   buckets = List.filled_by(column.buckets.size, index => Weighted {
     rows: column.buckets[index].rows,
-    matching: in_span(span_with_gap(column, coverage, index), set, common_values),
+    matching: in_span(span_with_gap(column, coverage, index), set, exceptions),
   })
 
   Evidence { missing, common, buckets, matching: fractions.average([missing] + common + buckets) }
+}
+
+// The values that don't have an average value's rows in a bucket. A common one has none there, and
+// one that's at the edge of two buckets has about half in each.
+data Exceptions { common: Set<Value> = Set(), shared: Set<Value> = Set() }
+
+fn exceptions_in(column: ColumnStatistics) -> Exceptions {
+  var exceptions = Exceptions { common: Set.of(column.common.map(each => each.item)) }
+  for index in 1..column.buckets.size {
+    edge = column.buckets[index].span.low
+    if edge == column.buckets[index - 1].span.high { exceptions.shared.add(edge) }
+  }
+
+  exceptions
+}
+
+// The rows whose two cells are in the two sets.
+pub fn for_pair(joint: JointStatistics, first: ValueSet, second: ValueSet) -> Evidence {
+  missing = Weighted { rows: 0, matching: fractions.zero() }  // A pair holds its own missing cells.
+  common = joint.common.map(each => Weighted {
+    rows: each.rows,
+    matching: all_or_none(has_pair(first, second, each.item)),
+  })
+
+  counted = joint.common.map(each => each.item).filter(pair => has_pair(first, second, pair))
+  buckets = joint.buckets.map(bucket => Weighted {
+    rows: bucket.rows,
+    matching: in_pair_bucket(bucket, first, second, counted),
+  })
+
+  Evidence { missing, common, buckets, matching: fractions.average([missing] + common + buckets) }
+}
+
+fn has_pair(first: ValueSet, second: ValueSet, pair: Pair) -> Bool {
+  first.has(pair.first) and second.has(pair.second)
+}
+
+// `counted_elsewhere` has the common pairs that match.
+fn in_pair_bucket(
+  bucket: PairBucket,
+  first: ValueSet,
+  second: ValueSet,
+  counted_elsewhere: [Pair],
+) -> Fraction {
+  (in_first, in_second) = (in_side(bucket.first, first), in_side(bucket.second, second))
+  (some(firsts), some(seconds)) = (
+    values_in_side(bucket.first, first),
+    values_in_side(bucket.second, second),
+  ) else return in_first.times(in_second)
+
+  // Few of the combinations in a bucket occur, but one that's asked for by name probably does. So
+  // it gets the rows of an average pair, and not the much smaller product of its sides.
+  counted = counted_elsewhere.count(
+    pair => side_has(bucket.first, pair.first) and side_has(bucket.second, pair.second)
+  )
+  named = firsts * seconds - counted
+  fractions.ratio(min(named, bucket.distinct), bucket.distinct).at_most(in_first).at_most(in_second)
+}
+
+fn in_side(side: Span?, set: ValueSet) -> Fraction {
+  if side is some(span) { in_span(span, set, Exceptions {}) } else { all_or_none(set.has_missing) }
+}
+
+// How many of the set's cells lie within the side, if they're all separate ones.
+fn values_in_side(side: Span?, set: ValueSet) -> Size? {
+  span = side else return Int(set.has_missing)
+  (inside, _) = set.divide(bounds_of(span))
+  if are_separate_values(inside) { inside.size } else { none }
+}
+
+fn side_has(side: Span?, cell: Value?) -> Bool {
+  span = side else return cell is none
+  cell is some(value) and not value.is_before(span.low) and not span.high.is_before(value)
 }
 
 fn all_or_none(is_match: Bool) -> Fraction {
@@ -46,32 +120,36 @@ fn span_with_gap(column: ColumnStatistics, coverage: Coverage, index: Size) -> S
 
 fn bounds_of(span: Span) -> Range { Range { from: span.low, to: span.high.next() } }
 
-// The fraction of a span's rows that are in the set. The values in `counted_elsewhere` have no rows
-// in the span.
-fn in_span(span: Span, set: ValueSet, counted_elsewhere: Set<Value>) -> Fraction {
+// The fraction of a span's rows that are in the set.
+fn in_span(span: Span, set: ValueSet, exceptions: Exceptions) -> Fraction {
   (inside, outside) = set.divide(bounds_of(span))
   if inside.is_empty() or outside.is_empty() { return all_or_none(outside.is_empty()) }
 
   // All but a few values, as in "x != 5", is the rest of what those few would match.
   if are_separate_values(outside) and not are_separate_values(inside) {
-    return in_ranges(span, outside, counted_elsewhere).rest()
+    return in_ranges(span, outside, exceptions).rest()
   }
 
-  in_ranges(span, inside, counted_elsewhere)
+  in_ranges(span, inside, exceptions)
 }
 
 fn are_separate_values(ranges: [Range]) -> Bool { ranges.all(range => range.is_one_value()) }
 
 // Each of a span's values is taken to have as many rows as any other, and to be evenly spaced.
-fn in_ranges(span: Span, ranges: [Range], counted_elsewhere: Set<Value>) -> Fraction {
-  one_value = fractions.ratio(1, span.distinct)
+fn in_ranges(span: Span, ranges: [Range], exceptions: Exceptions) -> Fraction {
+  shared_edges = Int(exceptions.shared.has(span.low)) + Int(exceptions.shared.has(span.high))
+  halves = max(2 * i128(span.distinct) - shared_edges, 2)
   var matching = fractions.zero()
   for range in ranges {
-    if not range.is_one_value() {
-      matching = matching.plus_up_to_one(width_in(span, range).at_least(one_value))
-    } else if not counted_elsewhere.has(range.from) {
-      matching = matching.plus_up_to_one(one_value)
+    in_range = if not range.is_one_value() {
+      width_in(span, range).at_least(fractions.ratio(2, halves))
+    } else if exceptions.common.has(range.from) {
+      fractions.zero()
+    } else {
+      fractions.ratio(if exceptions.shared.has(range.from) { 1 } else { 2 }, halves)
     }
+
+    matching = matching.plus_up_to_one(in_range)
   }
 
   matching

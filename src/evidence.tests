@@ -30,6 +30,14 @@ test "a common value gets nothing more from the bucket around it" {
   expect estimate(cells, 8, Detail { common: 1, buckets: 1 }, :compare(:unequal, :int(3))) == 4
 }
 
+test "a value at the edge of two buckets isn't counted twice" {
+  cells: List<Value?> = List.filled_by(110, index => Value.int(index / 10))
+  for value in 0..=10 {
+    expect estimate(cells, 110, Detail { common: 0, buckets: 2 }, :compare(:equal, :int(value)))
+      == 10
+  }
+}
+
 test "texts are placed within their bucket" {
   cells: List<Value?> = List.filled_by(1000, index => Value.text("user{(index + 50).zero_pad(4)}"))
   expect 19

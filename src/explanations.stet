@@ -1,10 +1,11 @@
 // Sets each step of an estimate beside its true count.
 import printf
-import ./estimates { Estimate, Reason }
+import ./estimates { Estimate, Factor }
 import ./evidence { Evidence }
 import ./fractions { Fraction, Weighted }
 import ./reports { counted }
 import ./schema { Column }
+import ./terms { Joiner }
 import ./values { Row }
 
 type Step { estimate: read Estimate, depth: Size, actual: Size = 0 }
@@ -42,7 +43,9 @@ pub fn Explanation.text(self, columns: [Column], table_rows: Size) -> Text {
       step.actual.with_commas(),
       indent + step.estimate.condition.spelled(columns),
     )
-    for reason in reasoning(step.estimate) { text += line(width, "", "", "{indent}| {reason}") }
+    for reason in reasoning(step.estimate, columns, table_rows) {
+      text += line(width, "", "", "{indent}| {reason}")
+    }
   }
 
   text
@@ -52,25 +55,57 @@ fn line(width: Size, estimated: Str, actual: Str, remark: Str) -> Text {
   "{estimated.pad_start(width)}  {actual.pad_start(width)}  {printf.replace_control_chars(remark)}\n"
 }
 
-fn reasoning(estimate: Estimate) -> List<Text> {
+fn reasoning(estimate: Estimate, columns: [Column], table_rows: Size) -> List<Text> {
   total = percent(estimate.matching)
   match estimate.reason {
     :no_statistics => ["no rows have been sampled, so this is a fixed guess: {total}"]
-    :sampled(found) => ["{evidence_text(found, "common value", "bucket")}: {total}"]
-    :combined(joiner) => {
-      factors = estimate.parts.map(part => percent(part.matching))
-      formula = match joiner {
-        :all => factors.join(" x ")
-        :any => "100% - {factors.map(factor => "(100% - {factor})").join(" x ")}"
-      }
+    :sampled(found) => [evidence_text(found, "common value", "bucket")]
+    :combined(joiner, factors) => {
+      formula = "{product_text(joiner, factors)} = {total}"
+      if factors.all(factor => factor.link is none) { return ["taken as independent: {formula}"] }
 
-      ["taken as independent: {formula} = {total}"]
+      independent = estimates.if_independent(joiner, estimate.parts).of_rows(table_rows)
+      factors.flat_map(factor => link_reasoning(joiner, factor, columns))
+        + ["{formula}, where independence would give {counted(independent, "row")}"]
     }
   }
 }
 
+fn product_text(joiner: Joiner, factors: [Factor]) -> Text {
+  match joiner {
+    :all => factors.map(factor => percent(factor.undecided)).join(" x ")
+    :any =>
+      "100% - {factors.map(factor => "(100% - {percent(factor.undecided.rest())})").join(" x ")}"
+  }
+}
+
+fn link_reasoning(joiner: Joiner, factor: Factor, columns: [Column]) -> List<Text> {
+  link = factor.link else return []
+  var lines: List<Text> = [
+    "{reports.relation_text(link.relation, columns)}, so they're looked up together:",
+    "  {evidence_text(link.evidence, "common pair", "joint bucket")}",
+  ]
+
+  if percent(link.both) != percent(link.evidence.matching) {
+    lines.push("  moved to {percent(link.both)}, to agree with each column's own estimate")
+  }
+
+  share = percent(estimates.undecided_or_matching(joiner, factor.undecided))
+  outcome = if joiner is :all { "pass" } else { "fail" }
+  (predictor, predicted) =
+    (columns[link.relation.predictor].name, columns[link.relation.predicted].name)
+  (earlier, next) = if link.adds_predictor {
+    (predicted, predictor)
+  } else {
+    (predictor, predicted)
+  }
+
+  lines.push("  so of the rows that {outcome} on {earlier}, {share} pass on {next}")
+  lines
+}
+
 // Says which of the sampled rows are thought to match, as in "12 in 1 common value + 30 in 2
-// buckets, of 100 sampled rows".
+// buckets, of 100 sampled rows: 42%".
 fn evidence_text(found: Evidence, common_noun: Str, bucket_noun: Str) -> Text {
   var sources = List<Text>()
   if is_whole(found.missing) and found.missing.rows > 0 {
@@ -95,7 +130,7 @@ fn evidence_text(found: Evidence, common_noun: Str, bucket_noun: Str) -> Text {
   }
 
   sampled = found.missing.rows + rows_in(found.common) + rows_in(found.buckets)
-  "{if sources.is_empty() { "none" } else { sources.join(" + ") }}, of {counted(sampled, "sampled row")}"
+  "{if sources.is_empty() { "none" } else { sources.join(" + ") }}, of {counted(sampled, "sampled row")}: {percent(found.matching)}"
 }
 
 fn is_whole(group: Weighted) -> Bool { group.matching == fractions.one() }

@@ -33,10 +33,12 @@ pub fn Fraction.of_rows(self, rows: Size) -> Int {
 
 pub fn Fraction.float(self) -> F64 { F64(@parts) / F64(scale) }
 
-pub fn Fraction.is_less_than(self, other: Fraction) -> Bool { @parts < other.parts }
-
 pub fn Fraction.at_least(self, other: Fraction) -> Fraction {
   Fraction { parts: max(@parts, other.parts) }
+}
+
+pub fn Fraction.at_most(self, other: Fraction) -> Fraction {
+  Fraction { parts: min(@parts, other.parts) }
 }
 
 pub fn Fraction.rest(self) -> Fraction { Fraction { parts: scale - @parts } }
@@ -50,6 +52,33 @@ pub fn Fraction.times(self, other: Fraction) -> Fraction {
 // Guesses at the parts of one whole can add up to more than it, and then they stand for all of it.
 pub fn Fraction.plus_up_to_one(self, other: Fraction) -> Fraction {
   Fraction { parts: min(@parts + other.parts, scale) }
+}
+
+// The fractions of a table that match each of two conditions, and that match both.
+pub type Overlap { first: Fraction, second: Fraction, pub readonly both: Fraction }
+  claim @first.parts + @second.parts - scale <= @both.parts <= min(@first.parts, @second.parts)
+
+// The three are estimated separately, so `both` is moved to the nearest fraction that's possible.
+pub fn overlap(first: Fraction, second: Fraction, both: Fraction) -> Overlap {
+  least = first.parts + second.parts - scale
+  parts = min(max(both.parts, least), min(first.parts, second.parts))
+  Overlap { first, second, both: Fraction { parts } }
+}
+
+// The same for the rows that don't match each condition.
+pub fn Overlap.of_opposites(self) -> Overlap {
+  neither = Fraction { parts: scale - @first.parts - @second.parts + @both.parts }
+  Overlap { first: @first.rest(), second: @second.rest(), both: neither }
+}
+
+pub fn Overlap.second_given_first(self) -> Fraction { ratio(@both.parts, @first.parts) }
+
+pub fn Overlap.first_given_second(self) -> Fraction { ratio(@both.parts, @second.parts) }
+
+// How far `both` is from what independence would give, in either direction. It's 0 for no distance.
+pub fn Overlap.surprise(self) -> F64 {
+  independent = @first.float() * @second.float()
+  if independent == 0.0 { 0.0 } else { (@both.float() / independent).ln().abs() }
 }
 
 // Some sampled rows, and the fraction of them that match.
@@ -81,3 +110,8 @@ expect average([Weighted { rows: 3, matching: one() }, Weighted { rows: 2, match
   == ratio(4, 5)
 
 expect one().of_rows(1 << 56) == 1 << 56
+expect overlap(ratio(1, 2), ratio(1, 4), one()).both == ratio(1, 4)
+expect overlap(ratio(3, 4), ratio(1, 2), zero()).both == ratio(1, 4)
+
+expect overlap(ratio(1, 2), ratio(1, 4), ratio(1, 8)).of_opposites().second_given_first()
+  == ratio(3, 4)

@@ -71,21 +71,36 @@ fn grid_side(detail: Detail, rows: Size, all_rows: Size) -> Positive {
   max(2 * share.isqrt(), 1)
 }
 
-// Cuts sorted pairs into equal strips by their first cells, and each strip into equal buckets by
-// their second. Where the columns move together, the buckets come out small and far apart.
+// Cuts sorted pairs into strips by their first cells, and each strip into buckets by their second.
+// Where the columns move together, the buckets come out small and far apart. They hold too few rows
+// to bear slivers of a neighbor's pair, so equal pairs stay together.
 fn grid(sorted: [Pair], coverage: Coverage, side: Positive) -> List<PairBucket> {
   claim result.sum(bucket => bucket.rows) == sorted.size
 
   var buckets = List<PairBucket>()
-  for strip in frequencies.equal_parts(sorted, side) {
+  for strip in parts_of_whole_runs(sorted, side) {
     var by_second = copy strip
     by_second.sort_with((a, b) => is_cell_before(a.second, b.second))
-    buckets.append(
-      frequencies.equal_parts(by_second, side).map(part => bucket_around(part, coverage))
-    )
+    buckets.append(parts_of_whole_runs(by_second, side).map(part => bucket_around(part, coverage)))
   }
 
   buckets
+}
+
+// Cuts the pairs into at most `limit` parts of about the same size, but never between equal ones.
+fn parts_of_whole_runs(pairs: [Pair], limit: Positive) -> List<[Pair]> {
+  from pairs
+  claim result.sum(part => part.size) == pairs.size
+
+  var parts = List<[Pair]>(), start: Size = 0
+  while start < pairs.size {
+    var end = start + (pairs.size - start).ceil_div(limit - parts.size)
+    while end < pairs.size and pairs[end] == pairs[end - 1] { end += 1 }
+    parts.push(pairs[start..end])
+    start = end
+  }
+
+  parts
 }
 
 // Equal pairs have to be next to each other.

@@ -455,3 +455,27 @@ test "related columns get joint statistics" with scenarios {
     expect not output("stats addresses").contains("related")
   })
 }
+
+test "explain shows how related columns are looked up together" with scenarios {
+  with_addresses(() => {
+    expect output(`explain addresses "town = 'Leeds' and code = 7"`) == """
+      addresses: 200 rows; sampled 200 of 200 rows, 0 edits ago
+
+      estimate    actual  condition
+            10        10  town = 'Leeds' and code = 7
+                          | code predicts town, so they're looked up together:
+                          |   10 in 1 common pair, of 200 sampled rows: 5%
+                          |   so of the rows that pass on town, 25% pass on code
+                          | 20% x 25% = 5%, where independence would give 2 rows
+            40        40    town = 'Leeds'
+                            | 40 in 1 common value, of 200 sampled rows: 20%
+            10        10    code = 7
+                            | 10 in 1 common value, of 200 sampled rows: 5%
+
+      """
+
+    either = output(`explain addresses "town = 'Leeds' or code = 8"`)
+    expect either.contains("so of the rows that fail on town, 6.25% pass on code\n")
+    expect either.contains("| 100% - (100% - 20%) x (100% - 6.25%) = 25%, where")
+  })
+}
