@@ -38,6 +38,8 @@ pub Table is Bytes
 
 pub fn Table.rows(self) -> Size { @pages.sum(page => page.rows) }
 
+pub fn Table.samples_taken(self) -> Int { @last_sample?.number else 0 }
+
 // Gives the table the pages that came from editing `count` rows.
 pub fn Table.record_edits(edit self, take pages: List<Page>, count: Size) {
   claim @edits == old @edits + count
@@ -48,8 +50,7 @@ pub fn Table.record_edits(edit self, take pages: List<Page>, count: Size) {
 
 // Gives the table statistics of the rows that it has now.
 pub fn Table.record_statistics(edit self, statistics: Block) {
-  number = (@last_sample?.number else 0) + 1
-  @last_sample = LastSample { number, table_rows: @rows(), statistics }
+  @last_sample = LastSample { number: @samples_taken() + 1, table_rows: @rows(), statistics }
   @edits = 0
 }
 
@@ -106,3 +107,32 @@ pub fn Catalog.create(edit self, name: Str, columns: [Column]) -> Table {
 }
 
 pub fn Catalog.drop(edit self, name: Str) { _ = @tables.remove(@position(name)) }
+
+// Rule 5, as every commit checks it: until a table has a newer sample, its edit count never falls,
+// and it rises by at least the change in its rows.
+pub fn keeps_edit_counts(was: Catalog, now: Catalog) -> Bool {
+  positions = Map.of_pairs(List.filled_by(was.tables.size, at => (was.tables[at].name[..], at)))
+  now.tables.all(after => {
+    before = was.tables[positions.get(after.name) else return after.edits >= after.rows()]
+    after.samples_taken() > before.samples_taken()
+      or after.edits - before.edits >= (after.rows() - before.rows()).abs()
+  })
+}
+
+test "a commit can't lose or skip edits" {
+  var was = Catalog.empty(), table = was.create("t", [])
+  uncounted = copy was
+  block = Block { at: 0, size: 9 }
+  table.record_edits([Page { block, rows: 3 }], 3)
+  was.put(table)
+  expect keeps_edit_counts(uncounted, was) and not keeps_edit_counts(was, uncounted)
+
+  var now = copy was
+  table.record_edits([Page { block, rows: 1 }], 1)
+  now.put(table)
+  expect not keeps_edit_counts(was, now)
+
+  table.record_statistics(block)
+  now.put(table)
+  expect keeps_edit_counts(was, now)
+}

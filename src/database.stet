@@ -2,7 +2,7 @@
 // Readers take no lock.
 import bytes
 import io
-import ./catalog { Catalog, Table }
+import ./catalog { Catalog, Table, keeps_edit_counts }
 import ./checksums
 import ./pages
 import ./problems { Problem }
@@ -75,6 +75,7 @@ pub fn writer_or_new(folder: Path) -> Writer {
 }
 
 fn Writer.commit(edit self, take catalog: Catalog) {
+  if not keeps_edit_counts(@catalog, catalog) { panic("a command lost count of its edits") }
   io.save("{@folder}/catalog", checksums.with_checksum(bytes.encode(catalog)))
   @catalog = catalog
 
@@ -109,6 +110,10 @@ pub fn Writer.change_table<T: Owned, E>(
   name: Str,
   change: fn(edit Table, edit TableFile) -> T fails E,
 ) -> T {
+  // The catalog isn't committed until the file's blocks are on the disk.
+  claim before Writer.commit(_, _) { last TableFile.sync(_) returned _ }
+  claim if succeeds { Writer.commit(_, _) returned _ }
+
   var catalog = copy @catalog, table = catalog.table(name)
   var file = table_files.open_to_write(@folder, table.file_number, table.file_end)
   outcome = change(edit table, edit file)

@@ -2,9 +2,13 @@
 import cli
 import io
 import system
+import ./catalog
 import ./commands { Sampling }
 import ./problems { Problem }
 import ./schedule
+
+// No catalog is saved without the check of its edit counts.
+claim before io.save(_, _, _) { last catalog.keeps_edit_counts(_, _) returned true }
 
 // Stores tables, keeps their statistics fresh and explains its row estimates.
 data Options {

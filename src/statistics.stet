@@ -42,7 +42,7 @@ pub fn of_sample(sample: [Row], width: Size, table_rows: Size, settings: Setting
 // readers that have started and in case this is never committed.
 pub fn renew(edit table: Table, edit file: TableFile) -> Coverage {
   // Each sample differs from the last, but the same history gives the same statistics.
-  var rng = random.new(table.last_sample?.number else 0)
+  var rng = random.new(table.samples_taken())
   sample = sampling.draw(file, table.pages, table.settings.sample_rows, edit rng)
   fresh = of_sample(sample, table.columns.size, table.rows(), table.settings)
   table.record_statistics(file.append(bytes.encode(fresh)))

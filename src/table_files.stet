@@ -73,4 +73,8 @@ pub fn TableFile.append(edit self, take payload: List<u8>) -> Block {
   block
 }
 
-pub fn TableFile.sync(self) { @file.sync() }
+pub fn TableFile.sync(self) {
+  claim if succeeds { io.File.sync(_) returned _ }
+
+  @file.sync()
+}
