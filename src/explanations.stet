@@ -10,7 +10,10 @@ import ./values { Row }
 
 type Step { estimate: read Estimate, depth: Size, actual: Size = 0 }
 
-pub type Explanation { steps: List<Step> }
+pub type Explanation {
+  steps: List<Step>,         // Each comes before its parts.
+  answers: List<Bool> = [],  // A stack that `count` reuses for each row.
+}
 
 // Its true counts start at zero, so pass every row to `count`.
 pub fn of_estimate(estimate: Estimate) -> Explanation {
@@ -27,8 +30,23 @@ fn steps_of(estimate: Estimate, depth: Size) -> List<Step> {
   steps
 }
 
+// A group's answer comes from its parts', so a deep condition isn't tested again at every level.
 pub fn Explanation.count(edit self, row: Row) {
-  for edit step in @steps { step.actual += Int(step.estimate.condition.matches(row)) }
+  for edit step in reverse @steps {
+    is_match = if step.estimate.reason is :combined(joiner, _) {
+      first_part = @answers.size - step.estimate.parts.size
+      passed = @answers[first_part..].count(answer => answer)
+      @answers.truncate(first_part)
+      if joiner is :all { passed == step.estimate.parts.size } else { passed > 0 }
+    } else {
+      step.estimate.condition.matches(row)
+    }
+
+    step.actual += Int(is_match)
+    @answers.push(is_match)
+  }
+
+  @answers.clear()
 }
 
 pub fn Explanation.text(self, columns: [Column], table_rows: Size) -> Text {
