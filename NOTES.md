@@ -16,3 +16,32 @@
    statistics set the count back to zero.
 6. New statistics replace the old ones all at once. Nobody sees a mixture, or none.
 7. An edit that was reported is kept, and one that was cut short happened entirely or not at all.
+
+## Other rules that a user would notice
+- Names are letters, digits and `_`, with no digit first. Their case matters, and `not` can't be one.
+- Texts are compared by their bytes.
+- A CSV header may name its columns in any order, and those that it leaves out are missing. One bad
+  row refuses the whole insert. Blank lines are skipped, unless the header has one column, when each
+  is a missing value. In an `int` column, `""` is missing too.
+- `update` and `delete` without `--where` apply to every row.
+- Each row that's inserted, changed or deleted is one edit. An update that leaves a row as it was
+  isn't, and isn't in the number that `update` prints.
+- A table with no edits is never due. Of two equal shares, the one with more edits goes first, and
+  then the older table.
+- `refresh` reports a damaged table, goes on to the others, and exits with 3. Each table is its own
+  commit, and edits wait until the whole refresh ends.
+- A command that's killed, or fails because of the disk, may still have been committed. Look before
+  you repeat an insert.
+- What an unfinished command wrote stays on the disk, unused, until the next change to that table.
+- A sample is random, but the same history of commands gives the same one. It's held in memory.
+- A value is common only if it was seen often enough to trust, unless there's room for every value
+  and the sample is complete or saw each twice.
+- A value may be split between neighboring buckets, to keep their rows equal. A pair is never split
+  between joint buckets, so those are only about equal.
+- Joint statistics are for pairs of columns. Tests of three or more are chained through pairs, and
+  a nested group over several columns is taken as independent of its neighbors.
+- A pair of values that a condition names is assumed to occur if a joint bucket covers it. So a
+  postal code with the wrong town may be estimated like a right one.
+- Stale statistics are scaled to the table's size now. Without any, a value is guessed to match one
+  row in 200, and a range one in 3.
+- A condition can nest 1,000 levels deep.
