@@ -21,6 +21,7 @@ pub Statistics is Bytes { is_saved = true }
 // Works out the statistics of a table that has `table_rows` rows, from a sample of them.
 pub fn of_sample(sample: [Row], width: Size, table_rows: Size, settings: Settings) -> Statistics {
   claim every column in result.columns { column.sampled == sample.size }
+  claim every joint in result.joints { joint.sampled == sample.size }
 
   coverage = Coverage { sampled: sample.size, table_rows }
   cells = List.filled_by(width, column => sample.map(row => copy row.cells[column]))
