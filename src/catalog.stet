@@ -50,6 +50,9 @@ pub fn Table.record_edits(edit self, take pages: List<Page>, count: Size) {
 
 // Gives the table statistics of the rows that it has now.
 pub fn Table.record_statistics(edit self, statistics: Block) {
+  claim @edits == 0 and @samples_taken() == (old self).samples_taken() + 1
+  claim @last_sample is some(last) and last.table_rows == @rows() and last.statistics == statistics
+
   @last_sample = LastSample { number: @samples_taken() + 1, table_rows: @rows(), statistics }
   @edits = 0
 }

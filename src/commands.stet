@@ -146,15 +146,45 @@ pub fn status(folder: Path, threshold_percent: Size) {
 }
 
 fn resample(edit writer: database.Writer, name: Str) -> Coverage {
+  claim before database.Writer.change_table(_, changed, _) { changed == name }
+  claim if succeeds {
+    statistics.renew returned _ and database.Writer.change_table returned _
+  }
+
   writer.change_table(name, (edit table, edit file) => statistics.renew(edit table, edit file))
 }
 
+spec fn tables_refreshed() -> Int { resample.calls.count(call => call.result is not none) }
+
 // The lock is held throughout, so no edit can put the queue out of date.
 pub fn refresh(folder: Path, threshold_percent: Size, limit: Size?) {
+  // Rule 4: it asks which of this database's tables are due, and takes them in that order.
+  claim before schedule.due(listed, percent) {
+    percent == threshold_percent
+      and any database.writer(_) returned opened { identical(listed, opened.catalog.tables[..]) }
+  }
+
+  claim before resample(_, name) {
+    last schedule.due returned queued and queued.get(resample.calls.size)?.name == name
+  }
+
+  // It keeps to its limit, and nothing else stops it early, not even a damaged table.
+  claim before resample(_, _) { limit is not some(most) or tables_refreshed() < most }
+  claim if succeeds or (fails Problem.damaged(_) and schedule.due called) {
+    last schedule.due returned queued
+      and (resample.calls.size == queued.size or limit is some(most) and tables_refreshed() == most)
+  }
+
+  claim if succeeds { resample never failed }
+
   var writer = database.writer(folder), refreshed = 0, unreadable = 0
-  due = schedule.queue(writer.catalog.tables).filter(entry => entry.is_due(threshold_percent))
+  due = schedule.due(writer.catalog.tables, threshold_percent)
   if due.is_empty() { Console.print("no table is due") }
-  for entry in due {
+  for turn, entry in due {
+    invariant resample.calls.size == turn and tables_refreshed() == refreshed
+    invariant limit is not some(most) or refreshed <= most
+    invariant unreadable >= 0 and (unreadable > 0 or resample never failed)
+
     if refreshed == limit { break }
 
     // A damaged table stays at the head of the queue, and mustn't keep the others from their turn.

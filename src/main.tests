@@ -374,6 +374,140 @@ test "the largest changed share is refreshed first, and not the most edits" with
   })
 }
 
+type Slot = a | b | c
+type Few = Int where 0 <= it <= 4
+
+// With so few rows, shares often tie, and land exactly on a threshold.
+table Percent | number: Int {
+  zero        | 0
+  quarter     | 25
+  half        | 50
+  over_half   | 51
+  whole       | 100
+}
+
+type Event =
+  | recreate(Slot)
+  | insert(Slot, rows: Few)
+  | zero_ids(Slot, below: Few)
+  | delete(Slot, below: Few)
+  | analyze(Slot)
+  | refresh(Percent, limit: Few?)
+
+type Events = List<Event> where it.size <= 10
+
+// `base` is how many rows the table had at its last sample.
+data ModelTable { name: Text, ids: List<Int> = [], edits: Int = 0, base: Int = 0 }
+
+fn ModelTable.sample(edit self) -> Text {
+  (@edits, @base) = (0, @ids.size)
+  "{@name}: sampled {@base} of {@base.with_noun("row", "rows")}\n"
+}
+
+// These small numbers divide exactly enough, and a share of no rows is infinite.
+fn ModelTable.percent(self) -> F64 {
+  if @edits == 0 { 0.0 } else { F64(100 * @edits) / F64(@base) }
+}
+
+// Returns what `refresh` should print. The oldest table is first in the list.
+fn refresh_model(edit model: List<ModelTable>, threshold: Int, limit: Int?) -> Text {
+  var printed = ""
+  for turn in 0..=model.size {
+    best = model.find_min_by(each => (-each.percent(), -each.edits)) else break
+    if model[best].edits == 0 or model[best].percent() < F64(threshold) {
+      return if turn == 0 { "no table is due\n" } else { printed }
+    }
+
+    if turn == limit { break }
+    printed += model[best].sample()
+  }
+
+  printed
+}
+
+fn position_in(model: [ModelTable], slot: Slot) -> Size {
+  model.find_where(each => each.name == slot.name) else panic("every slot has a table")
+}
+
+// Makes the event happen in both the database and the model.
+fn play(edit model: List<ModelTable>, event: Event) {
+  match event {
+    :recreate(slot) => {
+      _ = output("drop {slot.name}")
+      _ = output("create {slot.name} id:int")
+      _ = model.remove(position_in(model, slot))
+      model.push(ModelTable { name: slot.name })
+    }
+    :insert(slot, rows) => {
+      insert_ids(slot.name, rows)
+      edit table = model[position_in(model, slot)]
+      table.ids.append(List.filled_by(rows, id => id))
+      table.edits += rows
+    }
+    :zero_ids(slot, below) => {
+      _ = output("update {slot.name} --set id=0 --where id<{below}")
+      edit table = model[position_in(model, slot)]
+      table.edits += table.ids.count(id => 0 < id < below)
+      table.ids = table.ids.map(id => if id < below { 0 } else { id })
+    }
+    :delete(slot, below) => {
+      _ = output("delete {slot.name} --where id<{below}")
+      edit table = model[position_in(model, slot)]
+      table.edits += table.ids.count(id => id < below)
+      table.ids.retain(id => id >= below)
+    }
+    :analyze(slot) => {
+      edit table = model[position_in(model, slot)]
+      expect output("analyze {slot.name}") == table.sample()
+    }
+    :refresh(threshold, limit) => {
+      options = "--threshold {threshold.number} {limit.map(most => "--limit {most}") else ""}"
+      expect output("refresh {options}") == refresh_model(edit model, threshold.number, limit)
+    }
+  }
+}
+
+// Each table starts with the first number of rows at its sample, and has the second added.
+test "edit counts and refreshes match a model" (
+  sizes: [(Few, Few); 3],
+  events: Events,
+  threshold: Percent,
+  limit: Few?,
+) with scenarios {
+  with_tool(() => {
+    var model = List<ModelTable>()
+    for index, slot in [Slot.b, :c, :a] {
+      _ = output("create {slot.name} id:int")
+      model.push(ModelTable { name: slot.name })
+      (sampled, added) = sizes[index]
+      for event in [Event.insert(slot, sampled), :analyze(slot), :insert(slot, added)] {
+        play(edit model, event)
+      }
+    }
+
+    for event in events { play(edit model, event) }
+    status = output("status")
+    for table in model {
+      line = status.lines().first_where(each => each.starts_with("{table.name} ")) else ""
+      expect line.words().list() is [_, _, rows, _, edits, _]
+        and (rows.to_int(), edits.to_int()) == (some(table.ids.size), some(table.edits))
+    }
+
+    play(edit model, :refresh(threshold, limit))
+    play(edit model, :refresh(:zero, none))
+  })
+}
+
+test "a share has to reach the threshold, which is 10% unless it's given" with scenarios {
+  with_tool(() => {
+    add_edited_table("under", 201, 20)
+    add_edited_table("exact", 200, 20)
+    expect output("refresh --threshold 11") == "no table is due\n"
+    expect output("refresh --limit 0") == ""
+    expect output("refresh") == "exact: sampled 220 of 220 rows\n"
+  })
+}
+
 test "inserts, updates and deletes all count as edits, unless they change nothing" with scenarios {
   with_stale_people(() => {
     _ = output(`update people --set "town = 'Leeds'" --where "id <= 2"`)

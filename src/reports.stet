@@ -28,7 +28,7 @@ pub fn columns_of(headings: [Text], rows: [List<Text>], labels: Size) -> Text {
 
 pub fn status(catalog: Catalog, threshold_percent: Size) -> Text {
   rows = schedule.queue(catalog.tables).map(entry => {
-    table = catalog.table(entry.name)
+    table = catalog.tables[entry.position]
     line: List<Text> = [
       entry.name,
       if entry.is_due(threshold_percent) { "due" } else { "ok" },

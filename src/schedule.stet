@@ -14,35 +14,109 @@ pub fn changed_share(table: Table) -> Share {
   Share { edits: table.edits, base: table.last_sample?.table_rows else 0 }
 }
 
-spec fn is_at_least(a: Share, b: Share) -> Bool { a.edits * b.base >= b.edits * a.base }
-
 // Among equal shares, the one with more edits goes first.
 fn goes_before(a: Share, b: Share) -> Bool {
   (i128(a.edits) * i128(b.base), a.edits) > (i128(b.edits) * i128(a.base), b.edits)
 }
 
-// A table's place in the queue.
-pub data Entry { name: Text, share: Share }
+// A table's place in the queue. `position` is its place in the catalog, which has the oldest first.
+pub data Entry { name: Text, position: Size, share: Share }
 
 pub fn Entry.is_due(self, threshold_percent: Size) -> Bool {
   @share.edits > 0 and i128(@share.edits) * 100 >= i128(threshold_percent) * i128(@share.base)
 }
 
-fn entry_for(table: Table) -> Entry { Entry { name: table.name, share: changed_share(table) } }
+// The claims below are in terms of the tables, and use none of the code above.
+spec fn base_of(table: Table) -> Int {
+  if table.edits == 0 { 1 } else { table.last_sample?.table_rows else 0 }
+}
 
-// Rule 4: every table, with the largest changed share first.
+spec fn has_larger_share(a: Table, b: Table) -> Bool { a.edits * base_of(b) > b.edits * base_of(a) }
+
+spec fn reaches(table: Table, percent: Int) -> Bool {
+  table.edits > 0 and 100 * table.edits >= percent * base_of(table)
+}
+
+// Rule 4 and its ties: the larger share, then more edits, then the older table.
+spec fn is_ahead(tables: [Table], first: Int, second: Int) -> Bool {
+  (some(a), some(b)) = (tables.get(first), tables.get(second)) else return false
+  has_larger_share(a, b)
+    or (not has_larger_share(b, a)
+      and (a.edits > b.edits or (a.edits == b.edits and first < second)))
+}
+
+spec fn is_entry_of(tables: [Table], entry: Entry) -> Bool {
+  tables.get(entry.position) is some(table)
+    and entry.name == table.name
+    and entry.share.edits == table.edits
+    and entry.share.base == base_of(table)
+}
+
+// Every table, with the largest changed share first.
 pub fn queue(tables: [Table]) -> List<Entry> {
-  claim is_permutation(result, tables.map(table => entry_for(table)))
-  claim every later in 0..result.size {
-    every earlier in 0..later { is_at_least(result[earlier].share, result[later].share) }
+  claim result.size == tables.size
+  claim every entry in result { is_entry_of(tables, entry) }
+  claim every position in 0..tables.size {
+    any entry in result { entry.position == position }
   }
 
-  var entries = tables.map(table => entry_for(table))
+  claim every later in 0..result.size {
+    every earlier in 0..later {
+      is_ahead(tables, result[earlier].position, result[later].position)
+    }
+  }
+
+  var entries = List.filled_by(tables.size, position => Entry {
+    name: tables[position].name,
+    position,
+    share: changed_share(tables[position]),
+  })
+
   entries.sort_with((a, b) => goes_before(a.share, b.share))
   entries
 }
 
-fn entry(edits: Size, base: Size) -> Entry { Entry { name: "t", share: Share { edits, base } } }
+// Just the tables whose changed share reaches the threshold, in the same order.
+pub fn due(tables: [Table], threshold_percent: Size) -> List<Entry> {
+  claim every entry in result { is_entry_of(tables, entry) }
+  claim every position, table in tables {
+    reaches(table, threshold_percent) == any entry in result { entry.position == position }
+  }
+
+  claim every later in 0..result.size {
+    every earlier in 0..later {
+      is_ahead(tables, result[earlier].position, result[later].position)
+    }
+  }
+
+  // The harm: a table is passed over for one that has changed less.
+  claim every turn, entry in result {
+    every position, table in tables {
+      if has_larger_share(table, tables[entry.position]) {
+        any earlier in 0..turn { result[earlier].position == position }
+      }
+    }
+  }
+
+  entries = queue(tables).filter(entry => entry.is_due(threshold_percent))
+  prove every entry in entries {
+    every table in tables {
+      if has_larger_share(table, tables[entry.position]) { reaches(table, threshold_percent) }
+    }
+  } by {
+    larger_share_reaches(table, tables[entry.position], threshold_percent)
+  }
+
+  entries
+}
+
+proof fn larger_share_reaches(a: Table, b: Table, percent: Size) {
+  claim if has_larger_share(a, b) and reaches(b, percent) { reaches(a, percent) }
+}
+
+fn entry(edits: Size, base: Size) -> Entry {
+  Entry { name: "t", position: 0, share: Share { edits, base } }
+}
 
 expect entry(10, 100).is_due(10) and not entry(9, 100).is_due(10)
 expect entry(1, 0).is_due(1_000_000) and not entry(0, 1).is_due(0)
