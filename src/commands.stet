@@ -8,6 +8,7 @@ import ./database { Snapshot }
 import ./edits
 import ./estimates
 import ./explanations
+import ./fractions
 import ./frequencies { Coverage, Positive }
 import ./pages { Packer }
 import ./parser
@@ -129,13 +130,39 @@ pub fn stats(folder: Path, name: Str, column_name: Str?) {
   io.write_stdout(report)
 }
 
+spec fn rows_counted() -> Int { explanations.Explanation.count.calls.size }
+
+fn count_rows(edit explanation: explanations.Explanation, snapshot: Snapshot) {
+  claim if succeeds {
+    rows_counted() == snapshot.table.pages.sum(page => page.rows)
+  }
+
+  for done, page in snapshot.table.pages {
+    invariant rows_counted() == snapshot.table.pages[..done].sum(each => each.rows)
+
+    for at, row in page.read_rows(snapshot.file) {
+      invariant rows_counted() == snapshot.table.pages[..done].sum(each => each.rows) + at
+
+      explanation.count(row)
+    }
+  }
+}
+
 pub fn explain(folder: Path, name: Str, condition: Str) {
+  // Rule 3, against the rows that were just read, and not the size that the statistics remember.
+  claim before explanations.step_line(_, estimated, _, _) { 0 <= estimated <= rows_counted() }
+  claim before explanations.independence_remark(estimated) { 0 <= estimated <= rows_counted() }
+
+  // Each estimate is a fraction of all those rows, which is also the size in the heading.
+  claim before fractions.Fraction.of_rows(_, rows) { rows == rows_counted() }
+  claim before reports.freshness(shown, _) { shown.pages.sum(page => page.rows) == rows_counted() }
+
   snapshot = database.snapshot(folder, name)
   table = snapshot.table
   known = statistics.load(table, snapshot.file)
   estimate = estimates.estimate(parser.parse_condition(condition, table.columns), known)
   var explanation = explanations.of_estimate(estimate)
-  snapshot.each_row(row => explanation.count(row))
+  count_rows(edit explanation, snapshot)
   io.write_stdout(
     "{reports.freshness(table, known)}\n{explanation.text(table.columns, table.rows())}"
   )

@@ -54,19 +54,23 @@ pub fn Explanation.text(self, columns: [Column], table_rows: Size) -> Text {
   var text = line(width, "estimate", "actual", "condition")
   for step in @steps {
     indent = "  ".repeat(step.depth)
-    estimated = step.estimate.rows(table_rows).with_commas()
-    text += line(
-      width,
-      estimated,
-      step.actual.with_commas(),
-      indent + step.estimate.condition.spelled(columns),
-    )
+    condition = indent + step.estimate.condition.spelled(columns)
+    text += step_line(width, step.estimate.rows(table_rows), step.actual, condition)
     for reason in reasoning(step.estimate, columns, table_rows) {
       text += line(width, "", "", "{indent}| {reason}")
     }
   }
 
   text
+}
+
+// Every estimate is printed by one of these two, whose calls `commands.explain` has claims about.
+fn step_line(width: Size, estimated: Int, actual: Size, condition: Str) -> Text {
+  line(width, estimated.with_commas(), actual.with_commas(), condition)
+}
+
+fn independence_remark(estimated: Int) -> Text {
+  "where independence would give {counted(estimated, "row")}"
 }
 
 fn line(width: Size, estimated: Str, actual: Str, remark: Str) -> Text {
@@ -84,7 +88,7 @@ fn reasoning(estimate: Estimate, columns: [Column], table_rows: Size) -> List<Te
 
       independent = estimates.if_independent(joiner, estimate.parts).of_rows(table_rows)
       factors.flat_map(factor => link_reasoning(joiner, factor, columns))
-        + ["{formula}, where independence would give {counted(independent, "row")}"]
+        + ["{formula}, {independence_remark(independent)}"]
     }
   }
 }

@@ -566,6 +566,41 @@ test "a stale estimate stays within the table that's left" with scenarios {
   })
 }
 
+type Thirds = Int where 0 <= it <= 30  // A number of rows for each of three values.
+
+// The two columns are equal, so that they're related once there are enough rows.
+fn insert_twins(count: Size) {
+  _ = output(
+    "insert twins",
+    "a,b\n{List.filled_by(count, row => "{row % 3},{row % 3}\n").join("")}",
+  )
+}
+
+test "explain's estimates follow a table that has grown or shrunk" (
+  sampled: Thirds,
+  is_emptied: Bool,
+  added: Thirds,
+) with scenarios {
+  with_tool(() => {
+    _ = output("create twins a:int b:int")
+    insert_twins(3 * (sampled + 10))
+    _ = output("analyze twins")
+    if is_emptied { _ = output("delete twins") }
+    insert_twins(3 * added)
+
+    third = added + if is_emptied { 0 } else { sampled + 10 }
+    printed = output(`explain twins "a < 2 and b >= 0"`)
+    expect printed.starts_with("twins: {3 * third} rows; sampled {3 * (sampled + 10)} of ")
+    expect printed.contains("independence would give {(2 * third).with_noun("row", "rows")}\n")
+    figures = printed.lines().filter_map(line => {
+      [estimated, actual, ..] = line.words().list() else return none
+      (try estimated.to_int(), try actual.to_int())
+    })
+
+    expect figures == [2, 2, 3].map(thirds => (thirds * third, thirds * third))
+  })
+}
+
 // Each of 20 postal codes has 10 rows, and each of 5 towns has 4 of the codes.
 fn with_addresses(scene: fn()) {
   towns = ["Bath", "Hull", "Leeds", "Wells", "York"]

@@ -11,6 +11,8 @@ const full_page_bytes = 64 * 1024
 pub data Page { block: Block, rows: Size }
 
 pub fn Page.read_rows(self, file: TableFile) -> List<Row> {
+  claim if succeeds { result.size == @rows }
+
   payload = file.read(@block)
   split_rows(file, self, payload).map(encoded => decode_row(file, self, encoded))
 }
