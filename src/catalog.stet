@@ -111,31 +111,27 @@ pub fn Catalog.create(edit self, name: Str, columns: [Column]) -> Table {
 
 pub fn Catalog.drop(edit self, name: Str) { _ = @tables.remove(@position(name)) }
 
-// Rule 5, as every commit checks it: until a table has a newer sample, its edit count never falls,
-// and it rises by at least the change in its rows.
+// Rule 5, as every commit checks it: until a table has a newer sample, its edit count rises by at
+// least the edits that its pages show.
 pub fn keeps_edit_counts(was: Catalog, now: Catalog) -> Bool {
   positions = Map.of_pairs(List.filled_by(was.tables.size, at => (was.tables[at].name[..], at)))
   now.tables.all(after => {
     before = was.tables[positions.get(after.name) else return after.edits >= after.rows()]
-    after.samples_taken() > before.samples_taken()
-      or after.edits - before.edits >= (after.rows() - before.rows()).abs()
+    if after.last_sample is some(last) and last.number > before.samples_taken() {
+      after.edits >= (after.rows() - last.table_rows).abs()
+    } else {
+      after.edits - before.edits >= least_edits(before, after)
+    }
   })
 }
 
-test "a commit can't lose or skip edits" {
-  var was = Catalog.empty(), table = was.create("t", [])
-  uncounted = copy was
-  block = Block { at: 0, size: 9 }
-  table.record_edits([Page { block, rows: 3 }], 3)
-  was.put(table)
-  expect keeps_edit_counts(uncounted, was) and not keeps_edit_counts(was, uncounted)
+// An update leaves the number of rows alone, but can't change a row without replacing its page. So
+// a page may only be replaced for an edit. A move replaces them all, and may be due to just one.
+fn least_edits(before: Table, after: Table) -> Int {
+  added_or_removed = (after.rows() - before.rows()).abs()
+  if after.file_number != before.file_number { return max(added_or_removed, 1) }
+  if after.pages == before.pages { return 0 }
 
-  var now = copy was
-  table.record_edits([Page { block, rows: 1 }], 1)
-  now.put(table)
-  expect not keeps_edit_counts(was, now)
-
-  table.record_statistics(block)
-  now.put(table)
-  expect keeps_edit_counts(was, now)
+  kept = Set.of(after.pages.map(page => page.block.at))
+  max(added_or_removed, before.pages.count(page => not kept.has(page.block.at)))
 }

@@ -47,7 +47,8 @@ pub fn insert(folder: Path, name: Str, source: Path?) {
       count += 1
     })
 
-    table.record_edits(packer.finish(edit file), count)
+    // With no new rows, finishing would still replace the last page.
+    if count > 0 { table.record_edits(packer.finish(edit file), count) }
     count
   })
 

@@ -75,6 +75,17 @@ pub fn writer_or_new(folder: Path) -> Writer {
 }
 
 fn Writer.commit(edit self, take catalog: Catalog) {
+  // What's checked is the step from the last catalog to this one, and this one is what's saved.
+  claim before io.save(_, saved, durable) {
+    last keeps_edit_counts(was, now) returned true
+      and identical(was, old @catalog)
+      and identical(now, old catalog)
+      and saved == checksums.with_checksum(bytes.encode(now))
+      and durable
+  }
+
+  claim if succeeds { io.save returned _ and identical(@catalog, old catalog) }
+
   if not keeps_edit_counts(@catalog, catalog) { panic("a command lost count of its edits") }
   io.save("{@folder}/catalog", checksums.with_checksum(bytes.encode(catalog)))
   @catalog = catalog

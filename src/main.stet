@@ -6,9 +6,13 @@ import ./catalog
 import ./commands { Sampling }
 import ./problems { Problem }
 import ./schedule
+import ./statistics
 
 // No catalog is saved without the check of its edit counts.
 claim before io.save(_, _, _) { last catalog.keeps_edit_counts(_, _) returned true }
+
+// Only taking a sample sets an edit count back to zero.
+claim never uses catalog.Table.record_statistics except [statistics.renew]
 
 // Stores tables, keeps their statistics fresh and explains its row estimates.
 data Options {

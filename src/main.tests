@@ -517,6 +517,16 @@ test "inserts, updates and deletes all count as edits, unless they change nothin
   })
 }
 
+test "an edit that changes no rows writes no blocks" with scenarios {
+  command =
+    each("insert people", "update people --set id=2 --where id=2", "delete people --where id=9")
+  with_people(() => {
+    before = read_file_bytes("db/table-1.blocks")
+    expect output(command, "id,town\n").ends_with(" 0 rows\n")
+    expect read_file_bytes("db/table-1.blocks") == before
+  })
+}
+
 test "a damaged table doesn't hold up the rest, and keeps its edit count" with scenarios {
   is_lost = each(false, true)
   with_people(() => {
