@@ -154,25 +154,33 @@ type Steps = List<Step> where it.size <= 8
 test "edits match a list of rows" (steps: Steps) with scenarios {
   with_tool(() => {
     _ = output("create wide id:int pad:text")
-    var ids = List<Int>()
+    var ids = List<Int>(), edits = 0
     for step in steps {
       match step {
         :insert(added) => {
           _ = output("insert wide", wide_rows(added))
           ids.extend(added)
+          edits += added.size
         }
         :renumber(from, to) => {
-          _ = output("update wide --set id={to} --where id={from}")
+          changed = if from == to { 0 } else { ids.count(id => id == from) }
+          expect output("update wide --set id={to} --where id={from}")
+            == "updated {changed.with_noun("row", "rows")}\n"
+          edits += changed
           ids = ids.map(id => if id == from { to } else { id })
         }
         :delete(gone) => {
-          _ = output("delete wide --where id={gone}")
+          removed = ids.count(id => id == gone)
+          expect output("delete wide --where id={gone}")
+            == "deleted {removed.with_noun("row", "rows")}\n"
+          edits += removed
           ids.retain(id => id != gone)
         }
       }
     }
 
     expect output("select wide") == wide_rows(ids)
+    expect output("status").lines()[1].words().get(4) == edits.with_commas()[..]
   })
 }
 
