@@ -33,6 +33,7 @@
 - A command that's killed, or fails because of the disk, may still have been committed. Look before
   you repeat an insert.
 - What an unfinished command wrote stays on the disk, unused, until the next change to that table.
+  A dropped or moved table's old file that couldn't be removed stays until the next commit.
 - A sample is random, but the same history of commands gives the same one. It's held in memory.
 - A value is common only if it was seen often enough to trust, unless there's room for every value
   and the sample is complete or saw each twice.

@@ -84,6 +84,11 @@ fn Writer.commit(edit self, take catalog: Catalog) {
       and durable
   }
 
+  // A file is only removed once the saved catalog has no use for it.
+  claim before table_files.remove(_, number) {
+    io.save returned _ and every table in (old catalog).tables { table.file_number != number }
+  }
+
   claim if succeeds { io.save returned _ and identical(@catalog, old catalog) }
 
   if not keeps_edit_counts(@catalog, catalog) { panic("a command lost count of its edits") }
@@ -123,6 +128,13 @@ pub fn Writer.change_table<T: Owned, E>(
 ) -> T {
   // The catalog isn't committed until the file's blocks are on the disk.
   claim before Writer.commit(_, _) { last TableFile.sync(_) returned _ }
+
+  // That sync is of the file that the new catalog names, even if the table has moved, and reaches
+  // its committed end. main.stet claims that no block is written after it.
+  claim before Writer.commit(_, next) {
+    last TableFile.sync(synced) returned _ and is_only_change(old @catalog, next, synced)
+  }
+
   claim if succeeds { Writer.commit(_, _) returned _ }
 
   var catalog = copy @catalog, table = catalog.table(name)
@@ -137,6 +149,14 @@ pub fn Writer.change_table<T: Owned, E>(
   file.sync()
   @commit(catalog)
   outcome
+}
+
+// Each table is as it was, or else is in this file and ends where it does.
+spec fn is_only_change(was: Catalog, now: Catalog, file: TableFile) -> Bool {
+  now.tables.size == was.tables.size and every at, table in now.tables {
+    identical(table, was.tables[at])
+      or (table.file_number == file.number and table.file_end == file.end)
+  }
 }
 
 const tolerated_waste_bytes = 256 * 1024

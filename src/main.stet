@@ -4,12 +4,38 @@ import io
 import system
 import ./catalog
 import ./commands { Sampling }
+import ./database
 import ./problems { Problem }
 import ./schedule
 import ./statistics
+import ./table_files
 
 // No catalog is saved without the check of its edit counts.
 claim before io.save(_, _, _) { last catalog.keeps_edit_counts(_, _) returned true }
+
+// No catalog is saved until a sync has followed the last block that was written.
+claim before io.save(_, _, _) {
+  after io.File.write_at(_, _, _) returned _ { table_files.TableFile.sync(_) returned _ }
+}
+
+// These are the only ways to change a file, so their claims cover all that's written.
+claim never uses files except [
+  files.read,
+  io.lock,
+  io.sync,
+  io.make_folders,
+  database.Writer.commit,
+  table_files.create,
+  table_files.open_to_write,
+  table_files.TableFile.append,
+  table_files.TableFile.sync,
+]
+
+claim never uses database.Writer.commit except [
+  database.Writer.create_table,
+  database.Writer.change_table,
+  database.Writer.drop_table,
+]
 
 // Only taking a sample sets an edit count back to zero.
 claim never uses catalog.Table.record_statistics except [statistics.renew]

@@ -273,6 +273,44 @@ test "whatever fails while a table is moved, it keeps its rows" with scenarios {
   with_wide_table(() => check_all_or_nothing(compacting_delete, reads: ["db select wide"]))
 }
 
+// Each of these moves a table that has statistics, and edits that they don't know of.
+const moves: List<Text> = [compacting_delete, "db update wide --set pad=null", "db refresh"]
+
+fn before_move(command: Str, scene: fn()) {
+  with_tool(() => {
+    _ = output("create wide id:int pad:text")
+    _ = output("insert wide", "id,pad\n1,a\n2,b\n")
+    _ = output("analyze wide")
+    _ = output("insert wide", "id,pad\n0,{"x".repeat(300_000)}\n")
+    if command == "db refresh" {
+      // A bucket has the long text at both ends, which keeps most of the file in use until then.
+      _ = output("analyze wide --common 0")
+      _ = output("delete wide --where id=0")
+    }
+
+    expect read_file_bytes("db/table-2.blocks") is none
+    scene()
+  })
+}
+
+test "a delete, an update or a refresh can move a table" with scenarios {
+  command = each(moves)
+  before_move(command, () => {
+    expect run_command(command).exit_code == 0
+    expect read_file_bytes("db/table-1.blocks") is none
+  })
+}
+
+test "whatever fails in a move, rows, statistics and edit counts change together" with scenarios {
+  command = each(moves)
+  shown: List<Text> = ["db select wide", "db stats wide id", "db status"]
+
+  // If the old file can't be removed it stays until the next commit, and a second refresh makes
+  // none.
+  unused: List<Text> = if command == "db refresh" { ["db/table-1.blocks"] } else { [] }
+  before_move(command, () => check_all_or_nothing(command, reads: shown, ignored_files: unused))
+}
+
 test "a table can be read while it's moved" with scenarios {
   with_wide_table(() => check_concurrent("db select wide", compacting_delete))
 }

@@ -7,7 +7,7 @@ import ./problems { Problem }
 // Where a block is in its file.
 pub data Block { at: Size, size: Size }
 
-pub type TableFile { file: io.File, pub readonly end: Size }
+pub type TableFile { file: io.File, pub readonly number: Int, pub readonly end: Size }
 
 fn file_name(number: Int) -> Text { "table-{number}.blocks" }
 
@@ -27,11 +27,15 @@ pub fn remove(folder: Path, number: Int) { io.remove(path(folder, number)) }
 
 // `end` is where the committed blocks end.
 pub fn open_to_read(folder: Path, number: Int, end: Size) -> TableFile {
-  TableFile { file: io.open(path(folder, number)), end }
+  TableFile { file: io.open(path(folder, number)), number, end }
 }
 
 // Drops whatever an unfinished command left after the committed blocks.
 pub fn open_to_write(folder: Path, number: Int, end: Size) -> TableFile {
+  claim if succeeds { result.number == number and result.end == end }
+  claim if succeeds { result.file.name == path(folder, number).display() }
+  claim before io.File.resize(_, size) { size == end }
+
   file = io.open_to_write(
     path(folder, number),
     create: false,
@@ -42,14 +46,20 @@ pub fn open_to_write(folder: Path, number: Int, end: Size) -> TableFile {
   size = file.size()
   if size < end { fail cut_short(file) }
   if size > end { file.resize(end) }
-  TableFile { file, end }
+  TableFile { file, number, end }
 }
 
 // The number mustn't be one that the catalog uses.
 pub fn create(folder: Path, number: Int) -> TableFile {
+  claim if succeeds { result.number == number and result.end == 0 }
+  claim if succeeds { result.file.name == path(folder, number).display() }
+
+  // The file's name has to outlast a power cut, as well as its blocks.
+  claim before io.open_to_write(_, creates, durable) { creates and durable }
+
   file = io.open_to_write(path(folder, number))
   file.resize(0)
-  TableFile { file, end: 0 }
+  TableFile { file, number, end: 0 }
 }
 
 fn cut_short(file: io.File) -> Problem { Problem.damaged("{file.name} has been cut short") }
@@ -66,6 +76,11 @@ pub fn TableFile.read(self, block: Block) -> List<u8> {
 }
 
 pub fn TableFile.append(edit self, take payload: List<u8>) -> Block {
+  // A block goes after all the others, and the file's end covers it.
+  claim before io.File.write_at(file, at, _) { file.name == old @file.name and at == old @end }
+  claim if succeeds { result.at == old @end and @end == result.at + result.size }
+  claim @number == old @number and @file.name == old @file.name
+
   stored = checksums.with_checksum(payload)
   block = Block { at: @end, size: stored.size }
   @file.write_at(block.at, stored)
@@ -74,7 +89,9 @@ pub fn TableFile.append(edit self, take payload: List<u8>) -> Block {
 }
 
 pub fn TableFile.sync(self) {
-  claim if succeeds { io.File.sync(_) returned _ }
+  claim if succeeds {
+    any io.File.sync(file) returned _ { file.name == @file.name }
+  }
 
   @file.sync()
 }
