@@ -33,6 +33,11 @@ pub type Table {
 }
   // Rule 5: only new statistics lower the edit count.
   claim every method except [record_statistics] { @edits >= old @edits }
+  // Nor does anything else change which sample the table has, or the base of its changed share.
+  claim every method except [record_statistics] {
+    @last_sample?.number == (old @last_sample)?.number
+      and @last_sample?.table_rows == (old @last_sample)?.table_rows
+  }
 
 pub Table is Bytes
 

@@ -29,6 +29,7 @@ pub fn summarize(
   detail: Detail,
 ) -> JointStatistics {
   claim result.sampled == (old pairs).size
+  claim identical(result.relation, relation)
 
   pairs.sort_with((a, b) => a.is_before(b))
   (common, others) = frequencies.split_common(pairs, detail.common, coverage)

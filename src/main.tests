@@ -368,6 +368,70 @@ test "a sample is drawn from every page, with no row twice" with scenarios {
   })
 }
 
+// Returns what five samples in a row say of a table whose rows don't change.
+fn five_samples() -> List<Text> {
+  _ = output("create numbers id:int")
+  insert_ids("numbers", 200)
+  samples = List.filled_by(5, _ => {
+    _ = output("analyze numbers --rows 10")
+    output("stats numbers id")
+  })
+
+  _ = output("drop numbers")
+  samples
+}
+
+test "each sample draws other rows, and the same history draws the same ones" with scenarios {
+  with_tool(() => {
+    samples = five_samples()
+    expect Set.of(samples).size == 5
+    expect five_samples() == samples
+  })
+}
+
+fn count_lines(command: Str, word: Str) -> Int {
+  output(command).lines().count(line => line.contains(word))
+}
+
+// Nine equal columns make 36 related pairs.
+test "--pairs says how many related pairs are kept, and it's 30 at first" with scenarios {
+  (option, kept) =
+    each(("", 30), ("--pairs 1", 1), ("--pairs 5", 5), ("--pairs 35", 35), ("--pairs 99", 36))
+  names = List.filled_by(9, column => "c{column}")
+  rows = List.filled_by(60, row => "{names.map(_ => "{row % 3}").join(",")}\n")
+  with_tool(() => {
+    _ = output("create alike {names.map(name => "{name}:int").join(" ")}")
+    _ = output("insert alike", "{names.join(",")}\n{rows.join("")}")
+    _ = output("analyze alike {option}")
+    expect count_lines("stats alike", " predicts ") == kept
+
+    _ = output("insert alike", "{names.join(",")}\n{rows.join("")}")
+    expect output("refresh") == "alike: sampled 120 of 120 rows\n"
+    expect count_lines("stats alike", " predicts ") == kept
+  })
+}
+
+test "a table keeps each of its other settings, above or below the usual ones" with scenarios {
+  (options, rows, common, buckets) = each(
+    ("", 1000, 100, 100),
+    ("--common 150 --buckets 120", 1000, 150, 120),
+    ("--common 7 --buckets 9", 1000, 7, 9),
+    ("--rows 600 --common 0", 600, 0, 100),
+  )
+
+  with_tool(() => {
+    _ = output("create numbers id:int")
+    insert_ids("numbers", 500)
+    _ = output("analyze numbers {options}")
+    insert_ids("numbers", 500)
+    for command in ["refresh", "analyze numbers"] {
+      expect output(command) == "numbers: sampled {rows.with_commas()} of 1,000 rows\n"
+      expect count_lines("stats numbers id", "common") == common
+      expect count_lines("stats numbers id", "bucket") == buckets
+    }
+  })
+}
+
 test "a table that's moved keeps its statistics and its edit count" with scenarios {
   with_tool(() => {
     _ = output("create wide id:int pad:text")

@@ -22,6 +22,13 @@ pub Statistics is Bytes { is_saved = true }
 pub fn of_sample(sample: [Row], width: Size, table_rows: Size, settings: Settings) -> Statistics {
   claim every column in result.columns { column.sampled == sample.size }
   claim every joint in result.joints { joint.sampled == sample.size }
+  claim result.columns.size == width
+  claim result.coverage.sampled == sample.size and result.coverage.table_rows == table_rows
+
+  // The strongest of the related pairs are kept, as many as the settings allow.
+  claim last relations.learn(_) returned found
+    and result.joints.size == min(settings.pairs, found.size)
+    and every at, joint in result.joints { identical(joint.relation, found[at]) }
 
   coverage = Coverage { sampled: sample.size, table_rows }
   cells = List.filled_by(width, column => sample.map(row => copy row.cells[column]))
@@ -42,7 +49,10 @@ pub fn of_sample(sample: [Row], width: Size, table_rows: Size, settings: Setting
 // Samples the table, and points it at the new statistics. The old ones stay in the file, for
 // readers that have started and in case this is never committed.
 pub fn renew(edit table: Table, edit file: TableFile) -> Coverage {
-  // Each sample differs from the last, but the same history gives the same statistics.
+  // No two samples of a table have the same seed, but the same history gives the same statistics.
+  claim before random.new(seed) { seed == (old table).samples_taken() }
+  claim if succeeds { table.samples_taken() == (old table).samples_taken() + 1 }
+
   var rng = random.new(table.samples_taken())
   sample = sampling.draw(file, table.pages, table.settings.sample_rows, edit rng)
   fresh = of_sample(sample, table.columns.size, table.rows(), table.settings)

@@ -48,6 +48,7 @@ expect_output 'deleted 700,000 rows' delete orders --where 'id >= 300000'
 run status | grep -q 'due .* 790,000  *79.0%'
 expect_output 'orders: sampled 30,000 of 300,000 rows' refresh
 expect_close 5 'shipped is null'
+expect_output 'orders: sampled 100,000 of 300,000 rows' analyze orders --rows 100000
 
 # The deleted rows' space has been given back.
 [ "$(cat db/* | wc -c)" -lt 15000000 ]
