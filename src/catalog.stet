@@ -78,7 +78,9 @@ pub fn Table.record_move(edit self, file_number: Int, take pages: List<Page>, st
   }
 }
 
+// The oldest table comes first, which is how equal shares are told apart.
 pub type Catalog { pub readonly tables: List<Table> = [], next_file_number: Int = 1 }
+  claim every method { @next_file_number >= old @next_file_number }
 
 pub Catalog is Bytes { is_saved = true }
 
@@ -99,11 +101,15 @@ pub fn Catalog.put(edit self, take table: Table) {
 
 // A number is never committed twice, so a reader can't open another table's file by mistake.
 pub fn Catalog.new_file_number(edit self) -> Int {
+  claim old @next_file_number <= result < @next_file_number
+
   @next_file_number += 1
   @next_file_number - 1
 }
 
 pub fn Catalog.create(edit self, name: Str, columns: [Column]) -> Table {
+  claim if succeeds { identical(@tables, old @tables + [result]) }
+
   schema.check_name(name)
   if @tables.any(table => table.name == name) {
     fail Problem.refused("there's already a table named {name}")
@@ -114,7 +120,14 @@ pub fn Catalog.create(edit self, name: Str, columns: [Column]) -> Table {
   table
 }
 
-pub fn Catalog.drop(edit self, name: Str) { _ = @tables.remove(@position(name)) }
+pub fn Catalog.drop(edit self, name: Str) {
+  claim if succeeds {
+    (old @tables).find_where(table => table.name == name) is some(at)
+      and identical(@tables, (old @tables).without(at))
+  }
+
+  _ = @tables.remove(@position(name))
+}
 
 // Rule 5, as every commit checks it: until a table has a newer sample, its edit count rises by at
 // least the edits that its pages show.

@@ -231,6 +231,17 @@ test "drop removes a table's file, and no file that isn't the engine's" with sce
     expect read_file_bytes("db/table-01.blocks") is not none
     _ = output("create people id:int")
     expect output("select people") == "id\n"
+
+    // A reader that still has the old catalog mustn't find another table under that file's name.
+    expect read_file_bytes("db/table-1.blocks") is none
+  })
+}
+
+test "drop leaves a table whose name differs only in case" with scenarios {
+  with_people(() => {
+    _ = output("create People id:int")
+    _ = output("drop People")
+    expect output("select people") == people
   })
 }
 
@@ -261,7 +272,9 @@ fn with_wide_table(scene: fn()) {
 }
 
 test "the space of deleted rows is given back" with scenarios {
+  was_interrupted = each(false, true)
   with_wide_table(() => {
+    if was_interrupted { write_file("db/table-2.blocks", "unfinished".repeat(100)) }
     expect run_command(compacting_delete).exit_code == 0
     expect output("select wide") == "id,pad\n1,a\n2,b\n"
     expect read_file_bytes("db/table-1.blocks") is none
@@ -596,15 +609,27 @@ test "edit counts and refreshes match a model" (
     }
 
     for event in events { play(edit model, event) }
-    status = output("status")
+    status = output("status --threshold {threshold.number}")
     for table in model {
       line = status.lines().first_where(each => each.starts_with("{table.name} ")) else ""
-      expect line.words().list() is [_, _, rows, _, edits, _]
+      is_due = table.edits > 0 and table.percent() >= F64(threshold.number)
+      expect line.words().list() is [_, state, rows, _, edits, _]
+        and (state == "due") == is_due
         and (rows.to_int(), edits.to_int()) == (some(table.ids.size), some(table.edits))
     }
 
     play(edit model, :refresh(threshold, limit))
     play(edit model, :refresh(:zero, none))
+  })
+}
+
+test "of two tables with the same edits and share, the older goes first" with scenarios {
+  with_tool(() => {
+    for name in ["dropped", "c", "b", "a"] { add_edited_table(name, 2, 1) }
+    _ = output("drop dropped")
+    add_edited_table("A", 2, 1)
+    expect output("refresh")
+      == ["c", "b", "a", "A"].map(name => "{name}: sampled 3 of 3 rows\n").join("")
   })
 }
 
