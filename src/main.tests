@@ -402,6 +402,21 @@ test "each sample draws other rows, and the same history draws the same ones" wi
   })
 }
 
+test "a small sample is spread evenly over a large table" with scenarios {
+  with_tool(() => {
+    _ = output("create numbers id:int")
+    insert_ids("numbers", 20_000)
+    _ = output("analyze numbers --rows 400")
+
+    // A quarter's estimate has a standard deviation of about 430 rows.
+    for first in 0..20_000 by 5000 {
+      printed = output("explain numbers \"id between {first} and {first + 4999}\"")
+      figures = printed.lines()[3].replace(",", "")
+      expect figures.words().first()?.to_int() is some(estimated) and 3500 <= estimated <= 6500
+    }
+  })
+}
+
 fn count_lines(command: Str, word: Str) -> Int {
   output(command).lines().count(line => line.contains(word))
 }
@@ -419,8 +434,10 @@ test "--pairs says how many related pairs are kept, and it's 30 at first" with s
     expect count_lines("stats alike", " predicts ") == kept
 
     _ = output("insert alike", "{names.join(",")}\n{rows.join("")}")
-    expect output("refresh") == "alike: sampled 120 of 120 rows\n"
-    expect count_lines("stats alike", " predicts ") == kept
+    for command in ["refresh", "analyze alike"] {
+      expect output(command) == "alike: sampled 120 of 120 rows\n"
+      expect count_lines("stats alike", " predicts ") == kept
+    }
   })
 }
 
@@ -767,6 +784,13 @@ test "related columns get joint statistics" with scenarios {
       """)
     _ = output("analyze addresses --pairs 0")
     expect not output("stats addresses").contains("related")
+  })
+}
+
+test "joint statistics keep to --common too" with scenarios {
+  with_addresses(() => {
+    _ = output("analyze addresses --common 3")
+    expect output("stats addresses").ends_with(" 100%      30           170        200\n")
   })
 }
 

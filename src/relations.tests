@@ -46,6 +46,14 @@ test "independent, unique, constant and empty columns aren't related" {
   expect learn(columns).is_empty()
 }
 
+test "a weak relation is found, but not one too weak to matter" {
+  // If one row in n copies its code, the strength is about 1 / (n * n).
+  (one_in, found) = each((3, 1), (10, 0))
+  (codes, others, choices) = (draws(1, 5000, 20), draws(2, 5000, 20), draws(3, 5000, one_in))
+  copies = List.filled_by(5000, row => if choices[row] == 0 { codes[row] } else { others[row] })
+  expect learn([column(codes), column(copies)]).size == found
+}
+
 test "the strongest pair comes first" {
   codes = draws(1, 2000, 40)
   noise = draws(2, 2000, 3)

@@ -7,6 +7,11 @@ import ./values { Row }
 
 // Returns `wanted` different rows, or all of them if there are fewer. Only their pages are read.
 pub fn draw(file: TableFile, pages: [Page], wanted: Positive, edit rng: Rng) -> List<Row> {
+  // Every row of the table can be chosen.
+  claim before choose_positions(among, count, _) {
+    among == pages.sum(page => page.rows) and count == min(wanted, among)
+  }
+
   total = pages.sum(page => page.rows)
   positions = choose_positions(total, min(wanted, total), edit rng)
   var sample = List<Row>(), first_row = 0
