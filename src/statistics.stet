@@ -53,6 +53,9 @@ pub fn renew(edit table: Table, edit file: TableFile) -> Coverage {
   claim before random.new(seed) { seed == (old table).samples_taken() }
   claim if succeeds { table.samples_taken() == (old table).samples_taken() + 1 }
 
+  // The statistics are made with the table's own settings.
+  claim before of_sample(_, _, _, settings) { settings == (old table).settings }
+
   var rng = random.new(table.samples_taken())
   sample = sampling.draw(file, table.pages, table.settings.sample_rows, edit rng)
   fresh = of_sample(sample, table.columns.size, table.rows(), table.settings)
