@@ -141,6 +141,21 @@ test "update and delete count the rows that they change" with scenarios {
   })
 }
 
+test "an option that's given twice is refused, and neither is dropped" with scenarios {
+  (command, option) = each(
+    (`delete people --where id=1 --where "town = 'Leeds'"`, "--where"),
+    (`update people --set id=9 --where id=1 --where "town = 'Leeds'"`, "--where"),
+    (`select people --where id=1 --where "town = 'Leeds'"`, "--where"),
+    ("update people --set id=9 --set town=null", "--set"),
+  )
+
+  with_people(() => {
+    outcome = run_command("db {command}")
+    expect output("select people") == people
+    expect outcome.exit_code == 2 and outcome.stderr.contains("{option} was given twice")
+  })
+}
+
 type Id = Int where 0 <= it <= 5
 type Step = insert(List<Id>) | renumber(from: Id, to: Id) | delete(Id)
 
