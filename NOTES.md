@@ -23,6 +23,7 @@
 - A CSV header may name its columns in any order, and those that it leaves out are missing. One bad
   row refuses the whole insert. Blank lines are skipped, unless the header has one column, when each
   is a missing value. In an `int` column, `""` is missing too.
+- An option that's given twice is a wrong command line. Join two conditions with `and`.
 - `update` and `delete` without `--where` apply to every row.
 - Each row that's inserted, changed or deleted is one edit. An update that leaves a row as it was
   isn't, and isn't in the number that `update` prints.

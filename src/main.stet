@@ -112,7 +112,7 @@ fn report(exit_code: u8, message: Str) -> u8 {
 }
 
 fn main() -> u8 {
-  options = cli.read<Options>("statcat") catch e { return cli.report(e) }
+  options = cli.read<Options>("statcat", reject_repeats: true) catch e { return cli.report(e) }
   run(options.database.path(), options.command) catch failure {
     return match failure {
       Problem(:refused(message)) => report(1, message)
