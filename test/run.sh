@@ -28,3 +28,19 @@ expect_exit 0 select people
 diff people.csv out
 expect_exit 0 tables
 expect_text out 'people id:int town:text'
+
+# A text that isn't UTF-8, as from a script that was saved in Latin-1, is refused as it is in CSV.
+latin1=$(printf 'Z\374rich')
+expect_exit 1 update people --set "town = '$latin1'"
+expect_text err "isn't valid UTF-8"
+expect_exit 1 delete people --where "town != '$latin1'"
+expect_exit 1 explain people "town in ('Leeds', '$latin1')"
+expect_exit 0 select people
+diff people.csv out
+
+# Any other is stored as it was typed, even U+10FEFC, which the runtime uses to escape that byte.
+for town in Zürich "$(printf 'Z\364\217\273\274rich')"; do
+  expect_exit 0 update people --set "town = '$town'"
+  expect_exit 0 select people --where "town = '$town'"
+  expect_text out "1,$town"
+done
