@@ -19,7 +19,7 @@
 
 ## Other rules that a user would notice
 - Names are letters, digits and `_`, with no digit first. Their case matters, and `not` can't be one.
-- Texts are compared by their bytes.
+- Texts have to be UTF-8, in CSV and on the command line, and are compared by their bytes.
 - A CSV header may name its columns in any order, and those that it leaves out are missing. One bad
   row refuses the whole insert. Blank lines are skipped, unless the header has one column, when each
   is a missing value. In an `int` column, `""` is missing too.

@@ -7,6 +7,7 @@
 //       | ["not"] "between" value "and" value | ["not"] "in" "(" value ("," value)* ")"
 //     assignments = column "=" (value | "null") ("," assignments)?
 import scan { Scanner }
+import system
 import ./conditions { Condition, Operator, Test }
 import ./edits { Assignment }
 import ./problems { Problem }
@@ -157,7 +158,13 @@ fn read_quoted(edit input: Scanner) -> Text {
   loop {
     text.add(input.eat_until('\''))
     if not input.eat("'") { fail expected(edit input, "a closing quote") }
-    if not input.eat("'") { return text }
+    if not input.eat("'") { return as_typed(text) }
     text.push('\'')
   }
+}
+
+// Arguments arrive with any bytes that aren't UTF-8 escaped, and an escape mustn't pass for data.
+fn as_typed(argument: Str) -> Text {
+  system.raw_name_bytes(argument).into_text()
+    else fail Problem.refused("a quoted text isn't valid UTF-8")
 }
