@@ -119,3 +119,25 @@ test "joint statistics come within a factor of two, where independence is far ou
     expect independent > 4 * actual or actual > 4 * independent
   }
 }
+
+fn estimate_of(text: Str, known: Statistics?, table_rows: Size) -> Int {
+  estimate(parser.parse_condition(text, order_columns), known).rows(table_rows)
+}
+
+test "without statistics, consecutive values are each one row in 200" {
+  expect estimate_of(each("code in (1, 2)", "code = 1 or code = 2"), none, 600) == 6
+  expect estimate_of(each("code not in (1, 2)", "code != 1 and code != 2"), none, 600) == 591
+}
+
+test "consecutive postal codes each get their rows, alone or with their town" {
+  // Each town has the first three codes of its own thousand, and each code has four rows.
+  rows = List.filled_by(1200, row => Row {
+    cells: [Value.int(row / 12 * 1000 + row % 3), Value.text(town_of(row / 12 * 10))],
+  })
+
+  var settings = Settings {}
+  (settings.detail.common, settings.detail.buckets) = (0, 4)
+  known = statistics.of_sample(rows, 2, rows.size, settings)
+  town = each(" and town = '{town_of(310)}'", "")
+  expect estimate_of("code in (31000, 31001, 31002){town}", known, rows.size) == 12
+}
