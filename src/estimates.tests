@@ -141,3 +141,39 @@ test "consecutive postal codes each get their rows, alone or with their town" {
   town = each(" and town = '{town_of(310)}'", "")
   expect estimate_of("code in (31000, 31001, 31002){town}", known, rows.size) == 12
 }
+
+type Digit = Int where 0 <= it <= 9
+type Digits = List<Digit> where 1 <= it.size <= 5
+
+// Some values of a column, named by "in" or else by "=" and "or".
+data Naming { digits: Digits, uses_in: Bool }
+
+fn Naming.on(self, column: Size, spacing: Int) -> Condition {
+  listed = @digits.map(digit => Value.int(digit * spacing))
+  if @uses_in { return :cell(column, :one_of(Set.of(listed))) }
+  :any_of(listed.map(value => Condition.cell(column, :compare(:equal, value))))
+}
+
+test "an estimate of named values doesn't depend on how far apart they're numbered" (
+  pairs: List<(Digit, Digit)>,
+  first: Naming,
+  second: Naming,
+  common: Few,
+  buckets: Few,
+) {
+  var settings = Settings {}
+  (settings.detail.common, settings.detail.buckets) = (common, buckets + 1)
+  by_spacing = [1, 1000].map(spacing => {
+    rows =
+      pairs.map(((a, b)) => Row { cells: [Value.int(a * spacing), Value.int(b * spacing), none] })
+
+    known = with_every_pair(rows, rows.size, settings)
+    whole = estimate(:all_of([first.on(0, spacing), second.on(1, spacing)]), known)
+    [whole.matching] + whole.parts.map(part => part.matching)
+  })
+
+  // Three thirds of a bucket differ from all of it in the last digit.
+  for step, close in by_spacing[0] {
+    expect (close.float() - by_spacing[1][step].float()).abs() < 1e-12
+  }
+}
