@@ -42,6 +42,8 @@
   between joint buckets, so those are only about equal.
 - Joint statistics are for pairs of columns. Tests of three or more are chained through pairs, and
   a nested group over several columns is taken as independent of its neighbors.
+- Each value in an `=`, `!=` or `in` gets an average value's rows in its bucket, even if they're
+  consecutive. Those that touch a range in the same condition count as part of that range.
 - A pair of values that a condition names is assumed to occur if a joint bucket covers it. So a
   postal code with the wrong town may be estimated like a right one.
 - Stale statistics are scaled to the table's size now. Without any, a value is guessed to match one

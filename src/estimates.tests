@@ -131,15 +131,20 @@ test "without statistics, consecutive values are each one row in 200" {
 
 test "consecutive postal codes each get their rows, alone or with their town" {
   // Each town has the first three codes of its own thousand, and each code has four rows.
-  rows = List.filled_by(1200, row => Row {
+  towns = each(96, 100)
+  rows = List.filled_by(12 * towns, row => Row {
     cells: [Value.int(row / 12 * 1000 + row % 3), Value.text(town_of(row / 12 * 10))],
   })
 
   var settings = Settings {}
   (settings.detail.common, settings.detail.buckets) = (0, 4)
   known = statistics.of_sample(rows, 2, rows.size, settings)
-  town = each(" and town = '{town_of(310)}'", "")
-  expect estimate_of("code in (31000, 31001, 31002){town}", known, rows.size) == 12
+  codes = "code in (31000, 31001, 31002)"
+  expect estimate_of(codes, known, rows.size) == 12
+
+  // 100 towns don't divide into 16 joint buckets, so this one is one of 7 that share 76 rows.
+  expect estimate_of("{codes} and town = '{town_of(310)}'", known, rows.size)
+    == if towns == 96 { 12 } else { 11 }
 }
 
 type Digit = Int where 0 <= it <= 9

@@ -3,7 +3,7 @@ import ./column_statistics { ColumnStatistics, Span }
 import ./fractions { Amount, Fraction, Weighted }
 import ./frequencies { Coverage }
 import ./joint_statistics { JointStatistics, Pair, PairBucket }
-import ./value_sets { Range, ValueSet }
+import ./value_sets { Range, ValueSet, are_separate_values }
 import ./values { Value }
 
 // Each group of sampled rows with the fraction of it that matches, and what they come to.
@@ -132,8 +132,6 @@ fn in_span(span: Span, set: ValueSet, exceptions: Exceptions) -> Fraction {
 
   in_ranges(span, inside, exceptions)
 }
-
-fn are_separate_values(ranges: [Range]) -> Bool { ranges.all(range => range.is_one_value()) }
 
 // Each of a span's values is taken to have as many rows as any other, and to be evenly spaced.
 fn in_ranges(span: Span, ranges: [Range], exceptions: Exceptions) -> Fraction {

@@ -5,12 +5,20 @@ import ./values { Value }
 
 // The edges are in order. The set has the values from the first up to but not including the second,
 // those from the third up to the fourth, and so on. An odd edge at the end starts an endless range.
-pub type ValueSet { pub readonly has_missing: Bool = false, edges: List<Value> = [] }
+pub type ValueSet {
+  pub readonly has_missing: Bool = false,
+  edges: List<Value> = [],
+  // The values that the condition picks out or rules out one by one. The edges alone can't tell
+  // "in (1, 2, 3)", whose values probably all occur, from a range, where few of them may.
+  named: Set<Value> = Set(),
+}
 
 // The values from `from` up to but not including `to`.
 pub data Range { from: Value, to: Value }
 
 pub fn Range.is_one_value(self) -> Bool { @to == @from.next() }
+
+pub fn are_separate_values(ranges: [Range]) -> Bool { ranges.all(range => range.is_one_value()) }
 
 // The cells for which the test is known to be true, or known to be false.
 pub fn where_test_is(truth: Bool, test: Test) -> ValueSet {
@@ -29,14 +37,16 @@ pub fn where_test_is(truth: Bool, test: Test) -> ValueSet {
   if truth { passing } else { passing.other_values() }
 }
 
-fn only(value: Value) -> ValueSet { ValueSet { edges: [value, value.next()] } }
+fn only(value: Value) -> ValueSet {
+  ValueSet { edges: [value, value.next()], named: Set.of([value]) }
+}
 
 fn starting_at(value: Value) -> ValueSet { ValueSet { edges: [value] } }
 
 // The values that aren't in this set. A missing cell isn't one.
 pub fn ValueSet.other_values(self) -> ValueSet {
-  if @edges.first() == values.first() { return ValueSet { edges: @edges[1..] } }
-  ValueSet { edges: [values.first()] + @edges }
+  if @edges.first() == values.first() { return ValueSet { edges: @edges[1..], named: @named } }
+  ValueSet { edges: [values.first()] + @edges, named: @named }
 }
 
 pub fn union(sets: [ValueSet]) -> ValueSet { in_at_least(1, sets) }
@@ -49,8 +59,9 @@ pub fn intersection(sets: [ValueSet]) -> ValueSet {
 
 // The cells that are in at least `needed` of the sets.
 fn in_at_least(needed: Size, sets: [ValueSet]) -> ValueSet {
-  var crossings = List<(Value, Int)>()
+  var crossings = List<(Value, Int)>(), named = Set<Value>()
   for set in sets {
+    named.add_all(set.named)
     for index, edge in set.edges {
       crossings.push((edge, if index % 2 == 0 { 1 } else { -1 }))
     }
@@ -64,7 +75,7 @@ fn in_at_least(needed: Size, sets: [ValueSet]) -> ValueSet {
     if (depth >= needed) != was_inside { edges.push(together[0].0) }
   }
 
-  ValueSet { has_missing: sets.count(set => set.has_missing) >= needed, edges }
+  ValueSet { has_missing: sets.count(set => set.has_missing) >= needed, edges, named }
 }
 
 fn ValueSet.edges_up_to(self, value: Value) -> Size {
@@ -89,15 +100,32 @@ pub fn ValueSet.divide(self, bounds: Range) -> (List<Range>, List<Range>) {
     }
 
     edit side = if passed % 2 == 1 { inside } else { outside }
-    side.push(Range { from: replace(edit from, to), to })
+    side.append(@split_if_named(Range { from: replace(edit from, to), to }))
     passed += 1
   }
 
   (inside, outside)
 }
 
+// Returns a range for each of these values if they're all named, and otherwise the range whole.
+fn ValueSet.split_if_named(self, range: Range) -> List<Range> {
+  var singles = List<Range>(), value = copy range.from
+  while value != range.to {
+    if not @named.has(value) { return [range] }
+    singles.push(Range { from: value, to: value.next() })
+    value = value.next()
+  }
+
+  singles
+}
+
 // How many values the set has, if they're all separate ones.
 pub fn ValueSet.separate_values(self) -> Size? {
-  is_list = @edges.chunks(2).all(pair => pair is [from, to] and to == from.next())
-  if is_list { @edges.size / 2 } else { none }
+  var ranges = List<Range>()
+  for pair in @edges.chunks(2) {
+    [from, to] = pair else return none
+    ranges.append(@split_if_named(Range { from, to }))
+  }
+
+  if are_separate_values(ranges) { ranges.size } else { none }
 }

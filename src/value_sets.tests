@@ -36,4 +36,6 @@ test "a range is divided at the set's edges" {
 
 expect union([only(:int(1)), only(:int(5))]).separate_values() == 2
 expect only(:int(1)).other_values().separate_values() is none
-expect intersection([starting_at(:int(5)), starting_at(:int(6)).other_values()]) == only(:int(5))
+
+expect intersection([starting_at(:int(5)), starting_at(:int(6)).other_values()])
+  == ValueSet { ..only(:int(5)), named: Set() }
