@@ -1,7 +1,7 @@
 // These tests run the real main on a simulated machine.
 import server/scenarios {
-  CommandResult, check_all_or_nothing, check_concurrent, read_file_bytes, remove_file, run_command,
-  write_file,
+  CommandResult, check_all_or_nothing, check_concurrent, main_host, read_file_bytes, remove_file,
+  run_command, write_file,
 }
 
 fn with_tool(scene: fn()) { scenarios.run(main, autostart: false, scene) }
@@ -703,6 +703,16 @@ test "a damaged table doesn't hold up the rest, and keeps its edit count" with s
     expect outcome.exit_code == 3 and outcome.stdout == "other: sampled 3 of 3 rows\n"
     expect outcome.stderr.starts_with("statcat: people: ")
     expect output("status").contains("people  due       4         never      4      all")
+  })
+}
+
+test "a table that can't be opened doesn't hold up the rest" with scenarios {
+  with_people(() => {
+    add_edited_table("other", 2, 1)
+    main_host().edit_disk(disk => disk.denied = ["db/table-1.blocks"])
+    outcome = run_command("db refresh")
+    expect (outcome.exit_code, outcome.stdout) == (3, "other: sampled 3 of 3 rows\n")
+    expect outcome.stderr.starts_with("statcat: people: \"db/table-1.blocks\": access is denied\n")
   })
 }
 
