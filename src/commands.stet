@@ -17,6 +17,7 @@ import ./reports
 import ./schedule
 import ./schema
 import ./statistics
+import ./table_files
 
 pub fn create(folder: Path, name: Str, definitions: [Text]) {
   columns = schema.parse_columns(definitions)
@@ -169,11 +170,24 @@ pub fn status(folder: Path, threshold_percent: Size) {
   io.write_stdout(reports.status(database.load(folder), threshold_percent))
 }
 
+spec fn has_write_failed() -> Bool {
+  table_files.create failed
+    or table_files.TableFile.append failed
+    or table_files.TableFile.sync failed
+    or database.Writer.commit failed
+}
+
 fn resample(edit writer: database.Writer, name: Str) -> Coverage {
   claim before database.Writer.change_table(_, changed, _) { changed == name }
   claim if succeeds {
     statistics.renew returned _ and database.Writer.change_table returned _
   }
+
+  // A disk error ends the whole refresh, so only a write may give one.
+  claim if fails io.Error(_) { has_write_failed() }
+
+  // It's safe to go on after a damaged table, since the saved catalog is still the writer's.
+  claim if fails Problem.damaged(_) { database.Writer.commit never called }
 
   writer.change_table(name, (edit table, edit file) => statistics.renew(edit table, edit file))
 }
