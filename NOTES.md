@@ -29,8 +29,8 @@
   isn't, and isn't in the number that `update` prints.
 - A table with no edits is never due. Of two equal shares, the one with more edits goes first, and
   then the older table.
-- `refresh` reports a damaged table, goes on to the others, and exits with 3. Each table is its own
-  commit, and edits wait until the whole refresh ends.
+- `refresh` reports a table whose file is damaged or can't be opened or read, goes on to the others,
+  and exits with 3. Each table is its own commit, and edits wait until the whole refresh ends.
 - A command that's killed, or fails because of the disk, may still have been committed. Look before
   you repeat an insert.
 - What an unfinished command wrote stays on the disk, unused, until the next change to that table.

@@ -36,17 +36,15 @@ pub fn open_to_write(folder: Path, number: Int, end: Size) -> TableFile {
   claim if succeeds { result.file.name == path(folder, number).display() }
   claim before io.File.resize(_, size) { size == end }
 
-  file = io.open_to_write(
-    path(folder, number),
-    create: false,
-  ) catch io.Error { reason: :missing, .. } {
-    fail Problem.damaged("{file_name(number)} is missing")
+  {
+    file = io.open_to_write(path(folder, number), create: false)
+    size = file.size()
+    if size < end { fail cut_short(file) }
+    if size > end { file.resize(end) }
+    TableFile { file, number, end }
+  } catch io.Error(error) {
+    fail unusable(error)
   }
-
-  size = file.size()
-  if size < end { fail cut_short(file) }
-  if size > end { file.resize(end) }
-  TableFile { file, number, end }
 }
 
 // The number mustn't be one that the catalog uses.
@@ -62,6 +60,9 @@ pub fn create(folder: Path, number: Int) -> TableFile {
   TableFile { file, number, end: 0 }
 }
 
+// A file that can't be opened or read counts as damaged, since that's only its own table's trouble.
+fn unusable(error: io.Error) -> Problem { Problem.damaged("{error}") }
+
 fn cut_short(file: io.File) -> Problem { Problem.damaged("{file.name} has been cut short") }
 
 pub fn TableFile.damage_at(self, block: Block) -> Problem {
@@ -69,7 +70,8 @@ pub fn TableFile.damage_at(self, block: Block) -> Problem {
 }
 
 pub fn TableFile.read(self, block: Block) -> List<u8> {
-  var stored = @file.read_exact(block.at, block.size) else fail cut_short(@file)
+  found = @file.read_exact(block.at, block.size) catch error { fail unusable(error) }
+  var stored = found else fail cut_short(@file)
   payload_size = checksums.verified(stored)?.size else fail @damage_at(block)
   stored.truncate(payload_size)
   stored
