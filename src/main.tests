@@ -268,6 +268,19 @@ test "the next commit removes a file that a killed command left" with scenarios 
   })
 }
 
+test "a file that can't be removed doesn't keep the later ones" with scenarios {
+  with_people(() => {
+    add_edited_table("other", 2, 1)
+    main_host().edit_disk(disk => disk.denied = ["db/table-1.blocks"])
+    for name in ["people", "other"] {
+      outcome = run_command("db drop {name}")
+      expect outcome.exit_code == 0 and outcome.stderr.contains("an unused file is left")
+    }
+
+    expect read_file_bytes("db/table-2.blocks") is none
+  })
+}
+
 test "a database that has lost its catalog isn't started afresh" with scenarios {
   with_people(() => {
     remove_file("db/catalog")
