@@ -100,6 +100,14 @@ fn Writer.commit(edit self, take catalog: Catalog) {
 }
 
 fn Writer.remove_unused_files(self) {
+  // It tries every unused file, whatever becomes of the others.
+  claim after table_files.list(_) returned listed {
+    every number in listed {
+      @catalog.tables.any(table => table.file_number == number)
+        or table_files.remove(_, number) called
+    }
+  }
+
   used = Set.of(@catalog.tables.map(table => table.file_number))
   for number in table_files.list(@folder) {
     if not used.has(number) { table_files.remove(@folder, number) }
