@@ -96,8 +96,10 @@ fn Writer.commit(edit self, take catalog: Catalog) {
   @catalog = catalog
 
   // The change has been made, so this mustn't fail the command. The next commit tries again.
-  @remove_unused_files() catch error { Log.line("statcat: an unused file is left: {error}") }
+  @remove_unused_files() catch error { report_unused_file(error) }
 }
+
+fn report_unused_file(error: io.Error) { Log.line("statcat: an unused file is left: {error}") }
 
 fn Writer.remove_unused_files(self) {
   // It tries every unused file, whatever becomes of the others.
@@ -110,7 +112,8 @@ fn Writer.remove_unused_files(self) {
 
   used = Set.of(@catalog.tables.map(table => table.file_number))
   for number in table_files.list(@folder) {
-    if not used.has(number) { table_files.remove(@folder, number) }
+    if used.has(number) { continue }
+    table_files.remove(@folder, number) catch error { report_unused_file(error) }
   }
 }
 
