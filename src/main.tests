@@ -35,6 +35,13 @@ test "tables are created and listed" with scenarios {
   })
 }
 
+test "a create that's refused makes no folder" with scenarios {
+  with_tool(() => {
+    expect run_command("db create {each("1st id:int", "people id:float")}").exit_code == 1
+    main_host().edit_disk(disk => { expect not disk.is_folder("db") })
+  })
+}
+
 test "a damaged catalog is reported, and isn't replaced" with scenarios {
   with_tool(() => {
     _ = output("create people id:int")
