@@ -20,6 +20,7 @@ import ./statistics
 import ./table_files
 
 pub fn create(folder: Path, name: Str, definitions: [Text]) {
+  schema.check_name(name)
   columns = schema.parse_columns(definitions)
   var writer = database.writer_or_new(folder)
   writer.create_table(name, columns)
