@@ -6,6 +6,19 @@
   table that has never been sampled, or was empty then, comes before all the others.
 - **Who starts a refresh?** Here the `refresh` command does, by hand or from a timer. An edit never
   waits for a sample to be taken on its behalf.
+- **May an insert hold up other writers while it waits for its input?** Here it does, so a pipeline
+  that feeds an insert hangs if it also writes to that database. The alternative is to copy the
+  input to a temporary file first, which writes it twice.
+- **How wide can a table be?** A sample compares every pair of columns, even with `--pairs 0`, and
+  edits wait for it: about 1 s for 50 columns, 12 s for 200 and a minute for 500. The alternative is
+  to look for pairs in fewer rows, which would miss weak relations.
+- **How long can texts be?** A sample holds them whole, so 30,000 texts of 10 KB take 1.5 GB. The
+  alternative is to sample only their beginnings, which would make some different texts look equal.
+- **Are joint estimates close enough when the pairs aren't common?** Unless a condition names values
+  of both columns, they're taken as independent within a joint bucket. So a short `between` of
+  postal codes with their own town can be estimated at 0 rows, and a code with `!=` its own town at
+  all of the code's rows. The alternative is to lean on the relation's strength, which would
+  overestimate codes that aren't the town's.
 
 ## Rules that must always hold
 1. A column's common values, missing values and range buckets add up to exactly the sampled rows.
@@ -45,7 +58,8 @@
 - Each value in an `=`, `!=` or `in` gets an average value's rows in its bucket, even if they're
   consecutive. Those that touch a range in the same condition count as part of that range.
 - A pair of values that a condition names is assumed to occur if a joint bucket covers it. So a
-  postal code with the wrong town may be estimated like a right one.
+  postal code with the wrong town may be estimated like a right one, and a rare right one that the
+  sample missed may be estimated at 0.
 - Stale statistics are scaled to the table's size now. Without any, a value is guessed to match one
   row in 200, and a range one in 3.
-- A condition can nest 1,000 levels deep.
+- A condition can nest 1,000 levels deep, counting its innermost test.
