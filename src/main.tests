@@ -862,3 +862,76 @@ test "explain shows how related columns are looked up together" with scenarios {
     expect either.contains("| 100% - (100% - 20%) x (100% - 6.25%) = 25%, where")
   })
 }
+
+// Each of 8 towns has 5 codes in a row, and each code has 2 rows. The 4 depots take codes in turn.
+fn with_depots(scene: fn()) {
+  towns = ["York", "Bath", "Leeds", "Derby", "Wells", "Ely", "Ripon", "Hull"]
+  rows = List.filled_by(80, row => "{towns[row / 10]},{(row / 2 + 1) % 4},{row / 2 + 1}\n")
+  with_tool(() => {
+    _ = output("create people town:text depot:int code:int")
+    _ = output("insert people", "town,depot,code\n{rows.join("")}")
+    _ = output("analyze people --common 0 --buckets 1")
+    scene()
+  })
+}
+
+test "a range of a town's codes gets the town's rows in the buckets it reaches" with scenarios {
+  with_depots(() => {
+    expect output(`explain people "town = 'York' and code between 1 and 4"`) == """
+      people: 80 rows; sampled 80 of 80 rows, 0 edits ago
+
+      estimate    actual  condition
+             8         8  town = 'York' and code between 1 and 4
+                          | code predicts town, so they're looked up together:
+                          |   about 10 in part of 1 joint bucket, of 80 sampled rows: 12.5%
+                          |   moved to 10%, to agree with each column's own estimate
+                          |   so of the rows that pass on town, 80% pass on code
+                          | 12.5% x 80% = 10%, where independence would give 1 row
+            10        10    town = 'York'
+                            | about 10 in part of 1 bucket, of 80 sampled rows: 12.5%
+             8         8    code between 1 and 4
+                            | about 8 in part of 1 bucket, of 80 sampled rows: 10%
+
+      """
+  })
+}
+
+test "a range that reaches none of a town's buckets gets no rows" with scenarios {
+  with_depots(() => {
+    expect output(`explain people "town = 'York' and code between 31 and 34"`) == """
+      people: 80 rows; sampled 80 of 80 rows, 0 edits ago
+
+      estimate    actual  condition
+             0         0  town = 'York' and code between 31 and 34
+                          | code predicts town, so they're looked up together:
+                          |   none, of 80 sampled rows: 0%
+                          |   so of the rows that pass on town, 0% pass on code
+                          | 12.5% x 0% = 0%, where independence would give 1 row
+            10        10    town = 'York'
+                            | about 10 in part of 1 bucket, of 80 sampled rows: 12.5%
+             8         8    code between 31 and 34
+                            | about 8 in part of 1 bucket, of 80 sampled rows: 10%
+
+      """
+  })
+}
+
+test "a range of scattered codes gets only its share of a depot's rows" with scenarios {
+  with_depots(() => {
+    expect output(`explain people "depot = 1 and code between 5 and 8"`) == """
+      people: 80 rows; sampled 80 of 80 rows, 0 edits ago
+
+      estimate    actual  condition
+             2         2  depot = 1 and code between 5 and 8
+                          | code predicts depot, so they're looked up together:
+                          |   about 2 in part of 1 joint bucket, of 80 sampled rows: 2.5%
+                          |   so of the rows that pass on depot, 10% pass on code
+                          | 25% x 10% = 2.5%, where independence would give 2 rows
+            20        20    depot = 1
+                            | about 20 in part of 1 bucket, of 80 sampled rows: 25%
+             8         8    code between 5 and 8
+                            | about 8 in part of 1 bucket, of 80 sampled rows: 10%
+
+      """
+  })
+}
