@@ -182,3 +182,68 @@ test "an estimate of named values doesn't depend on how far apart they're number
     expect (close.float() - by_spacing[1][step].float()).abs() < 1e-12
   }
 }
+
+type Place = Int where 0 <= it < 64
+type Several = Int where 4 <= it <= 10
+
+// A table of 64 towns, each of which has some codes in a row. Each code has four rows.
+data Country {
+  codes_per_town: Several,
+  has_text_codes: Bool,
+  has_text_towns: Bool,
+  has_towns_in_order: Bool,
+  has_towns_first: Bool,
+  strays: u8?,  // A seed for the wrong towns of one row in a hundred.
+}
+
+fn value_of(number: Int, is_text: Bool) -> Value {
+  if is_text { :text("x{number.zero_pad(3)}") } else { :int(number) }
+}
+
+fn Country.town(self, place: Int) -> Value {
+  value_of(if @has_towns_in_order { place } else { place * 27 % 64 }, @has_text_towns)
+}
+
+fn Country.code(self, place: Int, offset: Int) -> Value {
+  value_of(place * @codes_per_town + offset, @has_text_codes)
+}
+
+fn Country.rows(self) -> List<Row> {
+  var rng = random.new(@strays else 0)
+  List.filled_by(64 * @codes_per_town * 4, row => {
+    place = if @strays is not none and row % 100 == 50 {
+      rng.below(64)
+    } else {
+      row / 4 / @codes_per_town
+    }
+
+    (town, code) = (@town(place), @code(0, row / 4))
+    Row { cells: if @has_towns_first { [town, code] } else { [code, town] } }
+  })
+}
+
+fn Country.both(self, town: conditions.Test, code: conditions.Test) -> Condition {
+  :all_of([:cell(Int(not @has_towns_first), town), :cell(Int(@has_towns_first), code)])
+}
+
+test "towns with any range of their own codes come within a factor of two" (
+  country: Country,
+  place: Place,
+  with_next_town: Bool,
+  skipped: Few,
+  common: Few,
+) {
+  rows = country.rows()
+  var settings = Settings {}
+  (settings.detail.common, settings.detail.buckets) = (common, 4)
+  known = statistics.of_sample(rows, 2, rows.size, settings)
+
+  last = if with_next_town and place < 63 { place + 1 } else { place }
+  condition = country.both(
+    :one_of(Set.of([country.town(place), country.town(last)])),
+    :between(country.code(place, skipped), country.code(last, country.codes_per_town - 1)),
+  )
+
+  (guess, actual) = (estimate(condition, known).rows(rows.size), count(rows, condition))
+  expect guess <= 2 * actual and actual <= 2 * guess
+}
