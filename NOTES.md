@@ -14,11 +14,12 @@
   to look for pairs in fewer rows, which would miss weak relations.
 - **How long can texts be?** A sample holds them whole, so 30,000 texts of 10 KB take 1.5 GB. The
   alternative is to sample only their beginnings, which would make some different texts look equal.
-- **Are joint estimates close enough when the pairs aren't common?** Unless a condition names values
-  of both columns, they're taken as independent within a joint bucket. So a short `between` of
-  postal codes with their own town can be estimated at 0 rows, and a code with `!=` its own town at
-  all of the code's rows. The alternative is to lean on the relation's strength, which would
-  overestimate codes that aren't the town's.
+- **May a distant town's codes be estimated like the town's own, too?** The rule for a town with a
+  range counts the town's rows in each joint bucket that the range reaches. A bucket only knows its
+  first and last town, so it has rows for any that's between them, wherever its codes are. With
+  1,000 towns whose names aren't in their codes' order, a town with 18 codes from far away averages
+  92 rows for a true 0, where it used to get 1. The alternative is to store each town's lowest and
+  highest code, which takes more room.
 
 ## Rules that must always hold
 1. A column's common values, missing values and range buckets add up to exactly the sampled rows.
@@ -29,6 +30,7 @@
    statistics set the count back to zero.
 6. New statistics replace the old ones all at once. Nobody sees a mixture, or none.
 7. An edit that was reported is kept, and one that was cut short happened entirely or not at all.
+8. Tests of two columns joined by `and` are never estimated above either test alone.
 
 ## Other rules that a user would notice
 - Names are letters, digits and `_`, with no digit first. Their case matters, and `not` can't be one.
@@ -60,6 +62,13 @@
 - A pair of values that a condition names is assumed to occur if a joint bucket covers it. So a
   postal code with the wrong town may be estimated like a right one, and a rare right one that the
   sample missed may be estimated at 0.
+- In deciding whether a town's codes lie together, a code's town is the one with over half of its
+  sampled rows, and rows that lack either don't count. Codes that miss the cutoff are tried again
+  without the rarest, up to one row in 50, since those may be strays.
+- The codes have to predict the towns by their values, so a column that never repeats has no such
+  rule. A pair that's shown as "moves with" has it if its values predict too.
+- For that rule, `between`, `not between`, `<`, `<=`, `>` and `>=` give a range, even with a code
+  taken out by `!=`. A range of towns names none, even if it holds just one.
 - Stale statistics are scaled to the table's size now. Without any, a value is guessed to match one
   row in 200, and a range one in 3.
 - A condition can nest 1,000 levels deep, counting its innermost test.

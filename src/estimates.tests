@@ -1,5 +1,8 @@
+import bytes
+import codec
 import random
 import ./catalog { Settings }
+import ./column_statistics { Detail, Span }
 import ./joint_statistics { Pair }
 import ./parser
 import ./schema { Column }
@@ -22,7 +25,14 @@ test "an estimate on one column is exact if every value is common" (
 fn with_every_pair(rows: [Row], table_rows: Size, settings: Settings) -> Statistics {
   var known = statistics.of_sample(rows, 3, table_rows, settings)
   known.joints = [(1, 0), (1, 2), (0, 2)].map(((predictor, predicted)) => {
-    relation = Relation { predictor, predicted, basis: :values, strength: 1.0 }
+    relation = Relation {
+      predictor,
+      predicted,
+      basis: :values,
+      strength: 1.0,
+      value_predictor: predictor,
+    }
+
     pairs = rows.map(row => Pair { first: row.cells[predictor], second: row.cells[predicted] })
     joint_statistics.summarize(relation, pairs, known.coverage, settings.detail)
   })
@@ -222,8 +232,14 @@ fn Country.rows(self) -> List<Row> {
   })
 }
 
-fn Country.both(self, town: conditions.Test, code: conditions.Test) -> Condition {
-  :all_of([:cell(Int(not @has_towns_first), town), :cell(Int(@has_towns_first), code)])
+fn Country.town_column(self) -> Size { Int(not @has_towns_first) }
+
+fn Country.code_column(self) -> Size { Int(@has_towns_first) }
+
+fn coarse_detail(common: Size) -> Detail { Detail { common, buckets: 4 } }
+
+fn coarse_statistics(rows: [Row], common: Size) -> Statistics {
+  statistics.of_sample(rows, 2, rows.size, Settings { detail: coarse_detail(common) })
 }
 
 test "towns with any range of their own codes come within a factor of two" (
@@ -234,16 +250,165 @@ test "towns with any range of their own codes come within a factor of two" (
   common: Few,
 ) {
   rows = country.rows()
-  var settings = Settings {}
-  (settings.detail.common, settings.detail.buckets) = (common, 4)
-  known = statistics.of_sample(rows, 2, rows.size, settings)
-
+  known = coarse_statistics(rows, common)
   last = if with_next_town and place < 63 { place + 1 } else { place }
-  condition = country.both(
-    :one_of(Set.of([country.town(place), country.town(last)])),
-    :between(country.code(place, skipped), country.code(last, country.codes_per_town - 1)),
-  )
+  (low, high) = (country.code(place, skipped), country.code(last, country.codes_per_town - 1))
+  condition = Condition.all_of([
+    :cell(country.town_column(), :one_of(Set.of([country.town(place), country.town(last)]))),
+    :cell(country.code_column(), :between(low, high)),
+  ])
 
   (guess, actual) = (estimate(condition, known).rows(rows.size), count(rows, condition))
   expect guess <= 2 * actual and actual <= 2 * guess
+}
+
+type Form = equal | listed | unequal | unlisted | between | outside | at_least | less | missing
+
+fn Form.on(self, column: Size, low: Value, high: Value) -> Condition {
+  match self {
+    :equal => :cell(column, :compare(:equal, low))
+    :listed => :cell(column, :one_of(Set.of([low, high])))
+    :unequal => :cell(column, :compare(:unequal, low))
+    :unlisted => :negated(Form.listed.on(column, low, high))
+    :between => :cell(column, :between(low, high))
+    :outside => :negated(Form.between.on(column, low, high))
+    :at_least => :cell(column, :compare(:at_least, low))
+    :less => :cell(column, :compare(:less, high))
+    :missing => :cell(column, :is_missing)
+  }
+}
+
+// A test of some towns, and one of some codes in or near them.
+data Question { towns: Form, place: Place, more_towns: Few, codes: Form, first: Digit, more: Digit }
+
+fn Question.parts(self, country: Country) -> List<Condition> {
+  (place, last) = (@place, min(@place + @more_towns, 63))
+  [
+    @towns.on(country.town_column(), country.town(place), country.town(last)),
+    @codes.on(
+      country.code_column(),
+      country.code(place, @first),
+      country.code(place, @first + @more),
+    ),
+  ]
+}
+
+fn Question.is_towns_with_range(self) -> Bool {
+  @towns is :equal | :listed and @codes is :between | :outside | :at_least | :less
+}
+
+fn is_within(value: Value, side: Span?) -> Bool {
+  side is some(span) and not value.is_before(span.low) and not span.high.is_before(value)
+}
+
+// The sampled rows that the rule counts, found by trying each of the country's towns and codes.
+fn rows_by_rule(country: Country, joint: JointStatistics, parts: [Condition]) -> F64 {
+  towns = List
+    .filled_by(64, place => country.town(place))
+    .filter(town => parts[0].matches(Row { cells: [town, town] }))
+  codes = List
+    .filled_by(64 * country.codes_per_town, offset => country.code(0, offset))
+    .filter(code => parts[1].matches(Row { cells: [code, code] }))
+
+  var rows = 0.0
+  is_swapped = joint.relation.predictor == country.town_column()
+  for each in joint.common {
+    (first, second) = (each.item.first, each.item.second)
+    (code, town) = if is_swapped { (second, first) } else { (first, second) }
+    if codes.any(other => other == code) and towns.any(other => other == town) {
+      rows += F64(each.rows)
+    }
+  }
+
+  for each in joint.buckets {
+    (code_side, town_side) = if is_swapped {
+      (each.second, each.first)
+    } else {
+      (each.first, each.second)
+    }
+
+    if codes.any(code => is_within(code, code_side)) and town_side is some(span) {
+      named = towns.count(town => is_within(town, span))
+      rows += F64(each.rows * min(named, span.distinct)) / F64(span.distinct)
+    }
+  }
+
+  rows
+}
+
+test "named towns with a range follow the rule, and nothing else does" (
+  country: Country,
+  question: Question,
+  common: Few,
+) {
+  (rows, parts) = (country.rows(), question.parts(country))
+  var known = coarse_statistics(rows, common)
+  whole = estimate(:all_of(parts), known)
+  for part in whole.parts { expect whole.matching.parts <= part.matching.parts }
+
+  if question.is_towns_with_range() {
+    expect whole.reason is :combined(_, [_, factor])
+      and factor.link is some(link)
+      and (
+        link.evidence.matching.float() * F64(rows.size)
+          - rows_by_rule(country, known.joints[0], parts)
+      ).abs() < 1e-6
+  } else {
+    // These are the same buckets, as if the codes had been found to be scattered.
+    relation = Relation { ..known.joints[0].relation, value_predictor: none }
+    pairs = rows.map(row => Pair {
+      first: row.cells[relation.predictor],
+      second: row.cells[relation.predicted],
+    })
+
+    known.joints = [
+      joint_statistics.summarize(relation, pairs, known.coverage, coarse_detail(common)),
+    ]
+    expect estimate(:all_of(parts), known).matching == whole.matching
+  }
+}
+
+test "the rule holds where stray rows make the ranges the stronger relation" {
+  has_towns_first = each(false, true)
+
+  // A stray in the next town mostly stays in its quarter of the column.
+  rows = List.filled_by(2560, row => {
+    (code, town) = (Value.int(row / 4), Value.int(row / 40 + Int(row % 100 == 50)))
+    Row { cells: if has_towns_first { [town, code] } else { [code, town] } }
+  })
+
+  known = coarse_statistics(rows, 0)
+  expect known.joints is [joint] and joint.relation.basis is :ranges
+  condition = Condition.all_of([
+    :cell(Int(not has_towns_first), :compare(:equal, :int(7))),
+    :cell(Int(has_towns_first), :between(:int(71), :int(78))),
+  ])
+
+  expect (estimate(condition, known).rows(rows.size), count(rows, condition)) == (32, 32)
+}
+
+test "a column that never repeats predicts nothing, so it has no codes" {
+  rows = List.filled_by(2000, row => Row { cells: [Value.int(row), Value.int(row / 20)] })
+  expect coarse_statistics(rows, 0).joints is [joint] and joint.codes is none
+}
+
+// Statistics from before `JointStatistics.codes`, of 4 towns with 5 codes each and 2 rows to a
+// code.
+const stored_before_codes = [
+  "83ea41ba618f9082df934edf18281828a104c5023b1d2f49df93a404257fc090af996db683d02520846db6c1b7eb",
+  "00c1b7eb000183d02520846db6c1b7eb00c1b7eb04050a0583d02520846db6c1b7eb01c1b7eb010183d02520846d",
+  "b6c1b7eb05c1b7eb09050a0583d02520846db6c1b7eb02c1b7eb020183d02520846db6c1b7eb0ac1b7eb0e050a05",
+  "83d02520846db6c1b7eb03c1b7eb030183d02520846db6c1b7eb0fc1b7eb13050a0584580ea94beeb2caf8c07c78",
+  "0001e2000000000000f03f601828a205c5022f49df93f3b46db6a102af99c0ab182883d02520846db6c1b7eb00c1",
+  "b7eb03046018280004a102af99c0ab182883d02520846db6c1b7eb00c1b7eb13146018280014",
+]
+
+test "statistics that were stored before the rule still open, and estimate as they did" {
+  stored = codec.from_hex(stored_before_codes.join("")) else panic("it's hex")
+  known = bytes.try_decode<Statistics>(stored)
+  expect known?.joints[..] is some([joint]) and joint.codes is none
+  condition =
+    Condition.all_of([:cell(0, :compare(:equal, :int(1))), :cell(1, :between(:int(6), :int(8)))])
+
+  expect estimate(condition, known).rows(40) == 6
 }

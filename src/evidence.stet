@@ -2,7 +2,7 @@
 import ./column_statistics { ColumnStatistics, Span }
 import ./fractions { Amount, Fraction, Weighted }
 import ./frequencies { Coverage }
-import ./joint_statistics { JointStatistics, Pair, PairBucket }
+import ./joint_statistics { JointStatistics, Pair, PairBucket, Side }
 import ./value_sets { Range, ValueSet, are_separate_values }
 import ./values { Value }
 
@@ -53,9 +53,10 @@ pub fn for_pair(joint: JointStatistics, first: ValueSet, second: ValueSet) -> Ev
   })
 
   counted = joint.common.map(each => each.item).filter(pair => has_pair(first, second, pair))
+  asked = towns_with_ranges(joint, first, second)
   buckets = joint.buckets.map(bucket => Weighted {
     rows: bucket.rows,
-    matching: in_pair_bucket(bucket, first, second, counted),
+    matching: asked?.in_reached(bucket) else in_pair_bucket(bucket, first, second, counted),
   })
 
   Evidence { missing, common, buckets, matching: fractions.average([missing] + common + buckets) }
@@ -63,6 +64,35 @@ pub fn for_pair(joint: JointStatistics, first: ValueSet, second: ValueSet) -> Ev
 
 fn has_pair(first: ValueSet, second: ValueSet, pair: Pair) -> Bool {
   first.has(pair.first) and second.has(pair.second)
+}
+
+// A condition that names towns and gives ranges of codes, where each town's codes lie together.
+data TownsWithRanges { towns: read ValueSet, ranges: ValueSet, codes: Side }
+
+fn towns_with_ranges(
+  joint: JointStatistics,
+  first: ValueSet,
+  second: ValueSet,
+) -> TownsWithRanges? {
+  from first, second
+
+  codes = try joint.codes
+  towns = if codes is :first { second } else { first }
+  if not towns.is_all_named() { return none }
+  ranges = if codes is :first { first.given_ranges() } else { second.given_ranges() }
+  TownsWithRanges { towns, ranges, codes }
+}
+
+// A range that's asked for with a town is probably that town's own, and not an even slice of each
+// town in the bucket. So all of the towns' rows count. Returns none for a bucket out of its reach.
+fn TownsWithRanges.in_reached(self, bucket: PairBucket) -> Fraction? {
+  (code_span, town_span) = match @codes {
+    :first => (try bucket.first, try bucket.second)
+    :second => (try bucket.second, try bucket.first)
+  }
+
+  (reached, _) = @ranges.divide(bounds_of(code_span))
+  if reached.is_empty() { none } else { in_span(town_span, @towns, Exceptions {}) }
 }
 
 // `counted_elsewhere` has the common pairs that match.

@@ -2,6 +2,7 @@
 import bytes { Bytes }
 import ./column_statistics { Detail, Span }
 import ./frequencies { Common, Coverage, Positive }
+import ./neighbors
 import ./relations { Relation }
 import ./values { Value, is_cell_before }
 
@@ -11,11 +12,15 @@ pub data Pair { first: Value?, second: Value? }
 // A bucket with two sides. A side is none if that column is missing in all of the rows.
 pub data PairBucket { first: Span?, second: Span?, distinct: Positive, rows: Size }
 
+pub type Side = first | second
+
 pub type JointStatistics {
   pub readonly relation: Relation,
   pub readonly sampled: Size,
   pub readonly common: List<Common<Pair>>,
   pub readonly buckets: List<PairBucket>,
+  // The side that's like a postal code, if each town on the other side has its codes together.
+  pub readonly codes: Side? = none,
 }
   // As in rule 1, every sampled row is counted once.
   claim @common.sum(each => each.rows) + @buckets.sum(each => each.rows) == @sampled
@@ -42,7 +47,18 @@ pub fn summarize(
     + grid(only_second, coverage, grid_side(detail, only_second.size, others.size))
     + grid(only_first, coverage, grid_side(detail, only_first.size, others.size))
     + grid(both, coverage, grid_side(detail, both.size, others.size))
-  JointStatistics { relation, sampled: pairs.size, common, buckets }
+  codes = side_with_codes(relation, pairs)
+  JointStatistics { relation, sampled: pairs.size, common, buckets, codes }
+}
+
+fn side_with_codes(relation: Relation, sorted: [Pair]) -> Side? {
+  if (try relation.value_predictor) == relation.predictor {
+    return if neighbors.do_codes_lie_together(sorted) { :first } else { none }
+  }
+
+  var swapped = sorted.map(pair => Pair { first: pair.second, second: pair.first })
+  swapped.sort_with((a, b) => a.is_before(b))
+  if neighbors.do_codes_lie_together(swapped) { :second } else { none }
 }
 
 fn Pair.is_before(self, other: Pair) -> Bool {

@@ -9,7 +9,14 @@ import ./values { Value }
 pub type Basis = values | ranges
 
 // `strength` is 0 if the columns are independent, and 1 if one settles the other.
-pub data Relation { predictor: Size, predicted: Size, basis: Basis, strength: F64 }
+pub data Relation {
+  predictor: Size,
+  predicted: Size,
+  basis: Basis,
+  strength: F64,
+  // The column whose values best predict the other's, if they do, even where the ranges say more.
+  value_predictor: Size? = none,
+}
 
 // Weaker relations make little difference to an estimate.
 const least_strength = 0.05
@@ -27,15 +34,20 @@ pub fn learn(columns: [List<Value?>]) -> List<Relation> {
         })
       )
 
-      if candidates.min_by(each => -each.strength) is some(best)
-          and best.strength >= least_strength {
-        found.push(best)
-      }
+      best = strongest(candidates) else continue
+      by_values = strongest(candidates.filter(each => each.basis is :values))
+      found.push(Relation { ..best, value_predictor: by_values?.predictor })
     }
   }
 
   found.sort_by(relation => -relation.strength)
   found
+}
+
+// Returns none if they're all too weak.
+fn strongest(candidates: [Relation]) -> Relation? {
+  best = try candidates.min_by(each => -each.strength)
+  if best.strength >= least_strength { best } else { none }
 }
 
 type Profile { by_value: Grouping, by_quarter: Grouping }

@@ -129,3 +129,24 @@ pub fn ValueSet.separate_values(self) -> Size? {
 
   if are_separate_values(ranges) { ranges.size } else { none }
 }
+
+// Whether the condition named each of the set's values, as "=" and "in" do.
+pub fn ValueSet.is_all_named(self) -> Bool { @without_named_values().edges.is_empty() }
+
+// The ranges that the condition gives. What "!=" or "not in" leaves isn't one.
+pub fn ValueSet.given_ranges(self) -> ValueSet {
+  if @other_values().is_all_named() { ValueSet {} } else { @without_named_values() }
+}
+
+// A named value that touches a range stays, as part of it.
+fn ValueSet.without_named_values(self) -> ValueSet {
+  var edges = List<Value>()
+  for pair in @edges.chunks(2) {
+    is_named = pair is [from, to]
+      and @split_if_named(Range { from, to })
+        .all(range => range.is_one_value() and @named.has(range.from))
+    if not is_named { edges.extend(pair) }
+  }
+
+  ValueSet { edges }
+}
