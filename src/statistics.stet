@@ -30,6 +30,11 @@ pub fn of_sample(sample: [Row], width: Size, table_rows: Size, settings: Setting
     and result.joints.size == min(settings.pairs, found.size)
     and every at, joint in result.joints { identical(joint.relation, found[at]) }
 
+  // With no pairs to keep, no work is done on any two columns.
+  claim if settings.pairs == 0 {
+    relations.learn never called and joint_statistics.summarize never called
+  }
+
   coverage = Coverage { sampled: sample.size, table_rows }
   cells = List.filled_by(width, column => sample.map(row => copy row.cells[column]))
   columns = cells.map(column => column_statistics.summarize(column, coverage, settings.detail))
