@@ -9,9 +9,6 @@
 - **May an insert hold up other writers while it waits for its input?** Here it does, so a pipeline
   that feeds an insert hangs if it also writes to that database. The alternative is to copy the
   input to a temporary file first, which writes it twice.
-- **How wide can a table be?** A sample compares every pair of columns, even with `--pairs 0`, and
-  edits wait for it: about 1 s for 50 columns, 12 s for 200 and a minute for 500. The alternative is
-  to look for pairs in fewer rows, which would miss weak relations.
 - **How long can texts be?** A sample holds them whole, so 30,000 texts of 10 KB take 1.5 GB. The
   alternative is to sample only their beginnings, which would make some different texts look equal.
 - **May a distant town's codes be estimated like the town's own, too?** The rule for a town with a

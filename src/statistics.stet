@@ -26,9 +26,12 @@ pub fn of_sample(sample: [Row], width: Size, table_rows: Size, settings: Setting
   claim result.coverage.sampled == sample.size and result.coverage.table_rows == table_rows
 
   // The strongest of the related pairs are kept, as many as the settings allow.
-  claim last relations.learn(_) returned found
-    and result.joints.size == min(settings.pairs, found.size)
-    and every at, joint in result.joints { identical(joint.relation, found[at]) }
+  claim result.joints.size <= settings.pairs
+  claim if settings.pairs > 0 {
+    last relations.learn(_) returned found
+      and result.joints.size == min(settings.pairs, found.size)
+      and every at, joint in result.joints { identical(joint.relation, found[at]) }
+  }
 
   // With no pairs to keep, no work is done on any two columns.
   claim if settings.pairs == 0 {
@@ -38,6 +41,8 @@ pub fn of_sample(sample: [Row], width: Size, table_rows: Size, settings: Setting
   coverage = Coverage { sampled: sample.size, table_rows }
   cells = List.filled_by(width, column => sample.map(row => copy row.cells[column]))
   columns = cells.map(column => column_statistics.summarize(column, coverage, settings.detail))
+  if settings.pairs == 0 { return Statistics { coverage, columns, joints: [] } }
+
   related = relations.learn(cells)
   joints = related.first_items(settings.pairs).map(relation => {
     pairs = sample.map(row => Pair {
