@@ -28,6 +28,7 @@
 6. New statistics replace the old ones all at once. Nobody sees a mixture, or none.
 7. An edit that was reported is kept, and one that was cut short happened entirely or not at all.
 8. Tests of two columns joined by `and` are never estimated above either test alone.
+9. The setting for pairs never changes a single column's statistics.
 
 ## Other rules that a user would notice
 - Names are letters, digits and `_`, with no digit first. Their case matters, and `not` can't be one.

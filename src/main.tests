@@ -476,6 +476,23 @@ test "--pairs says how many related pairs are kept, and it's 30 at first" with s
   })
 }
 
+test "--pairs changes no column's statistics, even in a partial sample" with scenarios {
+  rows = List.filled_by(600, row => "town{row % 200 / 10},{row % 200}\n")
+  with_tool(() => {
+    shown = [0, 1, 30].map(pairs => {
+      _ = output("create people town:text code:int")
+      _ = output("insert people", "town,code\n{rows.join("")}")
+      _ = output("analyze people --rows 400 --common 5 --buckets 7 --pairs {pairs}")
+      expect count_lines("stats people", " predicts ") == min(pairs, 1)
+      columns = output("stats people town") + output("stats people code")
+      _ = output("drop people")
+      columns
+    })
+
+    expect shown[0] == shown[1] and shown[0] == shown[2]
+  })
+}
+
 test "a table keeps each of its other settings, above or below the usual ones" with scenarios {
   (options, rows, common, buckets) = each(
     ("", 1000, 100, 100),
@@ -931,6 +948,21 @@ test "a range of scattered codes gets only its share of a depot's rows" with sce
                             | about 20 in part of 1 bucket, of 80 sampled rows: 25%
              8         8    code between 5 and 8
                             | about 8 in part of 1 bucket, of 80 sampled rows: 10%
+
+      """
+  })
+}
+
+test "a table that keeps no pairs still has each column's statistics" with scenarios {
+  with_depots(() => {
+    expect output("analyze people --pairs 0") == "people: sampled 80 of 80 rows\n"
+    expect output("stats people") == """
+      people: 80 rows; sampled 80 of 80 rows, 0 edits ago
+
+      column  missing  + common  + in buckets  = sampled  distinct
+      town          0         0            80         80         8
+      depot         0         0            80         80         4
+      code          0         0            80         80        40
 
       """
   })

@@ -1,0 +1,19 @@
+import ./column_statistics { Detail }
+import ./samples { AnyRow }
+
+type Few = Int where 0 <= it <= 3
+
+test "the setting for pairs never changes a column's statistics" (
+  picks: List<AnyRow>,
+  pairs: Few,
+  common: Few,
+  buckets: Few,
+  unsampled: u8,
+) {
+  // Repeating the rows makes their columns related.
+  rows = picks.flat_map(pick => List.filled(10, pick.row()))
+  detail = Detail { common, buckets: buckets + 1 }
+  with_none = of_sample(rows, 3, rows.size + unsampled, Settings { detail, pairs: 0 })
+  with_some = of_sample(rows, 3, rows.size + unsampled, Settings { detail, pairs: pairs + 1 })
+  expect with_none.columns == with_some.columns and with_none.coverage == with_some.coverage
+}
