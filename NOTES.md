@@ -1,16 +1,6 @@
 # Notes
 
 ## Open questions
-- **What is a "changed share" a share of?** SPEC.md doesn't say. Here it's the edits since the last
-  sample, divided by the rows that the table had at that sample. So it can pass 100%, and an edited
-  table that has never been sampled, or was empty then, comes before all the others.
-- **Who starts a refresh?** Here the `refresh` command does, by hand or from a timer. An edit never
-  waits for a sample to be taken on its behalf.
-- **May an insert hold up other writers while it waits for its input?** Here it does, so a pipeline
-  that feeds an insert hangs if it also writes to that database. The alternative is to copy the
-  input to a temporary file first, which writes it twice.
-- **How long can texts be?** A sample holds them whole, so 30,000 texts of 10 KB take 1.5 GB. The
-  alternative is to sample only their beginnings, which would make some different texts look equal.
 - **May a distant town's codes be estimated like the town's own, too?** The rule for a town with a
   range counts the town's rows in each joint bucket that the range reaches. A bucket only knows its
   first and last town, so it has rows for any that's between them, wherever its codes are. With
@@ -40,6 +30,10 @@
 - `update` and `delete` without `--where` apply to every row.
 - Each row that's inserted, changed or deleted is one edit. An update that leaves a row as it was
   isn't, and isn't in the number that `update` prints.
+- The changed share is the edits since the last sample, over the rows at that sample. So it can pass
+  100%, and an edited table that has never been sampled, or was empty then, comes before the others.
+- Only `refresh` starts a refresh, by hand or from a timer. No edit takes a sample.
+- An insert may hold up other writers while it waits for its input.
 - A table with no edits is never due. Of two equal shares, the one with more edits goes first, and
   then the older table.
 - `refresh` reports a table whose file is damaged or can't be opened or read, goes on to the others,
@@ -48,7 +42,8 @@
   you repeat an insert.
 - What an unfinished command wrote stays on the disk, unused, until the next change to that table.
   A dropped or moved table's old file that couldn't be removed stays until the next commit.
-- A sample is random, but the same history of commands gives the same one. It's held in memory.
+- A sample is random, but the same history of commands gives the same one. It's held in memory,
+  with its texts whole.
 - A value is common only if it was seen often enough to trust, unless there's room for every value
   and the sample is complete or saw each twice.
 - A value may be split between neighboring buckets, to keep their rows equal. A pair is never split
