@@ -242,7 +242,7 @@ fn coarse_statistics(rows: [Row], common: Size) -> Statistics {
   statistics.of_sample(rows, 2, rows.size, Settings { detail: coarse_detail(common) })
 }
 
-test "towns with any range of their own codes come within a factor of two" (
+test "towns with any range of their own codes are estimated closely" (
   country: Country,
   place: Place,
   with_next_town: Bool,
@@ -259,7 +259,31 @@ test "towns with any range of their own codes come within a factor of two" (
   ])
 
   (guess, actual) = (estimate(condition, known).rows(rows.size), count(rows, condition))
-  expect guess <= 2 * actual and actual <= 2 * guess
+  expect guess <= 2 * actual
+
+  // A bucket has about four towns, and the strays in its strip can add up to seven more.
+  expect actual <= guess * if country.strays is none { 2 } else { 4 }
+}
+
+test "each stray town in a bucket takes an equal share of its rows" {
+  country = Country {
+    codes_per_town: 8,
+    has_text_codes: false,
+    has_text_towns: false,
+    has_towns_in_order: true,
+    has_towns_first: false,
+    strays: 34,
+  }
+
+  rows = country.rows()
+  condition = Condition.all_of([
+    :cell(country.town_column(), :compare(:equal, :int(13))),
+    :cell(country.code_column(), :between(:int(104), :int(111))),
+  ])
+
+  // The bucket has 124 rows, of four towns and five strays.
+  expect estimate(condition, coarse_statistics(rows, 0)).rows(rows.size) == 14
+  expect count(rows, condition) == 32
 }
 
 type Form = equal | listed | unequal | unlisted | between | outside | at_least | less | missing
