@@ -1,12 +1,7 @@
 # Notes
 
 ## Open questions
-- **May a distant town's codes be estimated like the town's own, too?** The rule for a town with a
-  range counts the town's rows in each joint bucket that the range reaches. A bucket only knows its
-  first and last town, so it has rows for any that's between them, wherever its codes are. With
-  1,000 towns whose names aren't in their codes' order, a town with 18 codes from far away averages
-  92 rows for a true 0, where it used to get 1. The alternative is to store each town's lowest and
-  highest code, which takes more room.
+None.
 
 ## Rules that must always hold
 1. A column's common values, missing values and range buckets add up to exactly the sampled rows.
@@ -19,6 +14,12 @@
 7. An edit that was reported is kept, and one that was cut short happened entirely or not at all.
 8. Tests of two columns joined by `and` are never estimated above either test alone.
 9. The setting for pairs never changes a single column's statistics.
+10. Kept edits are real ones made since the table's current sample, each kept once, and as many as
+    the edit count or the setting, whichever is smaller. No kill leaves them out of step with the
+    rows or the statistics. A table that was sampled before edits were kept has none until its next
+    sample.
+11. A test of one column that was estimated exactly from sampled rows stays exact while every edit
+    is kept.
 
 ## Other rules that a user would notice
 - Names are letters, digits and `_`, with no digit first. Their case matters, and `not` can't be one.
@@ -62,6 +63,16 @@
   rule. A pair that's shown as "moves with" has it if its values predict too.
 - For that rule, `between`, `not between`, `<`, `<=`, `>` and `>=` give a range, even with a code
   taken out by `!=`. A range of towns names none, even if it holds just one.
-- Stale statistics are scaled to the table's size now. Without any, a value is guessed to match one
-  row in 200, and a range one in 3.
+- A distant town's codes may be estimated like the town's own, since a joint bucket only knows its
+  first and last town.
+- A table that has never been sampled keeps no edits. One that was empty when it was sampled keeps
+  them, though its estimates don't use them.
+- Which edits are kept depends only on how many samples the table has had, its setting, and each
+  edit's place in the count. A deleted row can be read in `edits` until it's no longer kept.
+- When estimates follow the edits, a group's parts are the steps that `explain` shows under it, after
+  they've been moved themselves. Tests of one column are one step, with no parts.
+- Gains and losses that come to half a row are rounded up.
+- Where estimates don't follow the edits, stale statistics are scaled to the table's size now. So is
+  "where independence would give", always. Without statistics, a value is guessed to match one row
+  in 200, and a range one in 3.
 - A condition can nest 1,000 levels deep, counting its innermost test.
