@@ -1,5 +1,5 @@
 // What the database knows about its tables. The catalog is saved whole, so a table's pages, its
-// edit count and its statistics always change together.
+// edit count, its kept edits and its statistics always change together.
 import bytes { Bytes }
 import ./column_statistics { Detail }
 import ./frequencies { Positive }
@@ -12,13 +12,15 @@ import ./table_files { Block }
 pub data Settings {
   sample_rows: Positive = 30_000,
   detail: Detail = Detail {},
-  pairs: Size = 30,  // How many related pairs of columns get joint statistics.
+  pairs: Size = 30,    // How many related pairs of columns get joint statistics.
+  edits: Size = 3000,  // How many of the edits since a sample are kept.
 }
 
 pub data LastSample {
   number: Positive,  // A table's first sample is number 1.
   table_rows: Size,
   statistics: Block,
+  edit_log: List<Page>? = none,  // None if the sample was taken before edits were kept.
 }
 
 pub type Table {
@@ -45,6 +47,20 @@ pub fn Table.rows(self) -> Size { @pages.sum(page => page.rows) }
 
 pub fn Table.samples_taken(self) -> Int { @last_sample?.number else 0 }
 
+// The pages that hold the edits that have been kept since the last sample.
+pub fn Table.edit_log(self) -> List<Page> { @last_sample?.edit_log else [] }
+
+// The setting only changes along with a new sample, so this is the same for all of a log's life.
+pub fn Table.edit_limit(self) -> Size {
+  if @last_sample?.edit_log is none { 0 } else { @settings.edits }
+}
+
+pub fn Table.edits_kept(self) -> Size { min(@edits, @edit_limit()) }
+
+pub fn Table.record_edit_log(edit self, take pages: List<Page>) {
+  if edit @last_sample is some(last) and last.edit_log is not none { last.edit_log = pages }
+}
+
 // Gives the table the pages that came from editing `count` rows.
 pub fn Table.record_edits(edit self, take pages: List<Page>, count: Size) {
   claim @edits == old @edits + count
@@ -58,7 +74,8 @@ pub fn Table.record_statistics(edit self, statistics: Block) {
   claim @edits == 0 and @samples_taken() == (old self).samples_taken() + 1
   claim @last_sample is some(last) and last.table_rows == @rows() and last.statistics == statistics
 
-  @last_sample = LastSample { number: @samples_taken() + 1, table_rows: @rows(), statistics }
+  number = @samples_taken() + 1
+  @last_sample = LastSample { number, table_rows: @rows(), statistics, edit_log: some([]) }
   @edits = 0
 }
 
@@ -66,7 +83,9 @@ pub fn Table.record_file_end(edit self, end: Size) { @file_end = end }
 
 // The bytes of its file that the table still uses.
 pub fn Table.live_bytes(self) -> Size {
-  @pages.sum(page => page.block.size) + (@last_sample?.statistics.size else 0)
+  @pages.sum(page => page.block.size)
+    + @edit_log().sum(page => page.block.size)
+    + (@last_sample?.statistics.size else 0)
 }
 
 // Points the table at copies of its rows and its statistics in another file.

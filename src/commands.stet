@@ -10,6 +10,7 @@ import ./estimates
 import ./explanations
 import ./fractions
 import ./frequencies { Coverage, Positive }
+import ./kept_edits { Recorder }
 import ./pages { Packer }
 import ./parser
 import ./problems { Problem }
@@ -43,15 +44,15 @@ pub fn tables(folder: Path) {
 pub fn insert(folder: Path, name: Str, source: Path?) {
   var writer = database.writer(folder)
   inserted = writer.change_table(name, (edit table, edit file) => {
-    var packer = Packer.after(file, table.pages), count: Size = 0
+    var packer = Packer.after(file, table.pages), recorder = Recorder(table, file)
     csv_rows.read_rows(io.reader_or_stdin(source), table.columns, row => {
       packer.add(edit file, row)
-      count += 1
+      recorder.add(edit file, () => :inserted(row))
     })
 
     // With no new rows, finishing would still replace the last page.
-    if count > 0 { table.record_edits(packer.finish(edit file), count) }
-    count
+    if recorder.count == 0 { return 0 }
+    recorder.finish(edit table, packer.finish(edit file), edit file)
   })
 
   Console.print("inserted {reports.counted(inserted, "row")}")
@@ -93,12 +94,26 @@ pub fn delete(folder: Path, name: Str, filter: Str?) {
   Console.print("deleted {reports.counted(deleted, "row")}")
 }
 
+pub fn list_edits(folder: Path, name: Str) {
+  Snapshot { table, file } = database.snapshot(folder, name)
+  io.with_stdout(print => {
+    print("edit,{csv_rows.header_line(table.columns)}")
+    kept_edits.each_kept(table, file, change => print(match change {
+      :inserted(row) => "inserted,{csv_rows.row_line(row)}"
+      :deleted(row) => "deleted,{csv_rows.row_line(row)}"
+      :changed(before, after) =>
+        "before,{csv_rows.row_line(before)}after,{csv_rows.row_line(after)}"
+    }))
+  })
+}
+
 // The options of analyze. The table keeps them for its later samples.
 pub data Sampling {
   rows: Positive?,     // how many rows to sample (at first 30000)
   common: Size?,       // how many common values to keep (at first 100)
   buckets: Positive?,  // how many range buckets to make (at first 100)
   pairs: Size?,        // how many related pairs of columns to keep (at first 30)
+  edits: Size?,        // how many of the edits since the sample to keep (at first 3000)
 }
 
 pub Sampling is cli.Cli
@@ -111,6 +126,7 @@ pub fn analyze(folder: Path, name: Str, chosen: Sampling) {
     settings.detail.common = chosen.common else settings.detail.common
     settings.detail.buckets = chosen.buckets else settings.detail.buckets
     settings.pairs = chosen.pairs else settings.pairs
+    settings.edits = chosen.edits else settings.edits
     statistics.renew(edit table, edit file)
   })
 

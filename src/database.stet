@@ -4,6 +4,7 @@ import bytes
 import io
 import ./catalog { Catalog, Table, keeps_edit_counts }
 import ./checksums
+import ./kept_edits
 import ./pages
 import ./problems { Problem }
 import ./schema { Column }
@@ -182,6 +183,7 @@ fn Writer.compact(self, edit table: Table, source: TableFile, number: Int) -> Ta
   var target = table_files.create(@folder, number)
   moved_pages = pages.repack(source, table.pages, edit target)
   moved_statistics = table.last_sample.map(last => target.append(source.read(last.statistics)))
+  table.record_edit_log(kept_edits.repack(table, source, edit target))
   table.record_move(number, moved_pages, moved_statistics)
   target
 }

@@ -1,6 +1,7 @@
 // Updates and deletes.
 import ./catalog { Table }
 import ./conditions { Condition }
+import ./kept_edits { Recorder }
 import ./pages { Packer }
 import ./table_files { TableFile }
 import ./values { Row, Value }
@@ -17,22 +18,19 @@ pub fn apply(edit table: Table, edit file: TableFile, condition: Condition, acti
     result == changes_so_far() and table.edits == (old table).edits + result
   }
 
-  var packer = Packer.after(file, []), count: Size = 0
+  var packer = Packer.after(file, []), recorder = Recorder(table, file)
   for done, page in table.pages {
-    invariant edit_rows.calls.size == done and count == changes_so_far()
+    invariant edit_rows.calls.size == done and recorder.count == changes_so_far()
 
-    edited = edit_rows(page.read_rows(file), condition, action)
+    edited = edit_rows(page.read_rows(file), condition, action, edit recorder, edit file)
     if edited.changed == 0 {
       packer.keep(edit file, page)
     } else {
       for row in edited.rows { packer.add(edit file, row) }
     }
-
-    count += edited.changed
   }
 
-  table.record_edits(packer.finish(edit file), count)
-  count
+  recorder.finish(edit table, packer.finish(edit file), edit file)
 }
 
 spec fn changes_so_far() -> Int { edit_rows.calls.sum(call => call.result?.changed else 0) }
@@ -44,14 +42,21 @@ spec fn differences(before: [Row], after: [Row]) -> Int {
   range_list(0, after.size).count(at => before.get(at) != after.get(at))
 }
 
-fn edit_rows(take rows: List<Row>, condition: Condition, action: Edit) -> Edited {
+fn edit_rows(
+  take rows: List<Row>,
+  condition: Condition,
+  action: Edit,
+  edit recorder: Recorder,
+  edit file: TableFile,
+) -> Edited {
   // No row goes, or comes out different, without being counted.
-  claim if action is :delete { result.changed == (old rows).size - result.rows.size }
-  claim if action is :update(_) {
+  claim if succeeds and action is :delete { result.changed == (old rows).size - result.rows.size }
+  claim if succeeds and action is :update(_) {
     result.rows.size == (old rows).size and result.changed >= differences(old rows, result.rows)
   }
 
-  claim if result.changed == 0 { result.rows == old rows }
+  claim if succeeds and result.changed == 0 { result.rows == old rows }
+  claim if succeeds { recorder.count == (old recorder).count + result.changed }
 
   var kept = List<Row>(), changed: Size = 0
   for done, row in take rows {
@@ -61,6 +66,7 @@ fn edit_rows(take rows: List<Row>, condition: Condition, action: Edit) -> Edited
     }
 
     invariant if changed == 0 { kept[..] == (old rows)[..done] }
+    invariant recorder.count == (old recorder).count + changed
 
     if not condition.matches(row) or not changes(action, row) {
       kept.push(row)
@@ -68,7 +74,13 @@ fn edit_rows(take rows: List<Row>, condition: Condition, action: Edit) -> Edited
     }
 
     changed += 1
-    if action is :update(assignments) { kept.push(updated(row, assignments)) }
+    match action {
+      :update(assignments) => {
+        recorder.add(edit file, () => :changed(row, updated(row, assignments)))
+        kept.push(updated(row, assignments))
+      }
+      :delete => recorder.add(edit file, () => :deleted(row))
+    }
   }
 
   Edited { rows: kept, changed }

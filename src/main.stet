@@ -54,6 +54,7 @@ type Command =
   | select(table: Text, Filter)  // print rows as CSV
   | update(table: Text, Update)  // change rows
   | delete(table: Text, Filter)  // remove rows
+  | edits(table: Text)  // print the edits that have been kept since the last sample, as CSV
   | analyze(table: Text, Sampling)  // sample a table now, and replace its statistics
   | stats(table: Text, column: Text?)  // show the statistics of a table, or of one column
   | explain(table: Text, condition: Text)  // estimate how many rows match, and count them
@@ -99,6 +100,7 @@ fn run(folder: Path, command: Command) {
     :select(table, filter) => commands.select(folder, table, filter.condition)
     :update(table, update) => commands.update(folder, table, update.assignments, update.condition)
     :delete(table, filter) => commands.delete(folder, table, filter.condition)
+    :edits(table) => commands.list_edits(folder, table)
     :analyze(table, chosen) => commands.analyze(folder, table, chosen)
     :stats(table, column) => commands.stats(folder, table, column)
     :explain(table, condition) => commands.explain(folder, table, condition)

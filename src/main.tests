@@ -225,7 +225,12 @@ const writes: List<Text> = [
   "db analyze people --common 1",
 ]
 
-const reads: List<Text> = ["db select people", "db stats people town", "db status"]
+const reads: List<Text> = [
+  "db select people",
+  "db stats people town",
+  "db status",
+  "db edits people",
+]
 
 // If a dropped table's file can't be removed, it stays until the next commit.
 fn unused_after(command: Str) -> List<Text> {
@@ -328,12 +333,15 @@ fn before_move(command: Str, scene: fn()) {
   with_tool(() => {
     _ = output("create wide id:int pad:text")
     _ = output("insert wide", "id,pad\n1,a\n2,b\n")
-    _ = output("analyze wide")
+
+    // The long row's space would still be in use if its edits were kept, so others outnumber them.
+    _ = output("analyze wide --edits 2")
+    _ = output("insert wide", "id\n{List.filled_by(20, id => "{id + 3}\n").join("")}")
     _ = output("insert wide", "id,pad\n0,{"x".repeat(300_000)}\n")
     if command == "db refresh" {
       // A bucket has the long text at both ends, which keeps most of the file in use until then.
       _ = output("analyze wide --common 0")
-      _ = output("delete wide --where id=0")
+      _ = output(`delete wide --where "id = 0 or id > 2"`)
     }
 
     expect read_file_bytes("db/table-2.blocks") is none
@@ -349,9 +357,9 @@ test "a delete, an update or a refresh can move a table" with scenarios {
   })
 }
 
-test "whatever fails in a move, rows, statistics and edit counts change together" with scenarios {
+test "whatever fails in a move, rows, statistics and edits change together" with scenarios {
   command = each(moves)
-  shown: List<Text> = ["db select wide", "db stats wide id", "db status"]
+  shown: List<Text> = ["db select wide", "db stats wide id", "db status", "db edits wide"]
 
   // If the old file can't be removed it stays until the next commit, and a second refresh makes
   // none.
@@ -518,7 +526,7 @@ test "a table that's moved keeps its statistics and its edit count" with scenari
   with_tool(() => {
     _ = output("create wide id:int pad:text")
     _ = output("insert wide", wide_rows([1]))
-    _ = output("analyze wide")
+    _ = output("analyze wide --edits 3")
     before = output("stats wide id")
     _ = output("insert wide", wide_rows([0; 20]))
     _ = output("delete wide --where id=0")
@@ -724,7 +732,7 @@ test "inserts, updates and deletes all count as edits, unless they change nothin
 test "an edit that changes no rows writes no blocks" with scenarios {
   command =
     each("insert people", "update people --set id=2 --where id=2", "delete people --where id=9")
-  with_people(() => {
+  with_stale_people(() => {
     before = read_file_bytes("db/table-1.blocks")
     expect output(command, "id,town\n").ends_with(" 0 rows\n")
     expect read_file_bytes("db/table-1.blocks") == before
@@ -965,5 +973,82 @@ test "a table that keeps no pairs still has each column's statistics" with scena
       code          0         0            80         80        40
 
       """
+  })
+}
+
+// Nine edits follow the sample, which is as many as the table keeps.
+fn with_edited_orders(scene: fn()) {
+  with_tool(() => {
+    _ = output("create orders day:int status:text")
+    _ = output(
+      "insert orders",
+      "day,status\n1,done\n1,done\n2,done\n2,done\n3,open\n3,open\n4,open\n4,open\n",
+    )
+    expect output("analyze orders --pairs 0 --edits 9") == "orders: sampled 8 of 8 rows\n"
+    expect output("insert orders", "day,status\n6,open\n5,\n5,\"held, unpaid\"\n")
+      == "inserted 3 rows\n"
+    expect output(`update orders --set "status = 'done'" --where "day <= 3"`) == "updated 2 rows\n"
+    expect output(`delete orders --where "day <= 2"`) == "deleted 4 rows\n"
+    scene()
+  })
+}
+
+test "edits prints the kept edits, oldest first, until a new sample" with scenarios {
+  with_edited_orders(() => {
+    expect output("edits orders") == """
+      edit,day,status
+      inserted,6,open
+      inserted,5,
+      inserted,5,"held, unpaid"
+      before,3,open
+      after,3,done
+      before,3,open
+      after,3,done
+      deleted,1,done
+      deleted,1,done
+      deleted,2,done
+      deleted,2,done
+
+      """
+
+    _ = output(each("refresh", "analyze orders"))
+    expect output("edits orders") == "edit,day,status\n"
+    expect_error(1, "edits pets", "there's no table named pets")
+  })
+}
+
+test "edits are kept from a table's first sample on, even if it was empty" with scenarios {
+  with_tool(() => {
+    _ = output("create words word:text")
+    _ = output("insert words", "word\na\n")
+    _ = output("delete words")
+    expect output("edits words") == "edit,word\n"
+
+    _ = output("analyze words")
+    expect run_command("db insert words", input: "word\na\nb,c\n").exit_code == 1
+    _ = output("insert words", "word\n\n\"\"\n")
+    expect output("edits words") == "edit,word\ninserted,\ninserted,\"\"\n"
+  })
+}
+
+test "--edits says how many edits are kept, and it's 3,000 at first" with scenarios {
+  (option, kept) = each(
+    ("", 3000),
+    ("--edits 0", 0),
+    ("--edits 1", 1),
+    ("--edits 3099", 3099),
+    ("--edits 1000000000000", 3100),
+  )
+
+  with_tool(() => {
+    _ = output("create numbers id:int")
+    _ = output("analyze numbers {option}")
+    for command in ["refresh", "analyze numbers --rows 10"] {
+      insert_ids("numbers", 3100)
+      expect count_lines("edits numbers", "inserted") == kept
+      _ = output(command)
+    }
+
+    expect run_command("db analyze numbers --edits -1").exit_code == 2
   })
 }

@@ -1,6 +1,6 @@
-// A page is a block that holds rows. Each row has its size before it, so it can be skipped without
-// being decoded.
-import bytes
+// A page is a block that holds rows, which are a table's own or those of its edit log. Each row has
+// its size before it, so it can be skipped without being decoded.
+import bytes { Anywhere, Bytes }
 import cursor
 import ./table_files { Block, TableFile }
 import ./values { Row }
@@ -13,15 +13,21 @@ pub data Page { block: Block, rows: Size }
 pub fn Page.read_rows(self, file: TableFile) -> List<Row> {
   claim if succeeds { result.size == @rows }
 
+  @read_as<Row>(file)
+}
+
+pub fn Page.read_as<T: Bytes<Anywhere> + Owned>(self, file: TableFile) -> List<T> {
+  claim if succeeds { result.size == @rows }
+
   payload = file.read(@block)
-  split_rows(file, self, payload).map(encoded => decode_row(file, self, encoded))
+  split_rows(file, self, payload).map(encoded => decode_row<T>(file, self, encoded))
 }
 
 // Returns the rows at these positions in the page.
 pub fn Page.read_chosen_rows(self, file: TableFile, positions: [Int]) -> List<Row> {
   payload = file.read(@block)
   encoded = split_rows(file, self, payload)
-  positions.map(position => decode_row(file, self, encoded[position]))
+  positions.map(position => decode_row<Row>(file, self, encoded[position]))
 }
 
 fn split_rows(file: TableFile, page: Page, payload: [u8]) -> List<[u8]> {
@@ -36,8 +42,8 @@ fn split_rows(file: TableFile, page: Page, payload: [u8]) -> List<[u8]> {
   rows
 }
 
-fn decode_row(file: TableFile, page: Page, encoded: [u8]) -> Row {
-  bytes.try_decode<Row>(encoded) else fail file.damage_at(page.block)
+fn decode_row<T: Bytes<Anywhere>>(file: TableFile, page: Page, encoded: [u8]) -> T {
+  bytes.try_decode<T>(encoded) else fail file.damage_at(page.block)
 }
 
 // Packs rows into new pages at the end of a file.
@@ -57,7 +63,7 @@ pub fn Packer.after(file: TableFile, pages: [Page]) -> Packer {
   Packer { pages }
 }
 
-pub fn Packer.add(edit self, edit file: TableFile, row: Row) {
+pub fn Packer.add<T: Bytes<Anywhere>>(edit self, edit file: TableFile, row: T) {
   @add_encoded(edit file, bytes.encode(row))
 }
 

@@ -1,0 +1,109 @@
+// The edits that a table keeps from one sample to the next. They're a reservoir sample: there's a
+// slot for each edit that can be kept, and once those are full, a new edit may take an older one's.
+//
+// An edit that gets a slot is added to the table's edit log, so no command has to hold the others
+// or write them again. A slot belongs to the last entry that names it. The entries that it has
+// replaced stay until the table moves or is sampled, and n edits leave about ln(n / slots) of them
+// for each slot.
+import bytes { Bytes }
+import random
+import ./catalog { Table }
+import ./pages { Packer, Page }
+import ./table_files { TableFile }
+import ./values { Row }
+
+pub type Change = inserted(Row) | deleted(Row) | changed(before: Row, after: Row)
+
+data Entry { slot: Size, change: Change }
+
+Entry is Bytes { is_saved = true }
+
+// Returns the slot for the edit that follows `earlier` others, or none if it isn't kept. Each edit
+// has its own draw, so it doesn't matter which command made it.
+fn slot_for(earlier: Size, slots: Size, seed: Int) -> Size? {
+  if earlier < slots { return earlier }
+  if slots == 0 { return none }
+
+  var rng = random.stream(seed, earlier)
+  drawn = rng.below(earlier + 1)
+  if drawn < slots { drawn } else { none }
+}
+
+// Counts one command's edits, and logs those that get a slot.
+pub type Recorder {
+  slots: Size,
+  seed: Int,
+  earlier: Size,  // The table's edit count before this command.
+  pub readonly count: Size = 0,
+  log: Packer,
+  has_logged: Bool = false,
+}
+
+pub fn Recorder.new(table: Table, file: TableFile) -> Recorder {
+  Recorder {
+    slots: table.edit_limit(),
+    seed: table.samples_taken(),
+    earlier: table.edits,
+    log: Packer.after(file, table.edit_log()),
+  }
+}
+
+// `change` is only called if the edit is kept, which saves copying the rows of all the others.
+pub fn Recorder.add(edit self, edit file: TableFile, change: fn() -> Change) {
+  if slot_for(@earlier + @count, @slots, @seed) is some(slot) {
+    @log.add(edit file, Entry { slot, change: change() })
+    @has_logged = true
+  }
+
+  @count += 1
+}
+
+// Gives the table the pages that came from the edits, along with their count and their log.
+// Returns the count.
+pub fn Recorder.finish(
+  take self,
+  edit table: Table,
+  take pages: List<Page>,
+  edit file: TableFile,
+) -> Size {
+  table.record_edits(pages, @count)
+
+  // With no new entries, finishing would still replace the log's last page.
+  if @has_logged { table.record_edit_log(@log.finish(edit file)) }
+  @count
+}
+
+// Passes each kept edit to `handle`, with the oldest first.
+pub fn each_kept<E>(table: Table, file: TableFile, handle: fn(Change) fails E) {
+  each_holder(table, file, entry => handle(entry.change))
+}
+
+// Copies the log to another file, without the entries that have been replaced.
+pub fn repack(table: Table, source: TableFile, edit target: TableFile) -> List<Page> {
+  var packer = Packer.after(target, [])
+  each_holder(table, source, entry => packer.add(edit target, entry))
+  packer.finish(edit target)
+}
+
+// Passes on the entries that still hold their slots, in the log's order.
+fn each_holder<E>(table: Table, file: TableFile, handle: fn(Entry) fails E) {
+  log = table.edit_log()
+  if log.sum(page => page.rows) == table.edits_kept() {
+    return each_entry(log, file, (_, entry) => handle(entry))  // None has been replaced.
+  }
+
+  var holders = List<Size?>.filled(table.edits_kept(), none)
+  each_entry(log, file, (position, entry) => holders[entry.slot] = position)
+  if holders.has(none) { panic("a command lost an edit that it should have kept") }
+  each_entry(log, file, (position, entry) => if holders[entry.slot] == position { handle(entry) })
+}
+
+fn each_entry<E>(log: [Page], file: TableFile, handle: fn(Size, Entry) fails E) {
+  var position: Size = 0
+  for page in log {
+    for entry in page.read_as<Entry>(file) {
+      handle(position, entry)
+      position += 1
+    }
+  }
+}
