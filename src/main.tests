@@ -1,4 +1,5 @@
 // These tests run the real main on a simulated machine.
+import codec
 import server/scenarios {
   CommandResult, check_all_or_nothing, check_concurrent, main_host, read_file_bytes, remove_file,
   run_command, write_file,
@@ -1050,5 +1051,167 @@ test "--edits says how many edits are kept, and it's 3,000 at first" with scenar
     }
 
     expect run_command("db analyze numbers --edits -1").exit_code == 2
+  })
+}
+
+// Returns each edit that `edits` prints, with a changed row's two lines joined.
+fn printed_edits(table: Str) -> List<Text> {
+  output("edits {table}").replace("\nafter", " after").lines()[1..].map(line => copy line)
+}
+
+// Inserts, changes and then deletes 24 rows, in commands of `batch` rows, and returns what's kept.
+fn kept_in_batches(batch: Size, pad: Str) -> List<Text> {
+  _ = output("create t id:int mark:int pad:text")
+  _ = output("analyze t --edits 5")
+  for first in 0..24 by batch {
+    _ = output("insert t", "id,pad\n{List.filled_by(batch, at => "{first + at},{pad}\n").join("")}")
+  }
+
+  for command in ["update t --set mark=1", "delete t"] {
+    for first in 0..24 by batch { _ = output("{command} --where id<{first + batch}") }
+  }
+
+  kept = printed_edits("t").map(line => line.replace(pad, "x"))
+  _ = output("drop t")
+  kept
+}
+
+// With the long text, the log has many pages, and the table moves along the way.
+test "the same edits are kept however they're split among commands" with scenarios {
+  (batch, pad_size) = each((1, 1), (6, 1), (24, 1), (6, 30_000))
+  with_tool(() => {
+    at_once = kept_in_batches(24, "x")
+    expect at_once.size == 5 and kept_in_batches(batch, "x".repeat(pad_size)) == at_once
+  })
+}
+
+test "each sample is followed by a new draw of edits" with scenarios {
+  with_tool(() => {
+    _ = output("create numbers id:int")
+    draws = List.filled_by(5, _ => {
+      _ = output("analyze numbers --edits 4")
+      insert_ids("numbers", 100)
+      printed_edits("numbers")
+    })
+
+    expect Set.of(draws).size == 5
+  })
+}
+
+type Slots = Int where 0 <= it <= 12
+type Action = insert(Id, Id) | renumber(from: Id, to: Id) | delete(Id) | analyze(Slots)
+type Actions = List<Action> where it.size <= 10
+
+// `serial` is different in every row, so that no two edits can be mistaken for each other.
+data Numbered { serial: Int, id: Int }
+
+fn Numbered.line(self) -> Text { "{@serial},{@id}" }
+
+// The table t, and every edit since its sample, as `printed_edits` would give it.
+data History { rows: List<Numbered> = [], serials: Int = 0, edits: List<Text> = [], slots: Int = 0 }
+
+// Takes the action in both the database and the model.
+fn History.play(edit self, action: Action) {
+  match action {
+    :insert(first, second) => {
+      added = [
+        Numbered { serial: @serials, id: first },
+        Numbered { serial: @serials + 1, id: second },
+      ]
+      _ = output("insert t", "serial,id\n{added.map(row => "{row.line()}\n").join("")}")
+      @edits.append(added.map(row => "inserted,{row.line()}"))
+      @rows.extend(added)
+      @serials += 2
+    }
+    :renumber(from, to) => {
+      _ = output("update t --set id={to} --where id>={from}")
+      for edit row in @rows {
+        if row.id < from or row.id == to { continue }
+        @edits.push("before,{row.line()} after,{row.serial},{to}")
+        row.id = to
+      }
+    }
+    :delete(gone) => {
+      _ = output("delete t --where id={gone}")
+      @edits.append(@rows.filter(row => row.id == gone).map(row => "deleted,{row.line()}"))
+      @rows.retain(row => row.id != gone)
+    }
+    :analyze(slots) => {
+      _ = output("analyze t --edits {slots}")
+      (@edits, @slots) = ([], slots)
+    }
+  }
+}
+
+fn is_subsequence(part: [Text], whole: [Text]) -> Bool {
+  var found = 0
+  for each_edit in whole {
+    if found < part.size and part[found] == each_edit { found += 1 }
+  }
+
+  found == part.size
+}
+
+test "kept edits are real, in order, and as many as they should be" (slots: Slots, actions: Actions)
+    with scenarios {
+  with_tool(() => {
+    _ = output("create t serial:int id:int")
+    var history = History {}
+    for action in [Action.insert(0, 1), :insert(2, 3), :analyze(slots)] + actions {
+      history.play(action)
+      kept = printed_edits("t")
+      expect kept.size == min(history.edits.size, history.slots)
+      expect is_subsequence(kept, history.edits)
+    }
+  })
+}
+
+test "a damaged edit log is reported, and a new sample mends it" with scenarios {
+  with_stale_people(() => {
+    _ = output("delete people")
+    flip_bit("db/table-1.blocks", (read_file_bytes("db/table-1.blocks")?.size else 0) - 9)
+    expect run_command("db edits people").exit_code == 3
+    expect run_command("db insert people more.csv").exit_code == 3
+    _ = output("analyze people")
+    expect output("edits people") == "edit,id,town\n"
+  })
+}
+
+// A version that kept no edits sampled the rows 1,Leeds and 2,York, and then inserted 3,York.
+const old_catalog = [
+  "824d2f5795a1080e13df30333d2f3ea07c8f90c0d6eeec83a038fcbeb7f282c5022f4918641864181e1930754670",
+  "656f706c6501a1026e56af9982ad42fcfa187718380318afa202df30503b426964c0b7eb44746f776ec0d8f30183",
+  "766b37a14edf0182ad42fcfa182718500202ce4b054d",
+]
+
+const old_blocks = [
+  "1181f81262c1b7eb01c1d8f3454c656564731081f81262c1b7eb02c1d8f344596f726bd59c35c583ea41ba618f90",
+  "82df934edf020260a205c5022f49df93f3b46db660a202af99deac01c1b7eb0101c1b7eb0202000260a202af99de",
+  "ac01c1d8f3454c6565647301c1d8f344596f726b02000289e634641181f81262c1b7eb01c1d8f3454c6565647310",
+  "81f81262c1b7eb02c1d8f344596f726b1081f81262c1b7eb03c1d8f344596f726b80d7c963",
+]
+
+fn with_old_database(scene: fn()) {
+  with_tool(() => {
+    _ = output("create people id:int town:text")
+    write_file("db/catalog", codec.from_hex(old_catalog.join("")) else panic("it's hex"))
+    write_file("db/table-1.blocks", codec.from_hex(old_blocks.join("")) else panic("it's hex"))
+    scene()
+  })
+}
+
+test "an older database's table starts keeping edits at its next sample" with scenarios {
+  with_old_database(() => {
+    // This moves the table, too.
+    _ = output("insert people", "id,town\n4,Hull\n0,{"x".repeat(300_000)}\n")
+    _ = output("delete people --where id=0")
+    expect read_file_bytes("db/table-1.blocks") is none
+    _ = output("update people --set id=5 --where id=4")
+    expect output("edits people") == "edit,id,town\n"
+    expect output("stats people").starts_with("people: 4 rows; sampled 2 of 2 rows, 5 edits ago\n")
+
+    _ = output("refresh")
+    _ = output("delete people --where id=1")
+    expect output("edits people") == "edit,id,town\ndeleted,1,Leeds\n"
   })
 }

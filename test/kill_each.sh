@@ -5,11 +5,12 @@ set -eu
 
 run() { "$PROGRAM" "$@" > /dev/null; }
 
-# All that a user can see of a database: its tables, edit counts, rows and statistics.
+# All that a user can see of a database: its tables, edit counts, rows, kept edits and statistics.
 state() {
   "$PROGRAM" "$1" status
   for table in $("$PROGRAM" "$1" tables | cut -d ' ' -f 1); do
     "$PROGRAM" "$1" select "$table" | cksum
+    "$PROGRAM" "$1" edits "$table" | cksum
     "$PROGRAM" "$1" stats "$table"
     "$PROGRAM" "$1" stats "$table" id
   done

@@ -1,6 +1,7 @@
 #!/bin/sh
 # Runs inserts and a refresh side by side, and kills them at different moments. Each time, the table
-# has to hold whole batches, and its edit count has to be the rows added since its last sample.
+# has to hold whole batches, and its edit count has to be the rows added since its last sample. It
+# has to have kept the right number of those.
 set -eu
 
 batch=20000
@@ -31,6 +32,8 @@ for delay in $(seq 0 0.002 0.06); do
   [ $((rows % batch)) = 0 ] || fail "part of a batch was kept"
   [ $((rows / batch)) -ge "$(wc -l < reported)" ] || fail "a reported insert was lost"
   [ "$edits" = $((rows - when_sampled)) ] || fail "the edit count is wrong: $(cat status)"
+  kept=$("$PROGRAM" db edits people | tail -n +2 | wc -l)
+  [ "$kept" = $((edits < 3000 ? edits : 3000)) ] || fail "it kept $kept of $edits edits"
 
   "$PROGRAM" db explain people 'id is not null' | tr -d , > explanation
   grep -q "of $when_sampled rows" explanation || fail "the statistics aren't the last sample's"
