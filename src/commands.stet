@@ -3,6 +3,7 @@ import cli
 import io
 import ./catalog { Table }
 import ./conditions { Condition }
+import ./corrections
 import ./csv_rows
 import ./database { Snapshot }
 import ./edits
@@ -168,8 +169,14 @@ pub fn explain(folder: Path, name: Str, condition: Str) {
   claim before explanations.step_line(_, estimated, _, _) { 0 <= estimated <= rows_counted() }
   claim before explanations.independence_remark(estimated) { 0 <= estimated <= rows_counted() }
 
-  // Each estimate is a fraction of all those rows, which is also the size in the heading.
-  claim before fractions.Fraction.of_rows(_, rows) { rows == rows_counted() }
+  // Each estimate is a fraction of all those rows, which is also the size in the heading, or else
+  // starts from a fraction of the rows at the sample.
+  claim before estimates.Estimate.rows(_, rows) { rows == rows_counted() }
+  claim before fractions.Fraction.of_rows(_, rows) {
+    rows == rows_counted()
+      or last corrections.basis(_, _) returned some(used) and rows == used.rows_then
+  }
+
   claim before reports.freshness(shown, _) { shown.pages.sum(page => page.rows) == rows_counted() }
 
   snapshot = database.snapshot(folder, name)
@@ -178,8 +185,13 @@ pub fn explain(folder: Path, name: Str, condition: Str) {
   estimate = estimates.estimate(parser.parse_condition(condition, table.columns), known)
   var explanation = explanations.of_estimate(estimate)
   count_rows(edit explanation, snapshot)
+  basis = corrections.basis(table, known)
+  if basis is not none {
+    kept_edits.each_kept(table, snapshot.file, change => explanation.count_edit(change))
+  }
+
   io.write_stdout(
-    "{reports.freshness(table, known)}\n{explanation.text(table.columns, table.rows())}"
+    "{reports.freshness(table, known)}\n{explanation.text(table.columns, table.rows(), basis)}"
   )
 }
 

@@ -31,7 +31,8 @@ pub data Link {
   adds_predictor: Bool = false,  // Whether it's the predicted column that came earlier.
 }
 
-// Statistics are fractions of the table, so an estimate follows the size that the table has now.
+// Statistics are fractions of the table, so an estimate follows the size that the table has now,
+// unless corrections.stet has it follow the edits.
 pub fn Estimate.rows(self, table_rows: Size) -> Int {
   claim 0 <= result <= table_rows
 

@@ -1,21 +1,24 @@
 // Sets each step of an estimate beside its true count.
 import printf
+import ./corrections { Basis, Correction, Tally }
 import ./estimates { Estimate, Factor }
 import ./evidence { Evidence }
 import ./fractions { Fraction, Weighted }
+import ./kept_edits { Change }
 import ./reports { counted }
 import ./schema { Column }
 import ./terms { Joiner }
 import ./values { Row }
 
-type Step { estimate: read Estimate, depth: Size, actual: Size = 0 }
+type Step { estimate: read Estimate, depth: Size, actual: Size = 0, tally: Tally = Tally {} }
 
 pub type Explanation {
   steps: List<Step>,         // Each comes before its parts.
-  answers: List<Bool> = [],  // A stack that `count` reuses for each row.
+  answers: List<Bool> = [],  // A stack that `test_steps` reuses for each row.
 }
 
-// Its true counts start at zero, so pass every row to `count`.
+// Its true counts start at zero, so pass every row to `count`. Likewise, pass every kept edit to
+// `count_edit`.
 pub fn of_estimate(estimate: Estimate) -> Explanation {
   from estimate
 
@@ -30,8 +33,27 @@ fn steps_of(estimate: Estimate, depth: Size) -> List<Step> {
   steps
 }
 
-// A group's answer comes from its parts', so a deep condition isn't tested again at every level.
 pub fn Explanation.count(edit self, row: Row) {
+  @test_steps(row, (edit step, is_match) => step.actual += Int(is_match))
+}
+
+pub fn Explanation.count_edit(edit self, change: Change) {
+  (before, after) = change.rows()
+  (matched, matches) = (@steps_matching(before), @steps_matching(after))
+  for index, edit step in @steps { step.tally.add(matched[index], matches[index]) }
+}
+
+// A row that isn't there matches no step.
+fn Explanation.steps_matching(edit self, row: read Row?) -> List<Bool> {
+  present = row else return List.filled(@steps.size, false)
+  var found = List<Bool>()
+  @test_steps(present, (edit _step, is_match) => found.push(is_match))
+  found.reversed()
+}
+
+// Passes on whether the row matches each step, with the last step first. A group's answer comes
+// from its parts', so a deep condition isn't tested again at every level.
+fn Explanation.test_steps(edit self, row: Row, handle: fn(edit Step, Bool)) {
   for edit step in reverse @steps {
     is_match = if step.estimate.reason is :combined(joiner, _) {
       first_part = @answers.size - step.estimate.parts.size
@@ -42,23 +64,43 @@ pub fn Explanation.count(edit self, row: Row) {
       step.estimate.condition.matches(row)
     }
 
-    step.actual += Int(is_match)
+    handle(edit step, is_match)
     @answers.push(is_match)
   }
 
   @answers.clear()
 }
 
-pub fn Explanation.text(self, columns: [Column], table_rows: Size) -> Text {
+// Returns each step's correction. The parts are worked out first, since they limit their group.
+fn Explanation.corrections(self, basis: Basis, table_rows: Size) -> List<Correction> {
+  var corrected = List<Correction>(), part_rows = List<Size>()
+  for step in reverse @steps {
+    parts = part_rows.split_off(part_rows.size - step.estimate.parts.size)
+    correction = basis.correct(step.estimate, step.tally, parts, table_rows)
+    part_rows.push(correction.rows)
+    corrected.push(correction)
+  }
+
+  corrected.reversed()
+}
+
+// With no basis, the estimates don't follow the edits.
+pub fn Explanation.text(self, columns: [Column], table_rows: Size, basis: Basis?) -> Text {
+  corrected = basis.map(each => @corrections(each, table_rows)) else []
   width = max(table_rows.with_commas().size, "estimate".size)
   var text = line(width, "estimate", "actual", "condition")
-  for step in @steps {
+  for index, step in @steps {
     indent = "  ".repeat(step.depth)
     condition = indent + step.estimate.condition.spelled(columns)
-    text += step_line(width, step.estimate.rows(table_rows), step.actual, condition)
-    for reason in reasoning(step.estimate, columns, table_rows) {
-      text += line(width, "", "", "{indent}| {reason}")
+    var estimated = step.estimate.rows(table_rows)
+    var reasons = reasoning(step.estimate, columns, table_rows)
+    if basis is some(used) {
+      estimated = corrected[index].rows
+      reasons.push(correction_text(corrected[index], used))
     }
+
+    text += step_line(width, estimated, step.actual, condition)
+    for reason in reasons { text += line(width, "", "", "{indent}| {reason}") }
   }
 
   text
@@ -91,6 +133,13 @@ fn reasoning(estimate: Estimate, columns: [Column], table_rows: Size) -> List<Te
         + ["{formula}, {independence_remark(independent)}"]
     }
   }
+}
+
+fn correction_text(correction: Correction, basis: Basis) -> Text {
+  sum = "{correction.when_sampled.with_commas()} when sampled"
+    + " + {correction.gained.with_commas()} gained - {correction.lost.with_commas()} lost"
+  moved = if correction.was_moved() { ": moved to {correction.rows.with_commas()}" } else { "" }
+  "{sum}, going by {basis.kept.with_commas()} of {counted(basis.edits, "edit")}{moved}"
 }
 
 fn product_text(joiner: Joiner, factors: [Factor]) -> Text {

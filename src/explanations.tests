@@ -24,5 +24,5 @@ test "each step's true count is that of its own condition" (
   }
 
   // The values include a zero byte, which mustn't reach a terminal.
-  expect not explanation.text(columns, rows.size).contains("\u{0}")
+  expect not explanation.text(columns, rows.size, none).contains("\u{0}")
 }

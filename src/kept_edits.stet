@@ -14,6 +14,15 @@ import ./values { Row }
 
 pub type Change = inserted(Row) | deleted(Row) | changed(before: Row, after: Row)
 
+// The row as it was before the edit, if it was there, and as it was after.
+pub fn Change.rows(self) -> (read Row?, read Row?) {
+  match self {
+    :inserted(row) => (none, row)
+    :deleted(row) => (row, none)
+    :changed(before, after) => (before, after)
+  }
+}
+
 data Entry { slot: Size, change: Change }
 
 Entry is Bytes { is_saved = true }

@@ -791,7 +791,7 @@ test "explain shows each step's reasoning beside its true count" with scenarios 
 
 test "a stale estimate stays within the table that's left" with scenarios {
   with_people(() => {
-    _ = output("analyze people")
+    _ = output("analyze people {each("", "--edits 3", "--edits 0")}")
     _ = output(`delete people --where "id > 1"`)
     expect output(`explain people "id > 0"`).contains("\n       1         1  id > 0\n")
     _ = output("delete people")
@@ -813,11 +813,12 @@ test "explain's estimates follow a table that has grown or shrunk" (
   sampled: Thirds,
   is_emptied: Bool,
   added: Thirds,
+  keeps_edits: Bool,
 ) with scenarios {
   with_tool(() => {
     _ = output("create twins a:int b:int")
     insert_twins(3 * (sampled + 10))
-    _ = output("analyze twins")
+    _ = output("analyze twins {if keeps_edits { "" } else { "--edits 0" }}")
     if is_emptied { _ = output("delete twins") }
     insert_twins(3 * added)
 
@@ -1208,10 +1209,90 @@ test "an older database's table starts keeping edits at its next sample" with sc
     expect read_file_bytes("db/table-1.blocks") is none
     _ = output("update people --set id=5 --where id=4")
     expect output("edits people") == "edit,id,town\n"
-    expect output("stats people").starts_with("people: 4 rows; sampled 2 of 2 rows, 5 edits ago\n")
+    expect output(`explain people "town = 'Leeds'"`) == """
+      people: 4 rows; sampled 2 of 2 rows, 5 edits ago
+
+      estimate    actual  condition
+             2         1  town = 'Leeds'
+                          | 1 in 1 common value, of 2 sampled rows: 50%
+
+      """
 
     _ = output("refresh")
     _ = output("delete people --where id=1")
     expect output("edits people") == "edit,id,town\ndeleted,1,Leeds\n"
+  })
+}
+
+test "each step of explain follows the edits" with scenarios {
+  with_edited_orders(() => {
+    expect output(`explain orders "day >= 3 and status = 'done'"`) == """
+      orders: 7 rows; sampled 8 of 8 rows, 9 edits ago
+
+      estimate    actual  condition
+             2         2  day >= 3 and status = 'done'
+                          | taken as independent: 50% x 50% = 25%
+                          | 2 when sampled + 2 gained - 0 lost, going by 9 of 9 edits: moved to 2
+             7         7    day >= 3
+                            | 4 in 2 common values, of 8 sampled rows: 50%
+                            | 4 when sampled + 3 gained - 0 lost, going by 9 of 9 edits
+             2         2    status = 'done'
+                            | 4 in 1 common value, of 8 sampled rows: 50%
+                            | 4 when sampled + 2 gained - 4 lost, going by 9 of 9 edits
+
+      """
+  })
+}
+
+// Returns the line about the edits for a condition's first step, if it has one.
+fn correction_line(table: Str, condition: Str) -> Text? {
+  printed = output("explain {table} \"{condition}\"")
+  line = try printed.lines().first_where(each => each.contains(" when sampled "))
+  line.trim().trim_prefix("| ")
+}
+
+test "an or is moved up to its largest part, and nothing is below zero" with scenarios {
+  with_edited_orders(() => {
+    expect correction_line("orders", "day <= 2 or status = 'open'")
+      == "6 when sampled + 1 gained - 6 lost, going by 9 of 9 edits: moved to 3"
+    expect correction_line("orders", "day <= 2 and status = 'done'")
+      == "2 when sampled + 0 gained - 4 lost, going by 9 of 9 edits: moved to 0"
+  })
+}
+
+test "kept edits stand for all of them, with the usual commas and plurals" with scenarios {
+  (added, slots, expected) = each(
+    (1, 5, "1 gained - 0 lost, going by 1 of 1 edit"),
+    (7, 1, "7 gained - 0 lost, going by 1 of 7 edits"),
+    (2500, 1200, "2,500 gained - 0 lost, going by 1,200 of 2,500 edits"),
+  )
+
+  with_tool(() => {
+    _ = output("create numbers id:int")
+    insert_ids("numbers", 1000)
+    _ = output("analyze numbers --edits {slots}")
+    insert_ids("numbers", added)
+    expect correction_line("numbers", "id is not null") == "1,000 when sampled + {expected}"
+  })
+}
+
+test "estimates don't follow edits that are missing, or that chance would swamp" with scenarios {
+  (sampled, slots, added, deleted, follows) = each(
+    (10, 3, 0, 0, false),  // There are no edits,
+    (10, 0, 1, 0, false),  // or none are kept,
+    (0, 3, 2, 0, false),   // or no rows were sampled.
+    (10, 3, 0, 5, true),   // There are as many edits as rows,
+    (11, 5, 0, 6, false),  // or one more,
+    (11, 6, 0, 6, true),   // but they're all kept.
+    (10, 10, 0, 10, true),
+  )
+
+  with_tool(() => {
+    _ = output("create numbers id:int")
+    insert_ids("numbers", sampled)
+    _ = output("analyze numbers --edits {slots}")
+    insert_ids("numbers", added)
+    _ = output("delete numbers --where id<{deleted}")
+    expect (correction_line("numbers", "id>=0") is not none) == follows
   })
 }

@@ -1,0 +1,57 @@
+// How the edits that a table has kept since its sample move an estimate.
+import ./catalog { Table }
+import ./estimates { Estimate }
+import ./frequencies { Positive }
+import ./statistics { Statistics }
+
+// What a correction goes by. `rows_then` is the table's size when it was sampled.
+pub data Basis { rows_then: Size, kept: Positive, edits: Size }
+
+// Returns none if the table's estimates don't follow its edits.
+pub fn basis(table: Table, known: Statistics?) -> Basis? {
+  coverage = try known?.coverage
+  kept = table.edits_kept()
+  if kept == 0 or coverage.sampled == 0 { return none }
+
+  // Chance would swamp the answer.
+  if kept < table.edits and table.edits > table.rows() { return none }
+  Basis { rows_then: coverage.table_rows, kept, edits: table.edits }
+}
+
+// How many of all the edits `count` of the kept ones stand for, to the nearest.
+fn Basis.scaled(self, count: Size) -> Size {
+  Int((2 * i128(count) * i128(@edits) + @kept) / (2 * i128(@kept)))
+}
+
+// The kept edits that made a row match a condition, and those that made one stop matching.
+pub data Tally { gains: Size = 0, losses: Size = 0 }
+
+pub fn Tally.add(edit self, matched_before: Bool, matches_after: Bool) {
+  if matches_after and not matched_before { @gains += 1 }
+  if matched_before and not matches_after { @losses += 1 }
+}
+
+// `rows` is what the other three come to, once it has been moved to where it's possible.
+pub data Correction { when_sampled: Size, gained: Size, lost: Size, rows: Size }
+
+pub fn Correction.was_moved(self) -> Bool { @rows != @when_sampled + @gained - @lost }
+
+// `parts` has the corrected rows of each of the estimate's parts.
+pub fn Basis.correct(
+  self,
+  estimate: Estimate,
+  tally: Tally,
+  parts: [Size],
+  table_rows: Size,
+) -> Correction {
+  when_sampled = estimate.matching.of_rows(@rows_then)
+  (gained, lost) = (@scaled(tally.gains), @scaled(tally.losses))
+  var rows = when_sampled + gained - lost
+  if estimate.reason is :combined(joiner, _) {
+    for part in parts {
+      rows = if joiner is :all { min(rows, part) } else { max(rows, part) }
+    }
+  }
+
+  Correction { when_sampled, gained, lost, rows: rows.clamp(0, table_rows) }
+}
