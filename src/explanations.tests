@@ -1,4 +1,5 @@
 import ./catalog { Settings }
+import ./conditions { Condition }
 import ./samples { AnyCondition, AnyRow }
 import ./statistics
 
@@ -25,4 +26,69 @@ test "each step's true count is that of its own condition" (
 
   // The values include a zero byte, which mustn't reach a terminal.
   expect not explanation.text(columns, rows.size, none).contains("\u{0}")
+}
+
+// A kept edit, as the row before and after it.
+data AnyEdit { before: AnyRow?, after: AnyRow? }
+
+fn AnyEdit.change(self) -> Change? {
+  match (@before, @after) {
+    (some(before), some(after)) => :changed(before.row(), after.row())
+    (some(before), none) => :deleted(before.row())
+    (none, some(after)) => :inserted(after.row())
+    (none, none) => none
+  }
+}
+
+fn is_match(condition: Condition, pick: AnyRow?) -> Bool {
+  pick is some(present) and condition.matches(present.row())
+}
+
+// The ticket's four steps, done plainly. Returns the corrections of this step and all below it.
+fn by_the_rule(
+  estimate: Estimate,
+  kept: [AnyEdit],
+  basis: Basis,
+  rows_now: Int,
+) -> List<Correction> {
+  condition = estimate.condition
+  gains =
+    kept.count(each => is_match(condition, each.after) and not is_match(condition, each.before))
+  losses =
+    kept.count(each => is_match(condition, each.before) and not is_match(condition, each.after))
+  [gained, lost] = [gains, losses].map(count => {
+    (F64(count * basis.edits) / F64(kept.size)).round().to_int() else panic("it's small")
+  }) else panic("there are two")
+
+  when_sampled = estimate.rows(basis.rows_then)
+  parts = estimate.parts.map(part => by_the_rule(part, kept, basis, rows_now))
+  possible = List.filled_by(rows_now + 1, rows => rows).filter(rows => parts.all(part => {
+    if estimate.reason is :combined(:all, _) { rows <= part[0].rows } else { rows >= part[0].rows }
+  }))
+
+  rows = possible.min_by(each => (each - (when_sampled + gained - lost)).abs())
+    else panic("some number is possible")
+  [Correction { when_sampled, gained, lost, rows }] + parts.flat_map(part => part)
+}
+
+type Small = Int where 0 <= it <= 40
+
+test "each step is corrected as a plain model does it" (
+  picks: List<AnyRow>,
+  shape: AnyCondition,
+  edits: List<AnyEdit>,
+  unsampled: Small,
+  unkept: Small,
+  rows_now: Small,
+) {
+  kept = edits.filter(each => each.change() is not none)
+  if picks.is_empty() or kept.is_empty() { return }  // Then there's no correction.
+
+  rows = picks.map(pick => pick.row())
+  basis = Basis { rows_then: rows.size + unsampled, kept: kept.size, edits: kept.size + unkept }
+  known = statistics.of_sample(rows, 3, basis.rows_then, Settings {})
+  estimate = estimates.estimate(shape.within(3), known)
+  var explanation = of_estimate(estimate)
+  for change in kept.filter_map(each => each.change()) { explanation.count_edit(change) }
+  expect explanation.corrections(basis, rows_now) == by_the_rule(estimate, kept, basis, rows_now)
 }

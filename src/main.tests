@@ -1109,7 +1109,13 @@ data Numbered { serial: Int, id: Int }
 fn Numbered.line(self) -> Text { "{@serial},{@id}" }
 
 // The table t, and every edit since its sample, as `printed_edits` would give it.
-data History { rows: List<Numbered> = [], serials: Int = 0, edits: List<Text> = [], slots: Int = 0 }
+data History {
+  rows: List<Numbered> = [],
+  serials: Int = 0,
+  edits: List<Text> = [],
+  slots: Int = 0,
+  sampled: Int = 0,
+}
 
 // Takes the action in both the database and the model.
 fn History.play(edit self, action: Action) {
@@ -1139,7 +1145,7 @@ fn History.play(edit self, action: Action) {
     }
     :analyze(slots) => {
       _ = output("analyze t --edits {slots}")
-      (@edits, @slots) = ([], slots)
+      (@edits, @slots, @sampled) = ([], slots, @rows.size)
     }
   }
 }
@@ -1294,5 +1300,38 @@ test "estimates don't follow edits that are missing, or that chance would swamp"
     insert_ids("numbers", added)
     _ = output("delete numbers --where id<{deleted}")
     expect (correction_line("numbers", "id>=0") is not none) == follows
+  })
+}
+
+// Returns each step's estimate and true count.
+fn figures_for(condition: Str) -> List<(Int, Int)> {
+  output("explain t \"{condition}\"").lines().filter_map(line => {
+    [estimated, actual, ..] = line.words().list() else return none
+    (try estimated.to_int(), try actual.to_int())
+  })
+}
+
+test "one column stays exact while every edit is kept, and no estimate is impossible" (
+  slots: Slots,
+  actions: Actions,
+  id: Id,
+) with scenarios {
+  with_tool(() => {
+    _ = output("create t serial:int id:int")
+    var history = History {}
+    for action in [Action.insert(0, 1), :insert(2, 3), :analyze(slots)] + actions {
+      history.play(action)
+    }
+
+    [(both, _), (first, first_actual), (second, second_actual)] =
+      figures_for("id != {id} and serial >= {id}") else panic("there are three steps")
+    expect 0 <= both <= min(first, second) and max(first, second) <= history.rows.size
+    expect figures_for("id != {id}") == [(first, first_actual)]
+    expect figures_for("id != {id} or serial >= {id}").first() is some((either, _))
+      and max(first, second) <= either <= history.rows.size
+
+    if history.sampled > 0 and history.edits.size <= history.slots {
+      expect (first, second) == (first_actual, second_actual)
+    }
   })
 }
