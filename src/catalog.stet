@@ -74,6 +74,9 @@ pub fn Table.record_statistics(edit self, statistics: Block) {
   claim @edits == 0 and @samples_taken() == (old self).samples_taken() + 1
   claim @last_sample is some(last) and last.table_rows == @rows() and last.statistics == statistics
 
+  // Rule 10: the old edits are discarded, and new ones will be kept.
+  claim @edit_log().is_empty() and @edit_limit() == (old self).settings.edits
+
   number = @samples_taken() + 1
   @last_sample = LastSample { number, table_rows: @rows(), statistics, edit_log: some([]) }
   @edits = 0

@@ -9,6 +9,17 @@ pub data Basis { rows_then: Size, kept: Positive, edits: Size }
 
 // Returns none if the table's estimates don't follow its edits.
 pub fn basis(table: Table, known: Statistics?) -> Basis? {
+  claim (result is not none)
+    == (known is some(found)
+      and found.coverage.sampled > 0
+      and table.edits_kept() > 0
+      and (table.edits_kept() == table.edits or table.edits <= table.rows()))
+  claim if result is some(used) {
+    used.rows_then == known?.coverage.table_rows
+      and used.kept == table.edits_kept()
+      and used.edits == table.edits
+  }
+
   coverage = try known?.coverage
   kept = table.edits_kept()
   if kept == 0 or coverage.sampled == 0 { return none }
@@ -20,6 +31,9 @@ pub fn basis(table: Table, known: Statistics?) -> Basis? {
 
 // How many of all the edits `count` of the kept ones stand for, to the nearest.
 fn Basis.scaled(self, count: Size) -> Size {
+  claim 2 * (result * @kept - count * @edits).abs() <= @kept
+  claim if @kept == @edits { result == count }
+
   Int((2 * i128(count) * i128(@edits) + @kept) / (2 * i128(@kept)))
 }
 
@@ -44,6 +58,24 @@ pub fn Basis.correct(
   parts: [Size],
   table_rows: Size,
 ) -> Correction {
+  // Rule 3.
+  claim result.rows <= table_rows
+
+  // Rule 8, and its mirror for "or".
+  claim if estimate.reason is :combined(:all, _) {
+    every part in parts { result.rows <= part }
+  }
+
+  claim if estimate.reason is :combined(:any, _) {
+    every part in parts { result.rows >= min(part, table_rows) }
+  }
+
+  // Rule 11: with every edit kept, a test of one column changes by just what they did to it.
+  spec exact = estimate.rows(@rows_then) + tally.gains - tally.losses
+  claim if @kept == @edits and estimate.reason is :sampled(_) and 0 <= exact <= table_rows {
+    result.rows == exact
+  }
+
   when_sampled = estimate.matching.of_rows(@rows_then)
   (gained, lost) = (@scaled(tally.gains), @scaled(tally.losses))
   var rows = when_sampled + gained - lost

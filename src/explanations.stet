@@ -73,6 +73,8 @@ fn Explanation.test_steps(edit self, row: Row, handle: fn(edit Step, Bool)) {
 
 // Returns each step's correction. The parts are worked out first, since they limit their group.
 fn Explanation.corrections(self, basis: Basis, table_rows: Size) -> List<Correction> {
+  claim every correction in result { correction.rows <= table_rows }
+
   var corrected = List<Correction>(), part_rows = List<Size>()
   for step in reverse @steps {
     parts = part_rows.split_off(part_rows.size - step.estimate.parts.size)

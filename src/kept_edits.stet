@@ -30,6 +30,10 @@ Entry is Bytes { is_saved = true }
 // Returns the slot for the edit that follows `earlier` others, or none if it isn't kept. Each edit
 // has its own draw, so it doesn't matter which command made it.
 fn slot_for(earlier: Size, slots: Size, seed: Int) -> Size? {
+  // No edit is passed over, or replaces another, while a slot is free.
+  claim if earlier < slots { result == earlier }
+  claim if result is some(slot) { slot < slots }
+
   if earlier < slots { return earlier }
   if slots == 0 { return none }
 
@@ -59,6 +63,8 @@ pub fn Recorder.new(table: Table, file: TableFile) -> Recorder {
 
 // `change` is only called if the edit is kept, which saves copying the rows of all the others.
 pub fn Recorder.add(edit self, edit file: TableFile, change: fn() -> Change) {
+  claim if succeeds { @count == old @count + 1 }
+
   if slot_for(@earlier + @count, @slots, @seed) is some(slot) {
     @log.add(edit file, Entry { slot, change: change() })
     @has_logged = true
@@ -75,6 +81,10 @@ pub fn Recorder.finish(
   take pages: List<Page>,
   edit file: TableFile,
 ) -> Size {
+  claim if succeeds {
+    result == old @count and table.edits == (old table).edits + result
+  }
+
   table.record_edits(pages, @count)
 
   // With no new entries, finishing would still replace the log's last page.
