@@ -71,6 +71,7 @@ None.
   edit's place in the count. A deleted row can be read in `edits` until it's no longer kept.
 - When estimates follow the edits, a group's parts are the steps that `explain` shows under it, after
   they've been moved themselves. Tests of one column are one step, with no parts.
+- If a table's kept edits are damaged, commands that need them exit with 3, and `analyze` mends it.
 - Gains and losses that come to half a row are rounded up.
 - Where estimates don't follow the edits, stale statistics are scaled to the table's size now. So is
   "where independence would give", always. Without statistics, a value is guessed to match one row
