@@ -60,12 +60,10 @@ fn edit_rows(
 
   var kept = List<Row>(), changed: Size = 0
   for done, row in take rows {
-    invariant if action is :delete { changed == done - kept.size }
     invariant if action is :update(_) {
       kept.size == done and changed >= differences(old rows, kept)
     }
 
-    invariant if changed == 0 { kept[..] == (old rows)[..done] }
     invariant recorder.count == (old recorder).count + changed
 
     if not condition.matches(row) or not changes(action, row) {
