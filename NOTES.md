@@ -20,6 +20,8 @@ None.
     sample.
 11. A test of one column that was estimated exactly from sampled rows stays exact while every edit
     is kept.
+12. Adding a column changes no value in any other column, and leaves the rows in their order.
+13. After a kill, a table has the column that was being added or doesn't, and works either way.
 
 ## Other rules that a user would notice
 - Names are letters, digits and `_`, with no digit first. Their case matters, and `not` can't be one.
@@ -27,6 +29,10 @@ None.
 - A CSV header may name its columns in any order, and those that it leaves out are missing. One bad
   row refuses the whole insert. Blank lines are skipped, unless the header has one column, when each
   is a missing value. In an `int` column, `""` is missing too.
+- Adding a column isn't an edit and takes no sample, so it doesn't make a table due. It takes about
+  as long whatever the number of rows.
+- An added column counts as having been there all along, with every value missing. So it's missing
+  in the edits that were kept before it, and in every row of a sample that was taken before it.
 - An option that's given twice is a wrong command line. Join two conditions with `and`.
 - `update` and `delete` without `--where` apply to every row.
 - Each row that's inserted, changed or deleted is one edit. An update that leaves a row as it was
