@@ -45,6 +45,8 @@ pub Table is Bytes
 
 pub fn Table.rows(self) -> Size { @pages.sum(page => page.rows) }
 
+pub fn Table.width(self) -> Size { @columns.size }
+
 pub fn Table.samples_taken(self) -> Int { @last_sample?.number else 0 }
 
 // The pages that hold the edits that have been kept since the last sample.

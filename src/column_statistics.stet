@@ -64,3 +64,8 @@ pub fn summarize(cells: [Value?], coverage: Coverage, detail: Detail) -> ColumnS
   distinct = common.size + frequencies.estimate_distinct(others, coverage)
   ColumnStatistics { sampled: cells.size, missing, common, buckets, distinct }
 }
+
+// What `summarize` gives for a column that has no value in any of the sampled rows.
+pub fn all_missing(sampled: Size) -> ColumnStatistics {
+  ColumnStatistics { sampled, missing: sampled, common: [], buckets: [], distinct: 0 }
+}

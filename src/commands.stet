@@ -160,7 +160,7 @@ fn count_rows(edit explanation: explanations.Explanation, snapshot: Snapshot) {
   for done, page in snapshot.table.pages {
     invariant rows_counted() == snapshot.table.pages[..done].sum(each => each.rows)
 
-    for row in page.read_rows(snapshot.file) { explanation.count(row) }
+    for row in page.read_rows(snapshot.file, snapshot.table.width()) { explanation.count(row) }
   }
 }
 

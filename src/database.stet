@@ -45,7 +45,7 @@ pub fn snapshot(folder: Path, name: Str) -> Snapshot {
 
 pub fn Snapshot.each_row<E>(self, handle: fn(Row) fails E) {
   for page in @table.pages {
-    for row in page.read_rows(@file) { handle(row) }
+    for row in page.read_rows(@file, @table.width()) { handle(row) }
   }
 }
 

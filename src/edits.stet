@@ -22,7 +22,8 @@ pub fn apply(edit table: Table, edit file: TableFile, condition: Condition, acti
   for done, page in table.pages {
     invariant edit_rows.calls.size == done and recorder.count == changes_so_far()
 
-    edited = edit_rows(page.read_rows(file), condition, action, edit recorder, edit file)
+    rows = page.read_rows(file, table.width())
+    edited = edit_rows(rows, condition, action, edit recorder, edit file)
     if edited.changed == 0 {
       packer.keep(edit file, page)
     } else {

@@ -23,6 +23,16 @@ pub fn Change.rows(self) -> (read Row?, read Row?) {
   }
 }
 
+fn Change.widen(edit self, width: Size) {
+  match edit self {
+    :inserted(row) | :deleted(row) => row.widen(width)
+    :changed(before, after) => {
+      before.widen(width)
+      after.widen(width)
+    }
+  }
+}
+
 data Entry { slot: Size, change: Change }
 
 Entry is Bytes { is_saved = true }
@@ -106,21 +116,22 @@ pub fn repack(table: Table, source: TableFile, edit target: TableFile) -> List<P
 
 // Passes on the entries that still hold their slots, in the log's order.
 fn each_holder<E>(table: Table, file: TableFile, handle: fn(Entry) fails E) {
-  log = table.edit_log()
-  if log.sum(page => page.rows) == table.edits_kept() {
-    return each_entry(log, file, (_, entry) => handle(entry))  // None has been replaced.
+  if table.edit_log().sum(page => page.rows) == table.edits_kept() {
+    return each_entry(table, file, (_, entry) => handle(entry))  // None has been replaced.
   }
 
   var holders = List<Size?>.filled(table.edits_kept(), none)
-  each_entry(log, file, (position, entry) => holders[entry.slot] = position)
+  each_entry(table, file, (position, entry) => holders[entry.slot] = position)
   if holders.has(none) { panic("a command lost an edit that it should have kept") }
-  each_entry(log, file, (position, entry) => if holders[entry.slot] == position { handle(entry) })
+  each_entry(table, file, (position, entry) => if holders[entry.slot] == position { handle(entry) })
 }
 
-fn each_entry<E>(log: [Page], file: TableFile, handle: fn(Size, Entry) fails E) {
+fn each_entry<E>(table: Table, file: TableFile, handle: fn(Size, Entry) fails E) {
   var position: Size = 0
-  for page in log {
-    for entry in page.read_as<Entry>(file) {
+  for page in table.edit_log() {
+    var entries = page.read_as<Entry>(file)
+    for edit entry in entries {
+      entry.change.widen(table.width())
       handle(position, entry)
       position += 1
     }

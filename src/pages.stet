@@ -10,10 +10,16 @@ const full_page_bytes = 64 * 1024
 
 pub data Page { block: Block, rows: Size }
 
-pub fn Page.read_rows(self, file: TableFile) -> List<Row> {
+// `width` is how many columns the table has now.
+pub fn Page.read_rows(self, file: TableFile, width: Size) -> List<Row> {
   claim if succeeds { result.size == @rows }
 
-  @read_as<Row>(file)
+  widened(@read_as<Row>(file), width)
+}
+
+fn widened(take rows: List<Row>, width: Size) -> List<Row> {
+  for edit row in rows { row.widen(width) }
+  rows
 }
 
 pub fn Page.read_as<T: Bytes<Anywhere> + Owned>(self, file: TableFile) -> List<T> {
@@ -24,10 +30,10 @@ pub fn Page.read_as<T: Bytes<Anywhere> + Owned>(self, file: TableFile) -> List<T
 }
 
 // Returns the rows at these positions in the page.
-pub fn Page.read_chosen_rows(self, file: TableFile, positions: [Int]) -> List<Row> {
+pub fn Page.read_chosen_rows(self, file: TableFile, width: Size, positions: [Int]) -> List<Row> {
   payload = file.read(@block)
   encoded = split_rows(file, self, payload)
-  positions.map(position => decode_row<Row>(file, self, encoded[position]))
+  widened(positions.map(position => decode_row<Row>(file, self, encoded[position])), width)
 }
 
 fn split_rows(file: TableFile, page: Page, payload: [u8]) -> List<[u8]> {

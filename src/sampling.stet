@@ -6,7 +6,13 @@ import ./table_files { TableFile }
 import ./values { Row }
 
 // Returns `wanted` different rows, or all of them if there are fewer. Only their pages are read.
-pub fn draw(file: TableFile, pages: [Page], wanted: Positive, edit rng: Rng) -> List<Row> {
+pub fn draw(
+  file: TableFile,
+  pages: [Page],
+  width: Size,
+  wanted: Positive,
+  edit rng: Rng,
+) -> List<Row> {
   // Every row of the table can be chosen.
   claim before choose_positions(among, count, _) {
     among == pages.sum(page => page.rows) and count == min(wanted, among)
@@ -18,7 +24,7 @@ pub fn draw(file: TableFile, pages: [Page], wanted: Positive, edit rng: Rng) -> 
   for page in pages {
     end = positions.partition_point(position => position < first_row + page.rows)
     in_page = positions[sample.size..end].map(position => position - first_row)
-    if not in_page.is_empty() { sample.append(page.read_chosen_rows(file, in_page)) }
+    if not in_page.is_empty() { sample.append(page.read_chosen_rows(file, width, in_page)) }
     first_row += page.rows
   }
 

@@ -18,6 +18,12 @@ pub data Statistics {
 
 pub Statistics is Bytes { is_saved = true }
 
+// A column that was added after the sample was missing from every sampled row, and so is related to
+// no other.
+fn Statistics.widen(edit self, width: Size) {
+  @columns.grow_to(width, column_statistics.all_missing(@coverage.sampled))
+}
+
 // Works out the statistics of a table that has `table_rows` rows, from a sample of them.
 pub fn of_sample(sample: [Row], width: Size, table_rows: Size, settings: Settings) -> Statistics {
   claim every column in result.columns { column.sampled == sample.size }
@@ -67,8 +73,8 @@ pub fn renew(edit table: Table, edit file: TableFile) -> Coverage {
   claim before of_sample(_, _, _, settings) { settings == (old table).settings }
 
   var rng = random.new(table.samples_taken())
-  sample = sampling.draw(file, table.pages, table.settings.sample_rows, edit rng)
-  fresh = of_sample(sample, table.columns.size, table.rows(), table.settings)
+  sample = sampling.draw(file, table.pages, table.width(), table.settings.sample_rows, edit rng)
+  fresh = of_sample(sample, table.width(), table.rows(), table.settings)
   table.record_statistics(file.append(bytes.encode(fresh)))
   fresh.coverage
 }
@@ -79,5 +85,7 @@ pub fn load(table: Table, file: TableFile) -> Statistics? {
   claim if succeeds { (result is none) == (table.last_sample is none) }
 
   block = try table.last_sample?.statistics
-  bytes.try_decode<Statistics>(file.read(block)) else fail file.damage_at(block)
+  var known = bytes.try_decode<Statistics>(file.read(block)) else fail file.damage_at(block)
+  known.widen(table.width())
+  known
 }

@@ -17,3 +17,17 @@ test "the setting for pairs never changes a column's statistics" (
   with_some = of_sample(rows, 3, rows.size + unsampled, Settings { detail, pairs: pairs + 1 })
   expect with_none.columns == with_some.columns and with_none.coverage == with_some.coverage
 }
+
+test "widened statistics are those of the widened rows" (
+  picks: List<AnyRow>,
+  added: Few,
+  common: Few,
+  unsampled: u8,
+) {
+  var rows = picks.flat_map(pick => List.filled(10, pick.row()))
+  settings = Settings { detail: Detail { common } }
+  var known = of_sample(rows, 3, rows.size + unsampled, settings)
+  known.widen(3 + added)
+  for edit row in rows { row.widen(3 + added) }
+  expect known == of_sample(rows, 3 + added, rows.size + unsampled, settings)
+}

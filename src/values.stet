@@ -10,6 +10,16 @@ pub data Row { cells: List<Value?> }
 
 pub Row is Bytes { is_saved = true }
 
+// A stored row has no cells for the columns that were added after it was written. This gives it
+// them, for a table that now has `width` columns.
+pub fn Row.widen(edit self, width: Size) { @cells.grow_to(width, none) }
+
+test "a widened row keeps its cells, and the new ones are missing" (row: Row, added: u8) {
+  var wide = copy row
+  wide.widen(row.cells.size + added)
+  expect wide.cells == row.cells + List<Value?>.filled(added, none)
+}
+
 // Reads a value as it's written in a CSV file, without quotes.
 pub fn parse(column: Column, text: Str) -> Value {
   match column.kind {
