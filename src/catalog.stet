@@ -59,6 +59,15 @@ pub fn Table.edit_limit(self) -> Size {
 
 pub fn Table.edits_kept(self) -> Size { min(@edits, @edit_limit()) }
 
+// Nothing that's stored is written again. Rows, kept edits and statistics are widened when read.
+pub fn Table.add_column(edit self, take column: Column) {
+  if @columns.any(each => each.name == column.name) {
+    fail Problem.refused("{@name} already has a column named {column.name}")
+  }
+
+  @columns.push(column)
+}
+
 pub fn Table.record_edit_log(edit self, take pages: List<Page>) {
   if edit @last_sample is some(last) and last.edit_log is not none { last.edit_log = pages }
 }

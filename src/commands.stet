@@ -29,6 +29,13 @@ pub fn create(folder: Path, name: Str, definitions: [Text]) {
   Console.print("created {name}")
 }
 
+pub fn add_column(folder: Path, name: Str, definition: Str) {
+  column = schema.parse_column(definition)
+  var writer = database.writer(folder)
+  writer.change_table(name, (edit table, edit _file) => table.add_column(column))
+  Console.print("added {column.name} to {name}")
+}
+
 pub fn drop(folder: Path, name: Str) {
   var writer = database.writer(folder)
   writer.drop_table(name)

@@ -52,6 +52,7 @@ data Options {
 
 type Command =
   | create(table: Text, columns: Definitions)  // add a table, with columns such as id:int town:text
+  | add_column(table: Text, column: Text)  // add a column, such as pence:int, after the others
   | drop(table: Text)  // remove a table
   | tables  // list the tables and their columns
   | insert(table: Text, file: cli.File?)  // add the rows of a CSV file, or of standard input
@@ -98,6 +99,7 @@ Options is cli.Cli { database as "DATABASE", command as "COMMAND" }
 fn run(folder: Path, command: Command) {
   match command {
     :create(table, columns) => commands.create(folder, table, columns)
+    :add_column(table, column) => commands.add_column(folder, table, column)
     :drop(table) => commands.drop(folder, table)
     :tables => commands.tables(folder)
     :insert(table, file) => commands.insert(folder, table, file?.path())

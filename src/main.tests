@@ -1335,3 +1335,118 @@ test "one column stays exact while every edit is kept, and no estimate is imposs
     }
   })
 }
+
+test "a column is added after the others, and is missing in the rows so far" with scenarios {
+  with_tool(() => {
+    _ = output("create orders id:int town:text")
+    _ = output("insert orders", "id,town\n1,Leeds\n2,York\n3,\n")
+    expect output("add-column orders pence:int") == "added pence to orders\n"
+    expect_error(1, "add-column orders town:int", "orders already has a column named town")
+    expect output("insert orders", "pence,id\n250,4\n") == "inserted 1 row\n"
+    expect output(`update orders --set "pence = 0" --where "pence is null and id >= 2"`)
+      == "updated 2 rows\n"
+    expect output("select orders") == "id,town,pence\n1,Leeds,\n2,York,0\n3,,0\n4,,250\n"
+    expect output("status") == """
+      table   state  rows  when sampled  edits  changed
+      orders  due       4         never      6      all
+
+      """
+
+    expect output("add-column orders Town:text") == "added Town to orders\n"
+    expect output("tables") == "orders id:int town:text pence:int Town:text\n"
+    _ = output("insert orders", "id,town\n5,Hull\n")
+    expect output("select orders --where id>3") == "id,town,pence,Town\n4,,250,\n5,Hull,,\n"
+  })
+}
+
+test "--help lists add-column" with scenarios {
+  with_tool(() => {
+    expect run_command("--help").stdout.contains("add-column TABLE COLUMN")
+  })
+}
+
+test "an add-column that's refused changes nothing" with scenarios {
+  (operands, exit_code, message) = each(
+    ("pets age:int", 1, "there's no table named pets"),
+    ("people town:text", 1, "people already has a column named town"),
+    ("people id:text", 1, "people already has a column named id"),
+    ("people town:float", 1, "write the column town as town:int or town:text"),
+    ("people age", 1, "write the column age as age:int or age:text"),
+    ("people 2x:int", 1, `"2x" can't be a name`),
+    ("people Not:int", 1, `"Not" can't be a name`),
+    ("people", 2, "COLUMN"),
+    ("people age:int pet:text", 2, "too many arguments"),
+  )
+
+  with_stale_people(() => {
+    before = (read_file_bytes("db/catalog"), read_file_bytes("db/table-1.blocks"))
+    outcome = run_command("db add-column {operands}")
+    expect (outcome.exit_code, outcome.stdout) == (exit_code, "")
+    expect outcome.stderr.contains(message)
+    expect (read_file_bytes("db/catalog"), read_file_bytes("db/table-1.blocks")) == before
+  })
+}
+
+test "add-column makes no database" with scenarios {
+  with_tool(() => {
+    expect_error(1, "add-column people age:int", "there's no database here: create a table first")
+    main_host().edit_disk(disk => { expect not disk.is_folder("db") })
+  })
+}
+
+test "adding a column isn't an edit, takes no sample and writes no blocks" with scenarios {
+  with_stale_people(() => {
+    before = (output("status"), output("stats people town"), read_file_bytes("db/table-1.blocks"))
+    _ = output("add-column people age:int")
+    expect output("update people --set age=null") == "updated 0 rows\n"
+    expect (output("status"), output("stats people town"), read_file_bytes("db/table-1.blocks"))
+      == before
+  })
+}
+
+test "an added column is missing in the earlier sample and kept edits" with scenarios {
+  with_stale_people(() => {
+    _ = output("add-column people age:int")
+    _ = output("update people --set age=30 --where id<3")
+    expect output("edits people") == """
+      edit,id,town,age
+      inserted,8,Bath,
+      before,1,Leeds,
+      after,1,Leeds,30
+      before,2,York,
+      after,2,York,30
+
+      """
+
+    expect output("stats people") == """
+      people: 5 rows; sampled 4 of 4 rows, 3 edits ago
+
+      column  missing  + common  + in buckets  = sampled  distinct
+      id            0         4             0          4         4
+      town          1         3             0          4         2
+      age           4         0             0          4         0
+
+      """
+
+    expect output(`explain people "age is null"`) == """
+      people: 5 rows; sampled 4 of 4 rows, 3 edits ago
+
+      estimate    actual  condition
+             3         3  age is null
+                          | 4 missing, of 4 sampled rows: 100%
+                          | 4 when sampled + 1 gained - 2 lost, going by 3 of 3 edits
+
+      """
+  })
+}
+
+test "a column can be added to an older database's table" with scenarios {
+  with_old_database(() => {
+    _ = output("add-column people age:int")
+    _ = output("update people --set age=30 --where id=2")
+    expect output("select people") == "id,town,age\n1,Leeds,\n2,York,30\n3,York,\n"
+    expect output(`explain people "age is null"`).contains("\n       3         2  age is null\n")
+    _ = output("refresh")
+    expect output(`explain people "age is null"`).contains("\n       2         2  age is null\n")
+  })
+}

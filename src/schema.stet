@@ -18,19 +18,24 @@ pub fn check_name(name: Str) {
   }
 }
 
-// Reads definitions such as "town:text".
+// Reads a definition such as "town:text".
+pub fn parse_column(definition: Str) -> Column {
+  (name, kind_name) = definition.cut(':')
+  check_name(name)
+  kind = Kind.from_name(kind_name else "")
+    else fail Problem.refused("write the column {name} as {name}:int or {name}:text")
+  Column { name, kind }
+}
+
 pub fn parse_columns(definitions: [Text]) -> List<Column> {
   var columns = List<Column>()
   for definition in definitions {
-    (name, kind_name) = definition.cut(':')
-    check_name(name)
-    kind = Kind.from_name(kind_name else "")
-      else fail Problem.refused("write the column {name} as {name}:int or {name}:text")
-    if columns.any(column => column.name == name) {
-      fail Problem.refused("there are two columns named {name}")
+    column = parse_column(definition)
+    if columns.any(each => each.name == column.name) {
+      fail Problem.refused("there are two columns named {column.name}")
     }
 
-    columns.push(Column { name, kind })
+    columns.push(column)
   }
 
   columns
