@@ -224,6 +224,7 @@ const writes: List<Text> = [
   "db drop people",
   "db refresh",
   "db analyze people --common 1",
+  "db add-column people age:int",
 ]
 
 const reads: List<Text> = [
@@ -1448,5 +1449,87 @@ test "a column can be added to an older database's table" with scenarios {
     expect output(`explain people "age is null"`).contains("\n       3         2  age is null\n")
     _ = output("refresh")
     expect output(`explain people "age is null"`).contains("\n       2         2  age is null\n")
+  })
+}
+
+test "two columns can be added at once, and an edit of one waits or is refused" with scenarios {
+  other = each("db add-column people pet:text", "db update people --set age=30 --where id=2")
+  with_stale_people(() => check_concurrent("db add-column people age:int", other, reads: reads))
+}
+
+// What happens to a table. A column is given by its place, among those that it has so far.
+type Turn =
+  | add_column
+  | insert(ids: (Id, Id), column: Few)
+  | set(column: Few, to: Id?, from_id: Id)
+  | delete(column: Few, Id?)
+  | analyze(rows: Slots, edits: Slots)
+  | move
+
+type Turns = List<Turn> where it.size <= 8
+
+// Takes the turns in a table that starts with the columns id, pad and c0, and gains c1 and so on.
+// If `adds_late` is false, it's created with them all instead. Returns all that was printed.
+fn transcript(turns: [Turn], adds_late: Bool) -> List<Text> {
+  all_columns = List.filled_by(1 + turns.count(turn => turn is :add_column), at => "c{at}:int")
+  _ = output("create t id:int pad:text {if adds_late { "c0:int" } else { all_columns.join(" ") }}")
+  var printed = List<Text>(), columns = 1
+  for turn in turns {
+    match turn {
+      :add_column => {
+        if adds_late { _ = output("add-column t {all_columns[columns]}") }
+        columns += 1
+      }
+      :insert((first, second), column) =>
+        printed.push(output("insert t", "c{column % columns},id\n{second},{first}\n,{second}\n"))
+      :set(column, to, from_id) => {
+        value = to.map(id => "{id}") else "null"
+        printed.push(output("update t --set c{column % columns}={value} --where id>={from_id}"))
+      }
+      :delete(column, gone) => {
+        asked = gone.map(id => "= {id}") else "is null and id > 1"
+        printed.push(output("delete t --where \"c{column % columns} {asked}\""))
+      }
+      :analyze(rows, edits) => printed.push(output("analyze t --rows {rows + 1} --edits {edits}"))
+      :move => {
+        // This moves the table, unless the long row's edits are kept.
+        _ = output("insert t", "id,pad\n-1,{"x".repeat(300_000)}\n")
+        _ = output("delete t --where id<0")
+      }
+    }
+  }
+
+  last = "c{columns - 1}"
+  shown = [
+    "tables",
+    "status",
+    "select t",
+    "edits t",
+    "stats t",
+    "stats t {last}",
+    "explain t \"{last} is null and id > 1 or {last} < 3\"",
+    "analyze t",
+    "stats t",
+    "drop t",
+  ]
+
+  printed + shown.map(command => output(command))
+}
+
+test "an added column is like one that was there all along" (before: Turns, after: Turns)
+    with scenarios {
+  turns = [Turn.insert((0, 1), 0), :insert((2, 3), 0)] + before + [Turn.add_column] + after
+  with_tool(() => { expect transcript(turns, true) == transcript(turns, false) })
+}
+
+test "a table with an added column keeps its values when it's moved" with scenarios {
+  before_move(compacting_delete, () => {
+    _ = output("add-column wide age:int")
+    _ = output("insert wide", "id,age\n99,30\n")
+    expect run_command(compacting_delete).exit_code == 0
+    expect read_file_bytes("db/table-1.blocks") is none
+    expect output(`select wide --where "id < 4 or id = 99"`)
+      == "id,pad,age\n1,a,\n2,b,\n3,,\n99,,30\n"
+    expect printed_edits("wide").map(line => line.count(",")) == [3, 3]
   })
 }

@@ -78,6 +78,7 @@ kill_until_done table-1.blocks delete people --where 'id between 40000 and 50000
 kill_until_done table-1.blocks analyze people --rows 20000 --buckets 7
 kill_until_done table-1.blocks refresh
 kill_until_done table-1.blocks create pets id:int
+kill_until_done table-1.blocks add-column people age:int
 kill_until_done '' drop people
 
 # These two move the table to a new file.

@@ -52,3 +52,15 @@ expect_output 'orders: sampled 100,000 of 300,000 rows' analyze orders --rows 10
 
 # The deleted rows' space has been given back.
 [ "$(cat db/* | wc -c)" -lt 15000000 ]
+
+# Adding a column leaves the table's file alone, so it takes no longer for all these rows.
+run select orders | sed '1s/$/,pence/; 2,$s/$/,/' > widened.csv
+cksum db/table-* > blocks
+expect_output 'added pence to orders' add-column orders pence:int
+cksum db/table-* | cmp - blocks
+run select orders | cmp - widened.csv
+expect_close 0 'pence is null'
+expect_output 'updated 100,000 rows' update orders --set 'pence = 5' --where 'id < 100000'
+expect_close 0 'pence = 5'
+expect_output 'orders: sampled 100,000 of 300,000 rows' refresh
+expect_close 5 'pence = 5'
