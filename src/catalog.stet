@@ -61,6 +61,12 @@ pub fn Table.edits_kept(self) -> Size { min(@edits, @edit_limit()) }
 
 // Nothing that's stored is written again. Rows, kept edits and statistics are widened when read.
 pub fn Table.add_column(edit self, take column: Column) {
+  claim succeeds == every had in old @columns { had.name != (old column).name }
+  claim identical(@columns, if succeeds { old @columns + [old column] } else { old @columns })
+
+  // Rule 12, and it's neither an edit nor a sample: all else about the table is as it was.
+  claim identical(self, Table { ..old self, columns: @columns })
+
   if @columns.any(each => each.name == column.name) {
     fail Problem.refused("{@name} already has a column named {column.name}")
   }

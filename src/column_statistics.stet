@@ -67,5 +67,7 @@ pub fn summarize(cells: [Value?], coverage: Coverage, detail: Detail) -> ColumnS
 
 // What `summarize` gives for a column that has no value in any of the sampled rows.
 pub fn all_missing(sampled: Size) -> ColumnStatistics {
+  claim result.sampled == sampled and result.missing == sampled
+
   ColumnStatistics { sampled, missing: sampled, common: [], buckets: [], distinct: 0 }
 }

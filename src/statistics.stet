@@ -21,6 +21,15 @@ pub Statistics is Bytes { is_saved = true }
 // A column that was added after the sample was missing from every sampled row, and so is related to
 // no other.
 fn Statistics.widen(edit self, width: Size) {
+  claim @columns.size == max(old @columns.size, width)
+  claim identical(self, Statistics { ..old self, columns: @columns })
+  claim identical(@columns[..old @columns.size], old @columns[..])
+
+  // Rule 1: an added column counts the same sampled rows as the others.
+  claim every at in old @columns.size..@columns.size {
+    @columns[at].sampled == @coverage.sampled and @columns[at].missing == @coverage.sampled
+  }
+
   @columns.grow_to(width, column_statistics.all_missing(@coverage.sampled))
 }
 

@@ -12,7 +12,18 @@ pub Row is Bytes { is_saved = true }
 
 // A stored row has no cells for the columns that were added after it was written. This gives it
 // them, for a table that now has `width` columns.
-pub fn Row.widen(edit self, width: Size) { @cells.grow_to(width, none) }
+pub fn Row.widen(edit self, width: Size) {
+  claim is_widened(old self, self, width)
+
+  @cells.grow_to(width, none)
+}
+
+// Rule 12: the row has every cell that was stored, in its place, and the others are missing.
+pub spec fn is_widened(stored: Row, row: Row, width: Size) -> Bool {
+  row.cells.size == max(stored.cells.size, width) and every at, cell in row.cells {
+    if at < stored.cells.size { identical(cell, stored.cells[at]) } else { cell is none }
+  }
+}
 
 test "a widened row keeps its cells, and the new ones are missing" (row: Row, added: u8) {
   var wide = copy row
