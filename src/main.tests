@@ -1,8 +1,10 @@
 // These tests run the real main on a simulated machine.
 import codec
+import io
+import sim
 import server/scenarios {
   CommandResult, check_all_or_nothing, check_concurrent, main_host, read_file_bytes, remove_file,
-  run_command, write_file,
+  run_command, start_command, write_file,
 }
 
 fn with_tool(scene: fn()) { scenarios.run(main, autostart: false, scene) }
@@ -1531,5 +1533,38 @@ test "a table with an added column keeps its values when it's moved" with scenar
     expect output(`select wide --where "id < 4 or id = 99"`)
       == "id,pad,age\n1,a,\n2,b,\n3,,\n99,,30\n"
     expect printed_edits("wide").map(line => line.count(",")) == [3, 3]
+  })
+}
+
+// Runs a command that has to succeed on another database, and returns what it printed.
+fn output_of(folder: Str, command: Str, input: Str = "") -> Text {
+  outcome = run_command("{folder} {command}", input: input)
+  expect (outcome.exit_code, outcome.stderr) == (0, "")
+  outcome.stdout
+}
+
+// The names and the bytes of a folder's files.
+fn files_in(folder: Path) -> List<(Text, List<u8>)> {
+  io.list_names(folder).map(name => (name, io.read("{folder}/{name}")))
+}
+
+fn create_backup() {
+  for name in ["a", "b"] { _ = output_of("backup", "create {name} id:int") }
+  _ = output_of("backup", "insert b", "id\n8\n")
+}
+
+test "a backup that's moved into place during an insert is left alone" with scenarios {
+  with_people(() => {
+    create_backup()
+    before = files_in("backup")
+    insert = start_command("db insert people")
+    scenarios.wait(1s)
+    io.rename("db", "old")
+    io.rename("backup", "db")
+    insert.type_text("id\n5\n")
+    insert.close_input()
+    expect insert.wait_for_exit(1s) == 0
+    expect files_in("db") == before
+    expect output_of("old", "select people") == "{people}5,\n"
   })
 }
