@@ -1,5 +1,6 @@
 // These tests run the real main on a simulated machine.
 import codec
+import file_details
 import io
 import sim
 import server/scenarios {
@@ -1543,8 +1544,9 @@ fn output_of(folder: Str, command: Str, input: Str = "") -> Text {
   outcome.stdout
 }
 
-// The names and the bytes of a folder's files.
-fn files_in(folder: Path) -> List<(Text, List<u8>)> {
+type Files = List<(Text, List<u8>)>  // The name and the bytes of each.
+
+fn files_in(folder: Path) -> Files {
   io.list_names(folder).map(name => (name, io.read("{folder}/{name}")))
 }
 
@@ -1566,5 +1568,84 @@ test "a backup that's moved into place during an insert is left alone" with scen
     expect insert.wait_for_exit(1s) == 0
     expect files_in("db") == before
     expect output_of("old", "select people") == "{people}5,\n"
+  })
+}
+
+// Makes a folder with just these files, in place of whatever has that name.
+fn put_files(folder: Path, files: Files) {
+  io.remove_tree(folder)
+  io.make_folders(folder)
+  for (name, contents) in files { io.save("{folder}/{name}", contents) }
+}
+
+// Runs the command once for each of its file operations, and calls `interrupt` just before that
+// one.
+fn interrupt_each_operation(
+  command: Str,
+  prepare: fn(),
+  interrupt: concurrent fn(),
+  check: fn(CommandResult),
+) {
+  var operation = 1
+  loop {
+    prepare()
+    (outcome, interrupted) =
+      sim.pause_at_file_operation(operation, 1m, () => run_command(command), _ => interrupt())
+
+    if interrupted is none { break }
+    check(outcome)
+    operation += 1
+  }
+
+  expect operation > 1
+}
+
+// Runs the scene on a database that suits the command.
+fn before_command(command: Str, scene: fn()) {
+  if command == compacting_delete { before_move(command, scene) } else { with_stale_people(scene) }
+}
+
+const every_write: List<Text> = writes + ["db create pets id:int", compacting_delete]
+
+// Returns the command's outcome on a database with these files, and the files that it leaves.
+fn undisturbed(command: Str, files: Files) -> (CommandResult, Files) {
+  put_files("db", files)
+  (run_command(command), files_in("db"))
+}
+
+test "whenever the folder is replaced, a command keeps to one database" with scenarios {
+  command = each(every_write + reads + ["db tables", "db explain people id>1"])
+  is_link = each(false, true)
+  before_command(command, () => {
+    // Its blocks are as long as the first one's, so that a mixture would pass the checksums.
+    _ = output_of("backup", "create people id:int town:text")
+    _ = output_of("backup", "insert people", people.replace("Leeds", "Derby"))
+    _ = output_of("backup", "analyze people")
+    _ = output_of("backup", "insert people", "id,town\n9,Hull\n")
+    create_backup()
+
+    (first, second) = (files_in("db"), files_in("backup"))
+    (on_first, first_after) = undisturbed(command, first)
+    (on_second, second_after) = undisturbed(command, second)
+    interrupt_each_operation(
+      command,
+      () => {
+        for name in ["db", "old"] { io.remove_tree("./{name}") }
+        put_files(if is_link { "old" } else { "db" }, first)
+        put_files("backup", second)
+        if is_link { file_details.make_symlink("old", "db") }
+      },
+      () => if is_link {
+        io.remove("db")
+        file_details.make_symlink("backup", "db")
+      } else {
+        io.rename("db", "old")
+        io.rename("backup", "db")
+      },
+      outcome => {
+        found = (outcome, files_in("old"), files_in("db"))
+        expect found == (on_first, first_after, second) or found == (on_second, first, second_after)
+      },
+    )
   })
 }
