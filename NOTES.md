@@ -22,6 +22,7 @@ None.
     is kept.
 12. Adding a column changes no value in any other column, and leaves the rows in their order.
 13. After a kill, a table has the column that was being added or doesn't, and works either way.
+14. A command never changes another database, even one that takes its folder's name.
 
 ## Other rules that a user would notice
 - Names are letters, digits and `_`, with no digit first. Their case matters, and `not` can't be one.
@@ -49,6 +50,8 @@ None.
   you repeat an insert.
 - What an unfinished command wrote stays on the disk, unused, until the next change to that table.
   A dropped or moved table's old file that couldn't be removed stays until the next commit.
+- A command keeps to the folder that it opened. If that's moved or replaced meanwhile, the command
+  finishes in the old one, or exits with 3. So even a reader has to be allowed to list the folder.
 - A sample is random, but the same history of commands gives the same one. It's held in memory,
   with its texts whole.
 - A value is common only if it was seen often enough to trust, unless there's room for every value

@@ -4,6 +4,7 @@ import bytes
 import io
 import ./catalog { Catalog, Table, keeps_edit_counts }
 import ./checksums
+import ./folders { Folder }
 import ./kept_edits
 import ./pages
 import ./problems { Problem }
@@ -12,14 +13,23 @@ import ./table_files { TableFile }
 import ./values { Row }
 
 // Returns the catalog as it was last committed.
-pub fn load(folder: Path) -> Catalog { find_catalog(folder) else fail no_database() }
+pub fn load(path: Path) -> Catalog { catalog_in(open_to_read(path)) }
+
+fn open_to_read(path: Path) -> Folder {
+  folders.open_to_read(path) catch io.Error { reason: :missing, .. } { fail no_database() }
+}
+
+fn catalog_in(folder: Folder) -> Catalog { find_catalog(folder) else fail no_database() }
 
 fn no_database() -> Problem {
   Problem.refused("there's no database here: create a table first")
 }
 
-fn find_catalog(folder: Path) -> Catalog? {
-  stored = io.read("{folder}/catalog") catch io.Error { reason: :missing, .. } { return none }
+fn find_catalog(folder: Folder) -> Catalog? {
+  stored = folder.opened.read(folder.locate("catalog")) catch io.Error { reason: :missing, .. } {
+    return none
+  }
+
   payload = checksums.verified(stored) else fail Problem.damaged("the catalog is damaged")
   bytes.try_decode<Catalog>(payload)
     else fail Problem.damaged("the catalog isn't in a format that this version reads")
@@ -28,12 +38,13 @@ fn find_catalog(folder: Path) -> Catalog? {
 // A table as it was at one moment, whatever is committed afterward.
 pub data Snapshot { table: Table, file: TableFile }
 
-pub fn snapshot(folder: Path, name: Str) -> Snapshot {
-  var table = load(folder).table(name)
+pub fn snapshot(path: Path, name: Str) -> Snapshot {
+  folder = open_to_read(path)
+  var table = catalog_in(folder).table(name)
   loop {
     file = table_files.open_to_read(folder, table.file_number, table.file_end) catch failure {
       // A writer may have moved or dropped the table since the catalog was read.
-      latest = load(folder).table(name)
+      latest = catalog_in(folder).table(name)
       if latest.file_number == table.file_number { fail failure }
       table = latest
       continue
@@ -50,21 +61,23 @@ pub fn Snapshot.each_row<E>(self, handle: fn(Row) fails E) {
 }
 
 // The right to change the database, which lasts until it's dropped.
-pub type Writer { folder: Path, lock: io.Lock, pub readonly catalog: Catalog }
+pub type Writer { folder: Folder, lock: io.Lock, pub readonly catalog: Catalog }
 
-pub fn writer(folder: Path) -> Writer {
-  lock = io.lock("{folder}/") catch io.Error { reason: :missing, .. } { fail no_database() }
+pub fn writer(path: Path) -> Writer {
+  folder = folders.open_to_edit(path) catch io.Error { reason: :missing, .. } { fail no_database() }
+  lock = folder.opened.lock()
 
   // The last writer may have stopped before its catalog was durable. This one may find nothing left
   // to do, and its answer has to outlast a power cut too.
-  io.sync(folder)
-  Writer { folder, lock, catalog: load(folder) }
+  folder.opened.sync()
+  catalog = catalog_in(folder)
+  Writer { folder, lock, catalog }
 }
 
 // Makes the database if there's none.
-pub fn writer_or_new(folder: Path) -> Writer {
-  io.make_folders(folder)
-  lock = io.lock("{folder}/")
+pub fn writer_or_new(path: Path) -> Writer {
+  folder = folders.open_or_create(path)
+  lock = folder.opened.lock()
   if find_catalog(folder) is some(catalog) { return Writer { folder, lock, catalog } }
 
   // A new catalog would have these files overwritten or removed.
@@ -77,7 +90,7 @@ pub fn writer_or_new(folder: Path) -> Writer {
 
 fn Writer.commit(edit self, take catalog: Catalog) {
   // What's checked is the step from the last catalog to this one, and this one is what's saved.
-  claim before io.save(_, saved, durable) {
+  claim before io.Folder.save(_, _, saved, _, durable) {
     last keeps_edit_counts(was, now) returned true
       and identical(was, old @catalog)
       and identical(now, old catalog)
@@ -87,13 +100,16 @@ fn Writer.commit(edit self, take catalog: Catalog) {
 
   // A file is only removed once the saved catalog has no use for it.
   claim before table_files.remove(_, number) {
-    io.save returned _ and every table in (old catalog).tables { table.file_number != number }
+    io.Folder.save returned _
+      and every table in (old catalog).tables { table.file_number != number }
   }
 
-  claim if succeeds { io.save returned _ and identical(@catalog, old catalog) }
+  claim if succeeds {
+    io.Folder.save returned _ and identical(@catalog, old catalog)
+  }
 
   if not keeps_edit_counts(@catalog, catalog) { panic("a command lost count of its edits") }
-  io.save("{@folder}/catalog", checksums.with_checksum(bytes.encode(catalog)))
+  @folder.opened.save(@folder.locate("catalog"), checksums.with_checksum(bytes.encode(catalog)))
   @catalog = catalog
 
   // The change has been made, so this mustn't fail the command. The next commit tries again.

@@ -12,19 +12,20 @@ import ./statistics
 import ./table_files
 
 // No catalog is saved without the check of its edit counts.
-claim before io.save(_, _, _) { last catalog.keeps_edit_counts(_, _) returned true }
+claim before io.Folder.save(_, _, _, _, _) { last catalog.keeps_edit_counts(_, _) returned true }
 
 // No catalog is saved until a sync has followed the last block that was written.
-claim before io.save(_, _, _) {
+claim before io.Folder.save(_, _, _, _, _) {
   after io.File.write_at(_, _, _) returned _ { table_files.TableFile.sync(_) returned _ }
 }
 
 // These are the only ways to change a file, so their claims cover all that's written.
 claim never uses files except [
   files.read,
-  io.lock,
-  io.sync,
-  io.make_folders,
+  io.Folder.open_to_edit,
+  io.Folder.open_or_create,
+  io.Folder.lock,
+  io.Folder.sync,
   database.Writer.commit,
   table_files.create,
   table_files.open_to_write,

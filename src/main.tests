@@ -1649,3 +1649,25 @@ test "whenever the folder is replaced, a command keeps to one database" with sce
     )
   })
 }
+
+test "a file can be a symbolic link to one in a subfolder, but not to one outside" with scenarios {
+  name = each("catalog", "table-1.blocks")
+  with_people(() => {
+    io.make_folders("db/below")
+    io.rename("db/{name}", "db/below/{name}")
+    file_details.make_symlink_below(io.Folder.open_to_edit("db"), name, "below/{name}")
+    _ = output("insert people more.csv")
+    expect output("select people") == "{people}5,Hull\n6,York\n"
+    expect io.stat_no_follow("db/{name}")?.kind == some(:link)
+
+    io.rename("db/below", "outside")
+    file_details.make_symlink("../outside", "db/below")
+    expect run_command("db insert people more.csv").exit_code == 3
+  })
+}
+
+test "a database's path can end in a dot" with scenarios {
+  with_people(() => {
+    expect output_of("db/.", "insert people more.csv") == "inserted 2 rows\n"
+  })
+}

@@ -2,6 +2,7 @@
 // catalog points to, and a reader can go on with the ones that it started from.
 import io
 import ./checksums
+import ./folders { Folder }
 import ./problems { Problem }
 
 // Where a block is in its file.
@@ -11,33 +12,43 @@ pub type TableFile { file: io.File, pub readonly number: Int, pub readonly end: 
 
 fn file_name(number: Int) -> Text { "table-{number}.blocks" }
 
-fn path(folder: Path, number: Int) -> Path { "{folder}/{file_name(number)}" }
+fn open(folder: Folder, number: Int) -> io.File {
+  folder.opened.open(folder.locate(file_name(number)))
+}
 
 // Returns the numbers of the table files in the folder, and ignores any other files.
-pub fn list(folder: Path) -> List<Int> {
-  io.list_names(folder).filter_map(name => {
+pub fn list(folder: Folder) -> List<Int> {
+  folder.opened.list_names().filter_map(name => {
     number = try name.trim_prefix("table-").trim_suffix(".blocks").to_int()
     if name == file_name(number) { number } else { none }
   })
 }
 
-pub fn is_empty(folder: Path, number: Int) -> Bool { io.open(path(folder, number)).size() == 0 }
+pub fn is_empty(folder: Folder, number: Int) -> Bool { open(folder, number).size() == 0 }
 
-pub fn remove(folder: Path, number: Int) { io.remove(path(folder, number)) }
+pub fn remove(folder: Folder, number: Int) { folder.opened.remove(file_name(number)) }
 
 // `end` is where the committed blocks end.
-pub fn open_to_read(folder: Path, number: Int, end: Size) -> TableFile {
-  TableFile { file: io.open(path(folder, number)), number, end }
+pub fn open_to_read(folder: Folder, number: Int, end: Size) -> TableFile {
+  TableFile { file: open(folder, number), number, end }
 }
 
 // Drops whatever an unfinished command left after the committed blocks.
-pub fn open_to_write(folder: Path, number: Int, end: Size) -> TableFile {
+pub fn open_to_write(folder: Folder, number: Int, end: Size) -> TableFile {
   claim if succeeds { result.number == number and result.end == end }
-  claim if succeeds { result.file.name == path(folder, number).display() }
+  claim before Folder.locate(_, name) { name == file_name(number) }
+  claim before io.Folder.open_to_write(_, name, _, _, _) {
+    last Folder.locate returned located and name == located
+  }
+
+  claim if succeeds {
+    any io.Folder.open_to_write returned opened { result.file.name == opened.name }
+  }
+
   claim before io.File.resize(_, size) { size == end }
 
   {
-    file = io.open_to_write(path(folder, number), create: false)
+    file = folder.opened.open_to_write(folder.locate(file_name(number)), create: false)
     size = file.size()
     if size < end { fail cut_short(file) }
     if size > end { file.resize(end) }
@@ -48,14 +59,18 @@ pub fn open_to_write(folder: Path, number: Int, end: Size) -> TableFile {
 }
 
 // The number mustn't be one that the catalog uses.
-pub fn create(folder: Path, number: Int) -> TableFile {
+pub fn create(folder: Folder, number: Int) -> TableFile {
   claim if succeeds { result.number == number and result.end == 0 }
-  claim if succeeds { result.file.name == path(folder, number).display() }
+  claim if succeeds {
+    any io.Folder.open_to_write(_, name, _, _, _) returned made {
+      name == file_name(number) and result.file.name == made.name
+    }
+  }
 
   // The file's name has to outlast a power cut, as well as its blocks.
-  claim before io.open_to_write(_, creates, durable) { creates and durable }
+  claim before io.Folder.open_to_write(_, _, creates, _, durable) { creates and durable }
 
-  file = io.open_to_write(path(folder, number))
+  file = folder.opened.open_to_write(file_name(number))
   file.resize(0)
   TableFile { file, number, end: 0 }
 }
