@@ -1671,3 +1671,18 @@ test "a database's path can end in a dot" with scenarios {
     expect output_of("db/.", "insert people more.csv") == "inserted 2 rows\n"
   })
 }
+
+data Access { mode: Int, user: Int, group: Int }
+
+fn access_to(path: Path) -> Access? {
+  found = try file_details.metadata(path, true)
+  Access { mode: found.mode, user: found.user, group: found.group }
+}
+
+test "a private table stays private when it's moved" with scenarios {
+  with_wide_table(() => {
+    file_details.chmod("db/table-1.blocks", 0o600)
+    expect run_command(compacting_delete).exit_code == 0
+    expect access_to("db/table-2.blocks")?.mode == 0o600
+  })
+}
