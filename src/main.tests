@@ -1686,3 +1686,68 @@ test "a private table stays private when it's moved" with scenarios {
     expect access_to("db/table-2.blocks")?.mode == 0o600
   })
 }
+
+fn set_access(path: Path, access: Access) {
+  file_details.chown(path, access.user, access.group)
+  file_details.chmod(path, access.mode)
+}
+
+// Whether it lets in nobody that `limit` keeps out, apart from root, who runs the commands.
+fn Access.is_within(self, limit: Access) -> Bool {
+  others_may = if @group == limit.group { limit.mode & 0o77 } else { 0 }
+  (@user == 0 or @user == limit.user) and @mode & 0o77 & ~others_may == 0
+}
+
+// The access to each file but the catalog, whose own hidden drafts hold no rows either.
+fn access_to_rows() -> List<Access> {
+  io.list_names("db")
+    .filter(name => not name.contains("catalog"))
+    .filter_map(name => access_to("db/{name}"))
+}
+
+// Checks the files at each of the command's operations. `prepare` makes the database.
+fn check_access_is_kept(command: Str, access: Access, prepare: fn()) {
+  interrupt_each_operation(
+    command,
+    () => {
+      prepare()
+      set_access("db/table-1.blocks", access)
+    },
+    () => {
+      expect access_to_rows().all(found => found.is_within(access))
+    },
+    outcome => {
+      expect outcome.exit_code == 0 and access_to_rows() == [access]
+    },
+  )
+}
+
+const accesses = [
+  Access { mode: 0o600, user: 0, group: 0 },
+  Access { mode: 0o660, user: 7, group: 8 },
+  Access { mode: 0o606, user: 0, group: 8 },
+]
+
+test "a table that's moved keeps its access, and never has more" with scenarios {
+  (command, access) = (each(moves), each(accesses))
+  before_move(command, () => {
+    files = files_in("db")
+    check_access_is_kept(command, access, () => put_files("db", files))
+  })
+}
+
+test "a file that a killed command left lends no access to a table" with scenarios {
+  with_wide_table(() => {
+    write_file("db/table-2.blocks", "unfinished")
+    set_access("db/table-2.blocks", Access { mode: 0o666, user: 7, group: 8 })
+    held_open = io.open("db/table-2.blocks")
+    if each(false, true) {
+      _ = output("create pets id:int")
+    } else {
+      expect run_command(compacting_delete).exit_code == 0
+    }
+
+    expect access_to("db/table-2.blocks") == Access { mode: 0o644, user: 0, group: 0 }
+    expect held_open.read_all() == "unfinished".bytes
+  })
+}
