@@ -143,7 +143,7 @@ pub fn Writer.drop_table(edit self, name: Str) {
 pub fn Writer.create_table(edit self, name: Str, columns: [Column]) {
   var catalog = copy @catalog
   table = catalog.create(name, columns)
-  table_files.create(@folder, table.file_number).sync()
+  table_files.create(@folder, table.file_number, replacing: none).sync()
   @commit(catalog)
 }
 
@@ -196,7 +196,7 @@ fn is_wasteful(file_bytes: Size, live_bytes: Size) -> Bool {
 
 // Moves the table to a new file, and returns that.
 fn Writer.compact(self, edit table: Table, source: TableFile, number: Int) -> TableFile {
-  var target = table_files.create(@folder, number)
+  var target = table_files.create(@folder, number, replacing: source.number)
   moved_pages = pages.repack(source, table.pages, edit target)
   moved_statistics = table.last_sample.map(last => target.append(source.read(last.statistics)))
   table.record_edit_log(kept_edits.repack(table, source, edit target))

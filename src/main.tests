@@ -1751,3 +1751,15 @@ test "a file that a killed command left lends no access to a table" with scenari
     expect held_open.read_all() == "unfinished".bytes
   })
 }
+
+test "a user who can't keep a table's owner or group lets nobody new in" with scenarios {
+  (mode, narrowed) = each((0o666, 0o666), (0o606, 0o600), (0o676, 0o666))
+  with_wide_table(() => {
+    file_details.chown("db", 5, 5)
+    file_details.chown("db/catalog", 5, 5)
+    set_access("db/table-1.blocks", Access { mode, user: 7, group: 8 })
+    main_host().edit_disk(disk => { (disk.user, disk.group) = (5, 5) })
+    expect run_command(compacting_delete).exit_code == 0
+    expect access_to_rows() == [Access { mode: narrowed, user: 5, group: 5 }]
+  })
+}

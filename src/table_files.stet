@@ -58,20 +58,31 @@ pub fn open_to_write(folder: Folder, number: Int, end: Size) -> TableFile {
   }
 }
 
-// The number mustn't be one that the catalog uses.
-pub fn create(folder: Folder, number: Int) -> TableFile {
+// The number mustn't be one that the catalog uses. If the file is to take over a table's rows,
+// `replacing` is the number of the one that has them, whose permissions, owner and group it gets.
+pub fn create(folder: Folder, number: Int, replacing: Int?) -> TableFile {
   claim if succeeds { result.number == number and result.end == 0 }
   claim if succeeds {
-    any io.Folder.open_to_write(_, name, _, _, _) returned made {
+    any io.Folder.create_new(_, name, _, _, _) returned made {
       name == file_name(number) and result.file.name == made.name
     }
   }
 
   // The file's name has to outlast a power cut, as well as its blocks.
-  claim before io.Folder.open_to_write(_, _, creates, _, durable) { creates and durable }
+  claim if succeeds {
+    after io.Folder.create_new returned _ { io.Folder.sync returned _ }
+  }
 
-  file = folder.opened.open_to_write(file_name(number))
-  file.resize(0)
+  // What a killed command left under this name may be open to others, so it isn't used again.
+  folder.opened.remove(file_name(number), durable: false)
+  file = if replacing is some(former) {
+    // The mode only counts if the former file has disappeared.
+    folder.opened.create_new(file_name(number), folder.locate(file_name(former)), mode: 0o600)
+  } else {
+    folder.opened.create_new(file_name(number), none)
+  }
+
+  folder.opened.sync()
   TableFile { file, number, end: 0 }
 }
 
