@@ -1763,3 +1763,23 @@ test "a user who can't keep a table's owner or group lets nobody new in" with sc
     expect access_to_rows() == [Access { mode: narrowed, user: 5, group: 5 }]
   })
 }
+
+// Does what `cp -al` does, in place of whatever has that name.
+fn link_files(from: Path, to: Path) {
+  io.remove_tree(to)
+  io.make_folders(to)
+  for name in io.list_names(from) { file_details.make_hard_link("{from}/{name}", "{to}/{name}") }
+}
+
+test "a database and its hard-linked copy each keep their own rows" with scenarios {
+  with_tool(() => {
+    _ = output("create t id:int")
+    _ = output("insert t", "id\n1\n")
+    link_files("db", "snap")
+    _ = output("insert t", "id\n2\n")
+    expect run_command("snap delete t --where 'nope = 1'").exit_code == 1
+    expect output("select t") == "id\n1\n2\n"
+    _ = output_of("snap", "insert t", "id\n9\n")
+    expect (output("select t"), output_of("snap", "select t")) == ("id\n1\n2\n", "id\n1\n9\n")
+  })
+}
