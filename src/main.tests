@@ -1783,3 +1783,101 @@ test "a database and its hard-linked copy each keep their own rows" with scenari
     expect (output("select t"), output_of("snap", "select t")) == ("id\n1\n2\n", "id\n1\n9\n")
   })
 }
+
+table Deed       | command: Str {
+  insert         | "insert people more.csv"
+  failed_insert  | "insert people bad.csv"
+  update         | "update people --set id=7 --where id=2"
+  delete         | "delete people --where id>4"
+  refused_delete | "delete people --where nope=1"
+  move           | "delete people --where id=0"
+  analyze        | "analyze people --edits 2"
+  refresh        | "refresh"
+  add_column     | "add-column people age:int"
+  drop           | "drop people"
+  create         | "create pets id:int"
+  insert_pets    | "insert pets pets.csv"
+}
+
+// With no deed, the other database is replaced by a copy of this one.
+data Visit { is_to_snap: Bool, deed: Deed? }
+
+type Visits = List<Visit> where it.size <= 8
+
+// Starts db and snap with these files, and returns all that they print during the visits.
+fn visit(files: Files, visits: [Visit], links: Bool) -> List<CommandResult> {
+  put_files("db", files)
+  ([Visit { is_to_snap: false, deed: none }] + visits).flat_map(next => {
+    (here, other) = if next.is_to_snap { ("snap", "db") } else { ("db", "snap") }
+    deed = next.deed else {
+      if links {
+        link_files("./{here}", "./{other}")
+      } else {
+        put_files("./{other}", files_in("./{here}"))
+      }
+
+      return List<CommandResult>()
+    }
+
+    before = files_in("./{other}")
+    outcome = run_command("{here} {deed.command}")
+    expect files_in("./{other}") == before
+    shown = ["select people --where id!=0", "select pets", "edits people", "stats people id"]
+    shown.map(command => run_command("{here} {command}")) + [outcome]
+  })
+}
+
+test "hard-linked copies act as whole copies do, and never change each other" (visits: Visits)
+    with scenarios {
+  with_people(() => {
+    _ = output("insert people", "id,town\n0,{"x".repeat(300_000)}\n9,Ely\n")
+    _ = output("analyze people --rows 1 --edits 0")
+    write_file("pets.csv", "id\n1\n")
+
+    // This fills a page before it's refused.
+    write_file("bad.csv", "id,town\n1,{"x".repeat(70_000)}\nx,\n")
+    write_file("db/table-2.blocks", "left by a killed command")
+    files = files_in("db")
+    expect visit(files, visits, links: true) == visit(files, visits, links: false)
+  })
+}
+
+test "a copy that's linked in the middle of a command is safe from it" with scenarios {
+  command = each(writes.filter(write => write != "db drop people"))
+  is_original_removed = each(false, true)
+  with_stale_people(() => {
+    (files, rows) = (files_in("db"), output("select people"))
+    (_, files_after) = undisturbed(command, files)
+    rows_after = output("select people")
+    interrupt_each_operation(
+      command,
+      () => put_files("db", files),
+      () => {
+        link_files("db", "snap")
+        if is_original_removed { io.remove_tree("db") }
+        _ = output_of("snap", "insert people", "id\n99\n")
+      },
+      outcome => {
+        found = output_of("snap", "select people --where id!=99")
+        expect found == rows or found == rows_after
+        expect output_of("snap", "select people --where id=99").lines().size == 2
+        if not is_original_removed {
+          expect outcome.exit_code == 0 and files_in("db") == files_after
+        }
+      },
+    )
+  })
+}
+
+test "a copy that's linked while an insert waits doesn't get its bytes" with scenarios {
+  with_people(() => {
+    insert = start_command("db insert people")
+    scenarios.wait(1s)
+    link_files("db", "snap")
+    before = files_in("snap")
+    insert.type_text("id\n5\n")
+    insert.close_input()
+    expect insert.wait_for_exit(1s) == 0
+    expect files_in("snap") == before and output("select people") == "{people}5,\n"
+  })
+}
