@@ -22,7 +22,8 @@ None.
     is kept.
 12. Adding a column changes no value in any other column, and leaves the rows in their order.
 13. After a kill, a table has the column that was being added or doesn't, and works either way.
-14. A command never changes another database, even one that takes its folder's name.
+14. A command never changes another database, even one that takes its folder's name or shares its
+    files by hard links.
 15. No command lets more people read or write a table's rows, even briefly.
 
 ## Other rules that a user would notice
@@ -49,12 +50,15 @@ None.
   and exits with 3. Each table is its own commit, and edits wait until the whole refresh ends.
 - A command that's killed, or fails because of the disk, may still have been committed. Look before
   you repeat an insert.
-- What an unfinished command wrote stays on the disk, unused, until the next change to that table.
-  A dropped or moved table's old file that couldn't be removed stays until the next commit.
+- What an unfinished command wrote stays on the disk, unused, until the next change to that table
+  while its file has no other hard link. A dropped or moved table's old file that couldn't be
+  removed stays until the next commit.
 - A command keeps to the folder that it opened. If that's moved or replaced meanwhile, the command
   finishes in the old one, or exits with 3. So even a reader has to be allowed to list the folder.
 - A table's next file gets the last one's mode, ACL, group and, if root runs the command, owner. If
   the user can't give it that group, its mode is narrowed so that nobody gains by the change.
+- A table's file is copied before anything is added to it, if it has another hard link, or another
+  program has it locked with `flock`. `add-column`, and an edit of no rows, add nothing.
 - A sample is random, but the same history of commands gives the same one. It's held in memory,
   with its texts whole.
 - A value is common only if it was seen often enough to trust, unless there's room for every value

@@ -74,7 +74,8 @@ fn parse_filter(filter: Str?, table: Table) -> Condition {
   }
 }
 
-pub fn select(folder: Path, name: Str, filter: Str?) {
+pub fn select(path: Path, name: Str, filter: Str?) {
+  folder = database.open_to_read(path)
   snapshot = database.snapshot(folder, name)
   condition = parse_filter(filter, snapshot.table)
   io.with_stdout(print => {
@@ -102,7 +103,8 @@ pub fn delete(folder: Path, name: Str, filter: Str?) {
   Console.print("deleted {reports.counted(deleted, "row")}")
 }
 
-pub fn list_edits(folder: Path, name: Str) {
+pub fn list_edits(path: Path, name: Str) {
+  folder = database.open_to_read(path)
   Snapshot { table, file } = database.snapshot(folder, name)
   io.with_stdout(print => {
     print("edit,{csv_rows.header_line(table.columns)}")
@@ -141,7 +143,8 @@ pub fn analyze(folder: Path, name: Str, chosen: Sampling) {
   Console.print("{name}: {reports.sample_size(coverage)}")
 }
 
-pub fn stats(folder: Path, name: Str, column_name: Str?) {
+pub fn stats(path: Path, name: Str, column_name: Str?) {
+  folder = database.open_to_read(path)
   Snapshot { table, file } = database.snapshot(folder, name)
   column = column_name.map(each => schema.find_column(table.columns, each))
   known = statistics.load(table, file)
@@ -171,7 +174,7 @@ fn count_rows(edit explanation: explanations.Explanation, snapshot: Snapshot) {
   }
 }
 
-pub fn explain(folder: Path, name: Str, condition: Str) {
+pub fn explain(path: Path, name: Str, condition: Str) {
   // Rule 3, against the rows that were just read, and not the size that the statistics remember.
   claim before explanations.step_line(_, estimated, _, _) { 0 <= estimated <= rows_counted() }
   claim before explanations.independence_remark(estimated) { 0 <= estimated <= rows_counted() }
@@ -186,6 +189,7 @@ pub fn explain(folder: Path, name: Str, condition: Str) {
 
   claim before reports.freshness(shown, _) { shown.pages.sum(page => page.rows) == rows_counted() }
 
+  folder = database.open_to_read(path)
   snapshot = database.snapshot(folder, name)
   table = snapshot.table
   known = statistics.load(table, snapshot.file)

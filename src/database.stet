@@ -15,7 +15,7 @@ import ./values { Row }
 // Returns the catalog as it was last committed.
 pub fn load(path: Path) -> Catalog { catalog_in(open_to_read(path)) }
 
-fn open_to_read(path: Path) -> Folder {
+pub fn open_to_read(path: Path) -> Folder {
   folders.open_to_read(path) catch io.Error { reason: :missing, .. } { fail no_database() }
 }
 
@@ -38,8 +38,9 @@ fn find_catalog(folder: Folder) -> Catalog? {
 // A table as it was at one moment, whatever is committed afterward.
 pub data Snapshot { table: Table, file: TableFile }
 
-pub fn snapshot(path: Path, name: Str) -> Snapshot {
-  folder = open_to_read(path)
+pub fn snapshot(folder: Folder, name: Str) -> Snapshot {
+  from folder
+
   var table = catalog_in(folder).table(name)
   loop {
     file = table_files.open_to_read(folder, table.file_number, table.file_end) catch failure {
@@ -196,6 +197,8 @@ fn is_wasteful(file_bytes: Size, live_bytes: Size) -> Bool {
 
 // Moves the table to a new file, and returns that.
 fn Writer.compact(self, edit table: Table, source: TableFile, number: Int) -> TableFile {
+  from self
+
   var target = table_files.create(@folder, number, replacing: source.number)
   moved_pages = pages.repack(source, table.pages, edit target)
   moved_statistics = table.last_sample.map(last => target.append(source.read(last.statistics)))

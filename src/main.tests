@@ -1881,3 +1881,43 @@ test "a copy that's linked while an insert waits doesn't get its bytes" with sce
     expect files_in("snap") == before and output("select people") == "{people}5,\n"
   })
 }
+
+test "whatever fails while a linked file is copied, both databases are whole" with scenarios {
+  command = each("db insert people more.csv", "db analyze people")
+  with_stale_people(() => {
+    link_files("db", "snap")
+    check_all_or_nothing(command, reads: reads + ["snap select people", "snap edits people"])
+  })
+}
+
+test "a database and its linked copy can be used at once" with scenarios {
+  first = each("db insert people more.csv", "db select people")
+  second = each("snap update people --set id=7", "db delete people --where id=1")
+  with_stale_people(() => {
+    link_files("db", "snap")
+    check_concurrent(first, second, reads: reads + ["snap select people"])
+  })
+}
+
+test "a linked file's copy keeps its access, and never has more" with scenarios {
+  access = each(accesses)
+  with_people(() => {
+    io.rename("db", "snap")
+    check_access_is_kept("db insert people more.csv", access, () => link_files("snap", "db"))
+  })
+}
+
+test "a linked file is only copied by a command that adds to it" with scenarios {
+  (command, is_copied) = each(
+    ("add-column people age:int", false),
+    ("delete people --where id=9", false),
+    ("delete people --where nope=1", false),
+    ("delete people --where id=1", true),
+  )
+
+  with_people(() => {
+    link_files("db", "snap")
+    _ = run_command("db {command}")
+    expect io.is_same_file("db/table-1.blocks", "snap/table-1.blocks") == not is_copied
+  })
+}

@@ -1,5 +1,6 @@
 // Each table has a file of blocks. Blocks are only ever added, so a kill can't harm those that the
 // catalog points to, and a reader can go on with the ones that it started from.
+import file_details
 import io
 import ./checksums
 import ./folders { Folder }
@@ -8,7 +9,16 @@ import ./problems { Problem }
 // Where a block is in its file.
 pub data Block { at: Size, size: Size }
 
-pub type TableFile { file: io.File, pub readonly number: Int, pub readonly end: Size }
+pub type TableFile {
+  folder: read Folder,
+  file: io.File,
+  pub readonly number: Int,
+  pub readonly end: Size,
+  is_locked: Bool = false,
+}
+
+// A catalog's numbers start at 1, so a file with this one is removed by the next commit.
+const draft_number = 0
 
 fn file_name(number: Int) -> Text { "table-{number}.blocks" }
 
@@ -30,11 +40,15 @@ pub fn remove(folder: Folder, number: Int) { folder.opened.remove(file_name(numb
 
 // `end` is where the committed blocks end.
 pub fn open_to_read(folder: Folder, number: Int, end: Size) -> TableFile {
-  TableFile { file: open(folder, number), number, end }
+  from folder
+
+  TableFile { folder, file: open(folder, number), number, end }
 }
 
-// Drops whatever an unfinished command left after the committed blocks.
+// Drops whatever an unfinished command left after the committed blocks, unless the file is shared,
+// when those bytes may be another database's.
 pub fn open_to_write(folder: Folder, number: Int, end: Size) -> TableFile {
+  from folder
   claim if succeeds { result.number == number and result.end == end }
   claim before Folder.locate(_, name) { name == file_name(number) }
   claim before io.Folder.open_to_write(_, name, _, _, _) {
@@ -45,22 +59,30 @@ pub fn open_to_write(folder: Folder, number: Int, end: Size) -> TableFile {
     any io.Folder.open_to_write returned opened { result.file.name == opened.name }
   }
 
-  claim before io.File.resize(_, size) { size == end }
+  claim before io.File.resize(_, size) { size == end and last TableFile.is_own returned true }
 
   {
     file = folder.opened.open_to_write(folder.locate(file_name(number)), create: false)
     size = file.size()
     if size < end { fail cut_short(file) }
-    if size > end { file.resize(end) }
-    TableFile { file, number, end }
+    is_locked = try_to_lock(file)
+    opened = TableFile { folder, file, number, end, is_locked }
+    if size > end and opened.is_own() { opened.file.resize(end) }
+    opened
   } catch io.Error(error) {
     fail unusable(error)
   }
 }
 
+fn try_to_lock(file: io.File) -> Bool {
+  file.lock(wait: 0s) catch io.Error { reason: :busy, .. } { return false }
+  true
+}
+
 // The number mustn't be one that the catalog uses. If the file is to take over a table's rows,
 // `replacing` is the number of the one that has them, whose permissions, owner and group it gets.
 pub fn create(folder: Folder, number: Int, replacing: Int?) -> TableFile {
+  from folder
   claim if succeeds { result.number == number and result.end == 0 }
   claim if succeeds {
     any io.Folder.create_new(_, name, _, _, _) returned made {
@@ -82,8 +104,9 @@ pub fn create(folder: Folder, number: Int, replacing: Int?) -> TableFile {
     folder.opened.create_new(file_name(number), none)
   }
 
+  file.lock(wait: 0s)
   folder.opened.sync()
-  TableFile { file, number, end: 0 }
+  TableFile { folder, file, number, end: 0, is_locked: true }
 }
 
 // A file that can't be opened or read counts as damaged, since that's only its own table's trouble.
@@ -95,25 +118,81 @@ pub fn TableFile.damage_at(self, block: Block) -> Problem {
   Problem.damaged("{@file.name} is damaged in the block at byte {block.at}")
 }
 
+fn TableFile.read_bytes(self, at: Size, size: Size) -> List<u8> {
+  found = @file.read_exact(at, size) catch error { fail unusable(error) }
+  found else fail cut_short(@file)
+}
+
 pub fn TableFile.read(self, block: Block) -> List<u8> {
-  found = @file.read_exact(block.at, block.size) catch error { fail unusable(error) }
-  var stored = found else fail cut_short(@file)
+  var stored = @read_bytes(block.at, block.size)
   payload_size = checksums.verified(stored)?.size else fail @damage_at(block)
   stored.truncate(payload_size)
   stored
 }
 
 pub fn TableFile.append(edit self, take payload: List<u8>) -> Block {
+  claim if succeeds { result.at == old @end and @end == result.at + result.size }
+  claim @number == old @number and @file.name == old @file.name
+
+  // Rule 14: a block never goes into a file that was found to be shared.
+  claim before TableFile.write_at_end(_, _) {
+    TableFile.is_own returned true or TableFile.unshare returned _
+  }
+
+  claim never uses files except [files.read, TableFile.unshare, TableFile.write_at_end]
+
+  stored = checksums.with_checksum(payload)
+  if not @is_own() { @unshare() }
+  @write_at_end(stored)
+}
+
+fn TableFile.write_at_end(edit self, stored: [u8]) -> Block {
   // A block goes after all the others, and the file's end covers it.
   claim before io.File.write_at(file, at, _) { file.name == old @file.name and at == old @end }
   claim if succeeds { result.at == old @end and @end == result.at + result.size }
   claim @number == old @number and @file.name == old @file.name
 
-  stored = checksums.with_checksum(payload)
   block = Block { at: @end, size: stored.size }
   @file.write_at(block.at, stored)
   @end += stored.size
   block
+}
+
+// Whether the file is this database's alone. A hard link to it can be made at any time, so this is
+// asked before each write. Counting links would miss a command that's still writing to it, for a
+// database that has just been removed, but that command has the lock.
+fn TableFile.is_own(self) -> Bool {
+  named = file_details.metadata_in(@folder.opened, @folder.locate(file_name(@number)))
+    else fail @file.error(:missing)
+  if not named.is_same_file(file_details.metadata_of(@file)) { fail @file.error(:changed) }
+  named.links == 1 and @is_locked
+}
+
+const copy_chunk_bytes = 1024 * 1024
+
+// Puts a copy of the file in its place, and leaves the original to those that share it. The blocks
+// are where they were, so this needs no commit, and a reader can use either.
+fn TableFile.unshare(edit self) {
+  claim @number == old @number and @end == old @end and @file.name == old @file.name
+
+  // Only the new file is written, and it's on the disk before it takes the name.
+  claim before io.File.write_at(file, _, _) {
+    any create returned made { file.name == made.file.name }
+  }
+
+  claim before io.Folder.rename(_, _, _, durable, _) {
+    durable and after io.File.write_at returned _ { io.File.sync returned _ }
+  }
+
+  draft = create(@folder, draft_number, replacing: @number)
+  for at in 0..@end by copy_chunk_bytes {
+    draft.file.write_at(at, @read_bytes(at, min(copy_chunk_bytes, @end - at)))
+  }
+
+  draft.file.sync()
+  @folder.opened.rename(file_name(draft_number), file_name(@number))
+  @is_locked = draft.is_locked
+  @file = io.File.of((take draft.file).into_handle(), @file.name)
 }
 
 pub fn TableFile.sync(self) {
