@@ -1921,3 +1921,20 @@ test "a linked file is only copied by a command that adds to it" with scenarios 
     expect io.is_same_file("db/table-1.blocks", "snap/table-1.blocks") == not is_copied
   })
 }
+
+fn cut_file(path: Path, size: Size) { io.open_to_write(path).resize(size) }
+
+fn size_of(path: Path) -> Size { io.open(path).size() }
+
+test "analyze mends kept edits that were cut short" with scenarios {
+  with_tool(() => {
+    _ = output("create t id:int")
+    _ = output("insert t", "id\n1\n2\n")
+    _ = output("analyze t")
+    _ = output("insert t", "id\n3\n")
+    cut_file("db/table-1.blocks", size_of("db/table-1.blocks") - 1)
+    expect output("analyze t") == "t: sampled 3 of 3 rows\n"
+    _ = output("insert t", "id\n4\n")
+    expect output("edits t") == "edit,id\ninserted,4\n"
+  })
+}
