@@ -1938,3 +1938,61 @@ test "analyze mends kept edits that were cut short" with scenarios {
     expect output("edits t") == "edit,id\ninserted,4\n"
   })
 }
+
+// Returns what a new sample prints, and what shows that the table works and has its settings.
+fn after_sample(command: Str) -> List<Text> {
+  [command, "stats people id", "insert people more.csv", "edits people", "select people"].map(
+    next => output(next)
+  )
+}
+
+// The file ends with the kept edits, or else with the statistics.
+test "wherever a file is cut, a sample mends it just if every row is whole" with scenarios {
+  (command, ends_with_edits) =
+    each(("analyze people", false), ("analyze people", true), ("refresh", true))
+  is_linked = each(false, true)
+  with_people(() => {
+    _ = output("analyze people --rows 3 --common 1 --buckets 1 --edits 1")
+    if ends_with_edits { _ = output("insert people more.csv") }
+    files = files_in("db")
+    size = size_of("db/table-1.blocks")
+    expected = after_sample(command)
+    for kept in 0..size {
+      put_files("db", files)
+      cut_file("db/table-1.blocks", kept)
+      if is_linked { link_files("db", "snap") }
+      damaged = files_in("db")
+      expect_error(3, "insert people more.csv", "db/table-1.blocks has been cut short")
+      if run_command("db select people").exit_code == 0 {
+        expect after_sample(command) == expected
+      } else {
+        expect run_command("db {command}").exit_code == 3 and files_in("db") == damaged
+      }
+
+      if is_linked { expect files_in("snap") == damaged }
+    }
+  })
+}
+
+test "a file that was cut short isn't mended if it has lost a row that isn't drawn" with scenarios {
+  is_altered = each(false, true)
+  with_tool(() => {
+    _ = output("create wide id:int pad:text")
+    _ = output("analyze wide --rows 1 --edits 0")
+    _ = output("insert wide", wide_rows([0; 30]))
+    if is_altered {
+      _ = output("analyze wide")
+      flip_bit("db/table-1.blocks", 400_000)
+    }
+
+    cut_file("db/table-1.blocks", size_of("db/table-1.blocks") - 1)
+    expect run_command("db analyze wide").exit_code == 3
+  })
+}
+
+test "whatever fails while a short file is mended, the table keeps its rows" with scenarios {
+  with_stale_people(() => {
+    cut_file("db/table-1.blocks", size_of("db/table-1.blocks") - 1)
+    check_all_or_nothing("db refresh", reads: ["db select people", "db stats people", "db status"])
+  })
+}
