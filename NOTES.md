@@ -88,6 +88,8 @@ None.
 - When estimates follow the edits, a group's parts are the steps that `explain` shows under it, after
   they've been moved themselves. Tests of one column are one step, with no parts.
 - If a table's kept edits are damaged, commands that need them exit with 3, and `analyze` mends it.
+- If a table's file has been cut short, edits and `add-column` exit with 3. `analyze`, or a `refresh`
+  for which it's due, reads every row and mends the table if they're all whole.
 - Gains and losses that come to half a row are rounded up.
 - Where estimates don't follow the edits, stale statistics are scaled to the table's size now. So is
   "where independence would give", always. Without statistics, a value is guessed to match one row

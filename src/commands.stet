@@ -130,7 +130,7 @@ pub Sampling is cli.Cli
 
 pub fn analyze(folder: Path, name: Str, chosen: Sampling) {
   var writer = database.writer(folder)
-  coverage = writer.change_table(name, (edit table, edit file) => {
+  coverage = writer.change_table(name, takes_sample: true, (edit table, edit file) => {
     edit settings = table.settings
     settings.sample_rows = chosen.rows else settings.sample_rows
     settings.detail.common = chosen.common else settings.detail.common
@@ -218,7 +218,7 @@ spec fn has_write_failed() -> Bool {
 }
 
 fn resample(edit writer: database.Writer, name: Str) -> Coverage {
-  claim before database.Writer.change_table(_, changed, _) { changed == name }
+  claim before database.Writer.change_table(_, changed, _, _) { changed == name }
   claim if succeeds {
     statistics.renew returned _ and database.Writer.change_table returned _
   }
@@ -229,7 +229,11 @@ fn resample(edit writer: database.Writer, name: Str) -> Coverage {
   // It's safe to go on after a damaged table, since the saved catalog is still the writer's.
   claim if fails Problem.damaged(_) { database.Writer.commit never called }
 
-  writer.change_table(name, (edit table, edit file) => statistics.renew(edit table, edit file))
+  writer.change_table(
+    name,
+    takes_sample: true,
+    (edit table, edit file) => statistics.renew(edit table, edit file),
+  )
 }
 
 spec fn tables_refreshed() -> Int { resample.calls.count(call => call.result is not none) }

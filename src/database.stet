@@ -149,10 +149,11 @@ pub fn Writer.create_table(edit self, name: Str, columns: [Column]) {
 }
 
 // Lets `change` add blocks to a table's file and point the table at them, and commits the outcome.
-// If it fails, nothing is committed.
+// If it fails, nothing is committed. Only a change that `takes_sample` can mend a short file.
 pub fn Writer.change_table<T: Owned, E>(
   edit self,
   name: Str,
+  takes_sample: Bool = false,
   change: fn(edit Table, edit TableFile) -> T fails E,
 ) -> T {
   // The catalog isn't committed until the file's blocks are on the disk.
@@ -168,6 +169,14 @@ pub fn Writer.change_table<T: Owned, E>(
 
   var catalog = copy @catalog, table = catalog.table(name)
   var file = table_files.open_to_write(@folder, table.file_number, table.file_end)
+  if file.was_cut_short {
+    if not takes_sample { fail file.cut_short() }
+
+    // A sample replaces all but the rows, so only they have to be whole. It may not draw from every
+    // page, though.
+    for page in table.pages { _ = file.read(page.block) }
+  }
+
   outcome = change(edit table, edit file)
   if is_wasteful(file.end, table.live_bytes()) {
     file = @compact(edit table, file, catalog.new_file_number())

@@ -15,6 +15,8 @@ pub type TableFile {
   pub readonly number: Int,
   pub readonly end: Size,
   is_locked: Bool = false,
+  // Whether it stopped before `end` when it was opened to write.
+  pub readonly was_cut_short: Bool = false,
 }
 
 // A catalog's numbers start at 1, so a file with this one is removed by the next commit.
@@ -64,9 +66,8 @@ pub fn open_to_write(folder: Folder, number: Int, end: Size) -> TableFile {
   {
     file = folder.opened.open_to_write(folder.locate(file_name(number)), create: false)
     size = file.size()
-    if size < end { fail cut_short(file) }
     is_locked = try_to_lock(file)
-    opened = TableFile { folder, file, number, end, is_locked }
+    opened = TableFile { folder, file, number, end, is_locked, was_cut_short: size < end }
     if size > end and opened.is_own() { opened.file.resize(end) }
     opened
   } catch io.Error(error) {
@@ -112,19 +113,15 @@ pub fn create(folder: Folder, number: Int, replacing: Int?) -> TableFile {
 // A file that can't be opened or read counts as damaged, since that's only its own table's trouble.
 fn unusable(error: io.Error) -> Problem { Problem.damaged("{error}") }
 
-fn cut_short(file: io.File) -> Problem { Problem.damaged("{file.name} has been cut short") }
+pub fn TableFile.cut_short(self) -> Problem { Problem.damaged("{@file.name} has been cut short") }
 
 pub fn TableFile.damage_at(self, block: Block) -> Problem {
   Problem.damaged("{@file.name} is damaged in the block at byte {block.at}")
 }
 
-fn TableFile.read_bytes(self, at: Size, size: Size) -> List<u8> {
-  found = @file.read_exact(at, size) catch error { fail unusable(error) }
-  found else fail cut_short(@file)
-}
-
 pub fn TableFile.read(self, block: Block) -> List<u8> {
-  var stored = @read_bytes(block.at, block.size)
+  found = @file.read_exact(block.at, block.size) catch error { fail unusable(error) }
+  var stored = found else fail @cut_short()
   payload_size = checksums.verified(stored)?.size else fail @damage_at(block)
   stored.truncate(payload_size)
   stored
@@ -136,13 +133,15 @@ pub fn TableFile.append(edit self, take payload: List<u8>) -> Block {
 
   // Rule 14: a block never goes into a file that was found to be shared.
   claim before TableFile.write_at_end(_, _) {
-    TableFile.is_own returned true or TableFile.unshare returned _
+    TableFile.is_own returned true or TableFile.replace_with_copy returned _
   }
 
-  claim never uses files except [files.read, TableFile.unshare, TableFile.write_at_end]
+  claim never uses files except [files.read, TableFile.replace_with_copy, TableFile.write_at_end]
 
   stored = checksums.with_checksum(payload)
-  if not @is_own() { @unshare() }
+
+  // A block that's written past a gap could be lost for good, once a sync has failed there.
+  if @was_cut_short or not @is_own() { @replace_with_copy() }
   @write_at_end(stored)
 }
 
@@ -170,9 +169,10 @@ fn TableFile.is_own(self) -> Bool {
 
 const copy_chunk_bytes = 1024 * 1024
 
-// Puts a copy of the file in its place, and leaves the original to those that share it. The blocks
-// are where they were, so this needs no commit, and a reader can use either.
-fn TableFile.unshare(edit self) {
+// Puts a copy of the file in its place, with zeros for whatever was cut off, and leaves the
+// original to those that share it. The blocks are where they were, so this needs no commit, and a
+// reader can use either.
+fn TableFile.replace_with_copy(edit self) {
   claim @number == old @number and @end == old @end and @file.name == old @file.name
 
   // Only the new file is written, and it's on the disk before it takes the name.
@@ -186,12 +186,14 @@ fn TableFile.unshare(edit self) {
 
   draft = create(@folder, draft_number, replacing: @number)
   for at in 0..@end by copy_chunk_bytes {
-    draft.file.write_at(at, @read_bytes(at, min(copy_chunk_bytes, @end - at)))
+    var chunk = List.filled(min(copy_chunk_bytes, @end - at), u8(0))
+    _ = @file.read_at(at, edit chunk) catch error { fail unusable(error) }
+    draft.file.write_at(at, chunk)
   }
 
   draft.file.sync()
   @folder.opened.rename(file_name(draft_number), file_name(@number))
-  @is_locked = draft.is_locked
+  (@is_locked, @was_cut_short) = (draft.is_locked, false)
   @file = io.File.of((take draft.file).into_handle(), @file.name)
 }
 
