@@ -1996,3 +1996,28 @@ test "whatever fails while a short file is mended, the table keeps its rows" wit
     check_all_or_nothing("db refresh", reads: ["db select people", "db stats people", "db status"])
   })
 }
+
+test "taking values out of a narrow range leaves it one value's rows" with scenarios {
+  (condition, actual) = each(
+    ("pence between 480 and 520", 2),
+    ("pence between 480 and 520 and pence != 500", 0),
+    ("pence between 480 and 520 and not pence in (490, 500, 510)", 0),
+    ("item between 'fa' and 'fq' and item != 'fm'", 0),
+  )
+
+  rows = List.filled_by(40, row => "{row / 2 * 100},{Char(u8(97 + row / 2))}m\n")
+  with_tool(() => {
+    _ = output("create t pence:int item:text")
+    _ = output("insert t", "pence,item\n{rows.join("")}")
+    _ = output("analyze t --common 0 --buckets 1 --pairs 0")
+    expect output("explain t \"{condition.replace("not pence in", "pence not in")}\"") == """
+      t: 40 rows; sampled 40 of 40 rows, 0 edits ago
+
+      estimate    actual  condition
+             2         {actual}  {condition}
+                          | about 2 in part of 1 bucket, of 40 sampled rows: 5%
+
+      """
+    expect figures_for("pence in (400, 500, 600)") == [(6, 6)]
+  })
+}

@@ -22,3 +22,12 @@ for place in $(seq 7 16 999); do
   [ "$actual" = 180 ] && [ "$estimate" -ge 90 ] && [ "$estimate" -le 360 ] \
     || { cat explanation; exit 1; }
 done
+
+# A narrow range gets one value's rows, however many values are taken out of it.
+run create prices pence:int
+{ echo pence; seq 100000 | awk '{ print $1 % 1000 * 100 }'; } | run insert prices
+run analyze prices
+for cut in '' 'and pence != 5000' 'and pence not in (4975, 5000, 5025)'; do
+  run explain prices "pence between 4950 and 5050 $cut" > explanation
+  sed -n 4p explanation | grep -q '^ *97 ' || { cat explanation; exit 1; }
+done
