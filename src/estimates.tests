@@ -436,3 +436,112 @@ test "statistics that were stored before the rule still open, and estimate as th
 
   expect estimate(condition, known).rows(40) == 6
 }
+
+type Spot = Int where 0 <= it <= 24
+type Cuts = List<(Spot, Spot?)> where it.size <= 12
+
+// Neighboring spots are neighboring integers, or texts of mixed lengths and kinds of bytes.
+fn value_at(spot: Int, is_text: Bool) -> Value {
+  if not is_text { return :int(spot) }
+  :text("{["1", "A", "a", "c", "é"][spot / 5]}{["", "\u{0}", "-z", "m", "~"][spot % 5]}")
+}
+
+type RangeForm = between | outside | at_least | less | two_ranges | with_values
+
+fn RangeForm.on(self, low: Value, high: Value, other: Value) -> Condition {
+  between = Form.between.on(0, low, high)
+  match self {
+    :between => between
+    :outside => Form.outside.on(0, low, high)
+    :at_least => Form.at_least.on(0, low, high)
+    :less => Form.less.on(0, low, high)
+    :two_ranges => :any_of([between, Form.at_least.on(0, other, other)])
+    :with_values => :any_of([between, Form.listed.on(0, other, other.next())])
+  }
+}
+
+// A sample of two related columns, and a range of the first that has values taken out in turn.
+data Whittling {
+  cells: List<(Spot, Few)>,
+  is_text: Bool,
+  is_partial: Bool,
+  common: Few,
+  buckets: Few,
+  form: RangeForm,
+  ends: (Spot, Spot),
+  other: Spot,
+  cuts: Cuts,
+}
+
+fn Whittling.value(self, spot: Int) -> Value { value_at(spot, @is_text) }
+
+fn Whittling.statistics(self) -> Statistics {
+  rows = @cells.map(((spot, town)) => Row { cells: [@value(spot), Value.int(town), none] })
+  settings = Settings { detail: Detail { common: @common, buckets: @buckets + 1 } }
+  with_every_pair(rows, rows.size * if @is_partial { 3 } else { 1 }, settings)
+}
+
+// The range, with its first `count` cuts.
+fn Whittling.condition(self, count: Size) -> Condition {
+  (low, high) = (min(@ends.0, @ends.1), max(@ends.0, @ends.1))
+  cuts = @cuts[..count].map(((first, second)) => {
+    form = if second is none { Form.unequal } else { Form.unlisted }
+    form.on(0, @value(first), @value(second else first))
+  })
+
+  :all_of([@form.on(@value(low), @value(high), @value(@other))] + cuts)
+}
+
+// The spots whose values match after that many cuts.
+fn Whittling.left(self, count: Size) -> List<Int> {
+  List
+    .filled_by(25, spot => spot)
+    .filter(spot => @condition(count).matches(Row { cells: [@value(spot)] }))
+}
+
+test "taking values out of a range never raises its estimate" (whittling: Whittling, town: Few) {
+  known = whittling.statistics()
+  with_town = Form.equal.on(1, :int(town), :int(town))
+  for after in 1..=whittling.cuts.size {
+    for before in 0..after {
+      if whittling.left(after) == whittling.left(before) { continue }
+      (whole, cut) = (whittling.condition(before), whittling.condition(after))
+      expect estimate(cut, known).matching.parts <= estimate(whole, known).matching.parts
+      expect estimate(cut, none).matching.parts <= estimate(whole, none).matching.parts
+
+      // The pair's fraction is divided and multiplied again, which can change its last digit.
+      expect estimate(:all_of([cut, with_town]), known).matching.float()
+        <= estimate(:all_of([whole, with_town]), known).matching.float() + 1e-12
+    }
+  }
+}
+
+test "a range still counts one value's rows, however it's cut up" {
+  (low, high) = each((480, 520), (0, 1900), (-50, 1899), (1, 300))
+  rows = List.filled_by(40, row => Row { cells: [Value.int(row / 2 * 100)] })
+  known = statistics.of_sample(rows, 1, 40, Settings { detail: Detail { common: 0, buckets: 1 } })
+  all_but_one = List.filled_by(high - low, at => "{low + at}").join(", ")
+  expect estimate_of("code between {low} and {high} and code not in ({all_but_one})", known, 40)
+    == 2
+}
+
+test "a guess without statistics doesn't rise when a range is cut into single values" {
+  evens = List.filled_by(100, at => "{2 * at}").join(", ")
+  expect estimate_of("code between 0 and 199 and code not in ({evens})", none, 600) == 200
+}
+
+test "conditions that take nothing out of a range, and wide ones, count as they're written" {
+  (condition, expected) = each(
+    ("code between 480 and 499 or code between 501 and 520", 4),
+    ("(code between 480 and 499 or code between 501 and 520) and code != 500", 4),
+    ("code between 480 and 520 and not code between 495 and 505", 4),
+    ("code in (400, 500, 600) and code != 500", 4),
+    ("code not in (400, 500)", 36),
+    ("code between 0 and 1900 and code != 500", 38),
+    ("code between 480 and 920 and code != 700", 9),
+  )
+
+  rows = List.filled_by(40, row => Row { cells: [Value.int(row / 2 * 100)] })
+  known = statistics.of_sample(rows, 1, 40, Settings { detail: Detail { common: 0, buckets: 1 } })
+  expect estimate_of(condition, known, 40) == expected
+}
