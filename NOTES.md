@@ -25,6 +25,8 @@ None.
 14. A command never changes another database, even one that takes its folder's name or shares its
     files by hard links.
 15. No command lets more people read or write a table's rows, even briefly.
+16. With no edits since the sample, taking values out of one column's range by `!=` or `not in`
+    never raises its estimate.
 
 ## Other rules that a user would notice
 - Names are letters, digits and `_`, with no digit first. Their case matters, and `not` can't be one.
@@ -69,6 +71,8 @@ None.
   a nested group over several columns is taken as independent of its neighbors.
 - Each value in an `=`, `!=` or `in` gets an average value's rows in its bucket, even if they're
   consecutive. Those that touch a range in the same condition count as part of that range.
+- A range gets at least one value's rows in each bucket that it reaches. That's once for the range,
+  however `!=` or `not in` cuts it up, so long as it has a value left there that isn't common.
 - A pair of values that a condition names is assumed to occur if a joint bucket covers it. So a
   postal code with the wrong town may be estimated like a right one, and a rare right one that the
   sample missed may be estimated at 0.

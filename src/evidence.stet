@@ -78,7 +78,7 @@ fn towns_with_ranges(
 
   codes = try joint.codes
   towns = if codes is :first { second } else { first }
-  if not towns.is_all_named() { return none }
+  if not towns.whole().is_all_named() { return none }
   ranges = if codes is :first { first.given_ranges() } else { second.given_ranges() }
   TownsWithRanges { towns, ranges, codes }
 }
@@ -125,7 +125,10 @@ fn in_side(side: Span?, set: ValueSet) -> Fraction {
 fn values_in_side(side: Span?, set: ValueSet) -> Size? {
   span = side else return Int(set.has_missing)
   (inside, _) = set.divide(bounds_of(span))
-  if are_separate_values(inside) { inside.size } else { none }
+  (ranges, _) = set.whole().divide(bounds_of(span))
+
+  // What's left of a range wasn't asked for by name, however little it is.
+  if are_separate_values(ranges) { inside.size } else { none }
 }
 
 fn side_has(side: Span?, cell: Value?) -> Bool {
@@ -154,6 +157,7 @@ fn bounds_of(span: Span) -> Range { Range { from: span.low, to: span.high.next()
 fn in_span(span: Span, set: ValueSet, exceptions: Exceptions) -> Fraction {
   (inside, outside) = set.divide(bounds_of(span))
   if inside.is_empty() or outside.is_empty() { return all_or_none(outside.is_empty()) }
+  if set.cut_from() is some(whole) { return in_cut_ranges(span, set, whole, exceptions) }
 
   // All but a few values, as in "x != 5", is the rest of what those few would match.
   if are_separate_values(outside) and not are_separate_values(inside) {
@@ -163,18 +167,56 @@ fn in_span(span: Span, set: ValueSet, exceptions: Exceptions) -> Fraction {
   in_ranges(span, inside, exceptions)
 }
 
+// The same for a set that's `whole` with some values taken out. It's counted in the way that
+// `whole` would be, whatever pieces are left, so that taking out a value can only lower it.
+fn in_cut_ranges(span: Span, set: ValueSet, whole: ValueSet, exceptions: Exceptions) -> Fraction {
+  (ranges, gaps) = whole.divide(bounds_of(span))
+  var by_width = fractions.zero()
+  for range in ranges {
+    by_width = by_width.plus_up_to_one(in_pieces(span, set.divide(range).0, exceptions))
+  }
+
+  // The gaps are separate values too if the condition happens to rule each of them out by name.
+  named_gaps = gaps.flat_map(gap => set.divide(gap).1)
+  if are_separate_values(ranges) or not are_separate_values(named_gaps) { return by_width }
+
+  taken_out = ranges.flat_map(range => set.divide(range).1)
+  (left, _) = set.divide(bounds_of(span))
+  by_rest = in_ranges(span, named_gaps + taken_out, exceptions)
+    .rest()
+    .at_least(in_ranges(span, left, exceptions).at_most(in_halves(2, span, exceptions)))
+    .at_most(in_ranges(span, named_gaps, exceptions).rest())
+  if are_separate_values(gaps) { by_rest } else { by_rest.at_most(by_width) }
+}
+
+// What's left of one range has one value's rows at least, unless it's known to have fewer.
+fn in_pieces(span: Span, pieces: [Range], exceptions: Exceptions) -> Fraction {
+  one_value = in_halves(2, span, exceptions)
+  apart = in_ranges(span, pieces, exceptions)
+  if apart.parts < one_value.parts { apart } else { width_in(span, pieces).at_least(one_value) }
+}
+
+// The fraction of a span's rows that this many halves of an average value have.
+fn in_halves(count: Size, span: Span, exceptions: Exceptions) -> Fraction {
+  require count <= 2
+
+  shared_edges = Int(exceptions.shared.has(span.low)) + Int(exceptions.shared.has(span.high))
+  fractions.ratio(count, max(2 * i128(span.distinct) - shared_edges, 2))
+}
+
 // Each of a span's values is taken to have as many rows as any other, and to be evenly spaced.
 fn in_ranges(span: Span, ranges: [Range], exceptions: Exceptions) -> Fraction {
-  shared_edges = Int(exceptions.shared.has(span.low)) + Int(exceptions.shared.has(span.high))
-  halves = max(2 * i128(span.distinct) - shared_edges, 2)
+  (half_value, one_value) = (in_halves(1, span, exceptions), in_halves(2, span, exceptions))
   var matching = fractions.zero()
   for range in ranges {
     in_range = if not range.is_one_value() {
-      width_in(span, range).at_least(fractions.ratio(2, halves))
+      width_in(span, [range]).at_least(one_value)
     } else if exceptions.common.has(range.from) {
       fractions.zero()
+    } else if exceptions.shared.has(range.from) {
+      half_value
     } else {
-      fractions.ratio(if exceptions.shared.has(range.from) { 1 } else { 2 }, halves)
+      one_value
     }
 
     matching = matching.plus_up_to_one(in_range)
@@ -183,12 +225,12 @@ fn in_ranges(span: Span, ranges: [Range], exceptions: Exceptions) -> Fraction {
   matching
 }
 
-// How much of the way from a span's lowest value to its highest the range covers.
-fn width_in(span: Span, range: Range) -> Fraction {
+// How much of the way from a span's lowest value to its highest the ranges cover.
+fn width_in(span: Span, ranges: [Range]) -> Fraction {
   bounds = bounds_of(span)
   low = position(span, bounds.from)
   width = Amount(position(span, bounds.to) - low)
-  covered = position(span, range.to) - position(span, range.from)
+  covered = ranges.sum(range => position(span, range.to) - position(span, range.from))
 
   // Texts' positions are rough, and may be out of order if they have bytes that the span's lack.
   fractions.ratio(min(max(covered, 0), width), width)
@@ -234,7 +276,9 @@ const text_digits = 7
 
 // What planners assume of a table that has no statistics: each value has one row in 200, and a
 // range has a third of them.
-pub fn without_statistics(set: ValueSet) -> Fraction {
+pub fn without_statistics(set: ValueSet) -> Fraction { guess(set).at_most(guess(set.whole())) }
+
+fn guess(set: ValueSet) -> Fraction {
   if set.separate_values() is some(count) { return rare_values(count + Int(set.has_missing)) }
   if set.other_values().separate_values() is some(count) {
     return rare_values(count + Int(not set.has_missing)).rest()

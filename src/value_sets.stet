@@ -11,6 +11,9 @@ pub type ValueSet {
   // The values that the condition picks out or rules out one by one. The edges alone can't tell
   // "in (1, 2, 3)", whose values probably all occur, from a range, where few of them may.
   named: Set<Value> = Set(),
+  // If the condition has a "!=" or a "not in", the set that it would be without them. The edges
+  // alone can't tell a range that has lost a value from two ranges.
+  uncut: Frozen<ValueSet>? = none,
 }
 
 // The values from `from` up to but not including `to`.
@@ -34,7 +37,17 @@ pub fn where_test_is(truth: Bool, test: Test) -> ValueSet {
     :is_missing => ValueSet { has_missing: true }
   }
 
-  if truth { passing } else { passing.other_values() }
+  set = if truth { passing } else { passing.other_values() }
+  if not rules_out_values(truth, test) { return set }
+  ValueSet { ..set, uncut: Frozen.of(starting_at(values.first())) }
+}
+
+fn rules_out_values(truth: Bool, test: Test) -> Bool {
+  match test {
+    :compare(:unequal, _) => truth
+    :compare(:equal, _) | :one_of(_) => not truth
+    else => false
+  }
 }
 
 fn only(value: Value) -> ValueSet {
@@ -75,8 +88,24 @@ fn in_at_least(needed: Size, sets: [ValueSet]) -> ValueSet {
     if (depth >= needed) != was_inside { edges.push(together[0].0) }
   }
 
-  ValueSet { has_missing: sets.count(set => set.has_missing) >= needed, edges, named }
+  uncut = if sets.any(set => set.uncut is not none) {
+    some(Frozen.of(in_at_least(needed, sets.map(set => copy (set.uncut?.value else set)))))
+  } else {
+    none
+  }
+
+  ValueSet { has_missing: sets.count(set => set.has_missing) >= needed, edges, named, uncut }
 }
+
+// Returns the set that "!=" or "not in" took values out of, if they took any. All values together
+// aren't a range, so it's none for "x != 5" alone.
+pub fn ValueSet.cut_from(self) -> read ValueSet? {
+  whole = try @uncut?.value
+  if whole.edges == @edges or whole.edges == [values.first()] { none } else { whole }
+}
+
+// The set as it was before any values were taken out of its ranges.
+pub fn ValueSet.whole(self) -> read ValueSet { @cut_from() else self }
 
 fn ValueSet.edges_up_to(self, value: Value) -> Size {
   @edges.partition_point(edge => not value.is_before(edge))
