@@ -19,7 +19,13 @@ pub fn open_to_read(path: Path) -> Folder {
   folders.open_to_read(path) catch io.Error { reason: :missing, .. } { fail no_database() }
 }
 
-fn catalog_in(folder: Folder) -> Catalog { find_catalog(folder) else fail no_database() }
+fn catalog_in(folder: Folder) -> Catalog {
+  if find_catalog(folder) is some(catalog) { return catalog }
+
+  // The database may have been removed to make way for another.
+  folder.check_in_place()
+  fail no_database()
+}
 
 fn no_database() -> Problem {
   Problem.refused("there's no database here: create a table first")

@@ -20,9 +20,13 @@ pub fn Folder.locate(self, name: Str) -> Text {
 
   // Links can only be resolved by path, so that has to lead to this folder still.
   target = file_details.resolve_inside_text(@path, name, :follow)
-  if io.stat(@path) is some(named) and @opened.stat() is some(own) and named.is_same_file(own) {
-    return target
-  }
+  @check_in_place()
+  target
+}
 
-  fail io.error(@path, :changed)
+// Fails if the folder has been moved, replaced or removed since it was opened.
+pub fn Folder.check_in_place(self) {
+  is_in_place =
+    io.stat(@path) is some(named) and @opened.stat() is some(own) and named.is_same_file(own)
+  if not is_in_place { fail io.error(@path, :changed) }
 }

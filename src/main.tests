@@ -1650,6 +1650,23 @@ test "whenever the folder is replaced, a command keeps to one database" with sce
   })
 }
 
+test "commands whose database is removed for a backup exit with 3" with scenarios {
+  with_people(() => {
+    create_backup()
+    before = files_in("backup")
+    insert = start_command("db insert people")
+    scenarios.wait(1s)
+    queued = start_command("db delete people")
+    scenarios.wait(1s)
+    io.remove_tree("db")
+    io.rename("backup", "db")
+    insert.type_text("id\n5\n")
+    insert.close_input()
+    expect (insert.wait_for_exit(1s), queued.wait_for_exit(1s)) == (some(3), some(3))
+    expect files_in("db") == before
+  })
+}
+
 test "a file can be a symbolic link to one in a subfolder, but not to one outside" with scenarios {
   name = each("catalog", "table-1.blocks")
   with_people(() => {
