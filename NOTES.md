@@ -56,7 +56,7 @@ None.
   while its file has no other hard link. A dropped or moved table's old file that couldn't be
   removed stays until the next commit.
 - A command keeps to the folder that it opened. If that's moved or replaced meanwhile, the command
-  finishes in the old one, or exits with 3. So even a reader has to be allowed to list the folder.
+  finishes in the old one, or exits with 3. Even a reader has to be allowed to list the folder.
 - A table's next file gets the last one's mode, ACL, group and, if root runs the command, owner. If
   the user can't give it that group, its mode is narrowed so that nobody gains by the change.
 - A table's file is copied before anything is added to it, if it has another hard link, or another
@@ -92,8 +92,8 @@ None.
 - When estimates follow the edits, a group's parts are the steps that `explain` shows under it, after
   they've been moved themselves. Tests of one column are one step, with no parts.
 - If a table's kept edits are damaged, commands that need them exit with 3, and `analyze` mends it.
-- If a table's file has been cut short, edits and `add-column` exit with 3. `analyze`, or a `refresh`
-  for which it's due, reads every row and mends the table if they're all whole.
+- If a table's file has been cut short, edits and `add-column` exit with 3. `analyze`, or a
+  `refresh` for which it's due, reads every row and mends the table if they're all whole.
 - Gains and losses that come to half a row are rounded up.
 - Where estimates don't follow the edits, stale statistics are scaled to the table's size now. So is
   "where independence would give", always. Without statistics, a value is guessed to match one row
