@@ -530,6 +530,12 @@ test "a guess without statistics doesn't rise when a range is cut into single va
   expect estimate_of("code between 0 and 199 and code not in ({evens})", none, 600) == 200
 }
 
+test "a guess without statistics falls by a value for each that's taken out beside a gap" {
+  condition = "code not between 13 and 13 and code not in (0, 12)"
+  expect estimate_of(condition, none, 200) == 196
+  expect estimate_of("{condition} and code not in (1, 13)", none, 200) == 195
+}
+
 test "conditions that take nothing out of a range, and wide ones, count as they're written" {
   (condition, expected) = each(
     ("code between 480 and 499 or code between 501 and 520", 4),

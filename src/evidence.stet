@@ -276,7 +276,16 @@ const text_digits = 7
 
 // What planners assume of a table that has no statistics: each value has one row in 200, and a
 // range has a third of them.
-pub fn without_statistics(set: ValueSet) -> Fraction { guess(set).at_most(guess(set.whole())) }
+pub fn without_statistics(set: ValueSet) -> Fraction {
+  whole = set.cut_from() else return guess(set)
+
+  // As in a bucket, it's counted in the way that `whole` would be.
+  if whole.other_values().separate_values() is some(count) {
+    return rare_values(count + set.values_taken_out() + Int(not set.has_missing)).rest()
+  }
+
+  guess(set).at_most(guess(whole))
+}
 
 fn guess(set: ValueSet) -> Fraction {
   if set.separate_values() is some(count) { return rare_values(count + Int(set.has_missing)) }

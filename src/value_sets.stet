@@ -107,6 +107,12 @@ pub fn ValueSet.cut_from(self) -> read ValueSet? {
 // The set as it was before any values were taken out of its ranges.
 pub fn ValueSet.whole(self) -> read ValueSet { @cut_from() else self }
 
+// How many values were taken out of `whole`.
+pub fn ValueSet.values_taken_out(self) -> Size {
+  whole = @whole()
+  @named.count(value => whole.has_value(value) and not @has_value(value))
+}
+
 fn ValueSet.edges_up_to(self, value: Value) -> Size {
   @edges.partition_point(edge => not value.is_before(edge))
 }
