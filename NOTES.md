@@ -8,24 +8,22 @@ None.
 2. A column's range buckets hold equal numbers of rows, give or take one.
 3. Every estimate lies between zero and the table's size.
 4. The table with the largest changed share is refreshed first.
-5. A kill never erases an edit count: if a row's change was kept, it was counted, and only new
-   statistics set the count back to zero.
-6. New statistics replace the old ones all at once. Nobody sees a mixture, or none.
-7. An edit that was reported is kept, and one that was cut short happened entirely or not at all.
-8. Tests of two columns joined by `and` are never estimated above either test alone.
-9. The setting for pairs never changes a single column's statistics.
-10. Kept edits are real ones made since the table's current sample, each kept once, and as many as
-    the edit count or the setting, whichever is smaller. No kill leaves them out of step with the
-    rows or the statistics. A table that was sampled before edits were kept has none until its next
-    sample.
-11. A test of one column that was estimated exactly from sampled rows stays exact while every edit
-    is kept.
-12. Adding a column changes no value in any other column, and leaves the rows in their order.
-13. After a kill, a table has the column that was being added or doesn't, and works either way.
-14. A command never changes another database, even one that takes its folder's name or shares its
+5. A table's columns, rows, edit count, kept edits and statistics change together or not at all. A
+   reader sees, and a kill leaves, a working table with all of the old ones or all of the new, and a
+   change that was reported is kept. So every changed row is counted, and only new statistics set
+   the count back to zero.
+6. Tests of two columns joined by `and` are never estimated above either test alone.
+7. The setting for pairs never changes a single column's statistics.
+8. Kept edits are real ones made since the table's current sample, each kept once, and as many as
+   the edit count or the edit limit, whichever is smaller. A table that was sampled before edits
+   were kept has none until its next sample.
+9. A test of one column that was estimated exactly from sampled rows stays exact while every edit
+   is kept.
+10. Adding a column changes no value in any other column, and leaves the rows in their order.
+11. A command never changes another database, even one that takes its folder's name or shares its
     files by hard links.
-15. No command lets more people read or write a table's rows, even briefly.
-16. With no edits since the sample, taking values out of one column's range by `!=` or `not in`
+12. No command lets more people read or write a table's rows, even briefly.
+13. With no edits since the sample, taking values out of one column's range by `!=` or `not in`
     never raises its estimate.
 
 ## Other rules that a user would notice

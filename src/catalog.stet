@@ -64,7 +64,7 @@ pub fn Table.add_column(edit self, take column: Column) {
   claim succeeds == every had in old @columns { had.name != (old column).name }
   claim identical(@columns, if succeeds { old @columns + [old column] } else { old @columns })
 
-  // Rule 12, and it's neither an edit nor a sample: all else about the table is as it was.
+  // Rule 10, and it's neither an edit nor a sample: all else about the table is as it was.
   claim identical(self, Table { ..old self, columns: @columns })
 
   if @columns.any(each => each.name == column.name) {
@@ -91,7 +91,7 @@ pub fn Table.record_statistics(edit self, statistics: Block) {
   claim @edits == 0 and @samples_taken() == (old self).samples_taken() + 1
   claim @last_sample is some(last) and last.table_rows == @rows() and last.statistics == statistics
 
-  // Rule 10: the old edits are discarded, and new ones will be kept.
+  // Rule 8: the old edits are discarded, and new ones will be kept.
   claim @edit_log().is_empty() and @edit_limit() == (old self).settings.edits
 
   number = @samples_taken() + 1

@@ -61,7 +61,7 @@ pub fn Basis.correct(
   // Rule 3.
   claim result.rows <= table_rows
 
-  // Rule 8, and its mirror for "or".
+  // Rule 6, and its mirror for "or".
   claim if estimate.reason is :combined(:all, _) {
     every part in parts { result.rows <= part }
   }
@@ -70,7 +70,7 @@ pub fn Basis.correct(
     every part in parts { result.rows >= min(part, table_rows) }
   }
 
-  // Rule 11: with every edit kept, a test of one column changes by just what they did to it.
+  // Rule 9: with every edit kept, a test of one column changes by just what they did to it.
   spec exact = estimate.rows(@rows_then) + tally.gains - tally.losses
   claim if @kept == @edits and estimate.reason is :sampled(_) and 0 <= exact <= table_rows {
     result.rows == exact

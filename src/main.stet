@@ -42,7 +42,7 @@ claim never uses database.Writer.commit except [
 // Only taking a sample sets an edit count back to zero.
 claim never uses catalog.Table.record_statistics except [statistics.renew]
 
-// Rule 10: an edit is only counted by way of the recorder, which gives it its chance to be kept.
+// Rule 8: an edit is only counted by way of the recorder, which gives it its chance to be kept.
 claim never uses catalog.Table.record_edits except [kept_edits.Recorder.finish]
 
 // Stores tables, keeps their statistics fresh and explains its row estimates.

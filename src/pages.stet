@@ -18,7 +18,7 @@ pub fn Page.read_rows(self, file: TableFile, width: Size) -> List<Row> {
 }
 
 fn widened(take rows: List<Row>, width: Size) -> List<Row> {
-  // Rule 12: no row is lost, or changes its place.
+  // Rule 10: no row is lost, or changes its place.
   claim result.size == (old rows).size
   claim every at, row in result { values.is_widened((old rows)[at], row, width) }
 

@@ -90,7 +90,7 @@ pub fn renew(edit table: Table, edit file: TableFile) -> Coverage {
 
 // Returns none if the table has never been sampled.
 pub fn load(table: Table, file: TableFile) -> Statistics? {
-  // Rule 6: statistics that can't be read are an error, and never pass for none.
+  // Rule 5: statistics that can't be read are an error, and never pass for none.
   claim if succeeds { (result is none) == (table.last_sample is none) }
 
   block = try table.last_sample?.statistics

@@ -131,7 +131,7 @@ pub fn TableFile.append(edit self, take payload: List<u8>) -> Block {
   claim if succeeds { result.at == old @end and @end == result.at + result.size }
   claim @number == old @number and @file.name == old @file.name
 
-  // Rule 14: a block never goes into a file that was found to be shared.
+  // Rule 11: a block never goes into a file that was found to be shared.
   claim before TableFile.write_at_end(_, _) {
     TableFile.is_own returned true or TableFile.replace_with_copy returned _
   }

@@ -18,7 +18,7 @@ pub fn Row.widen(edit self, width: Size) {
   @cells.grow_to(width, none)
 }
 
-// Rule 12: the row has every cell that was stored, in its place, and the others are missing.
+// Rule 10: the row has every cell that was stored, in its place, and the others are missing.
 pub spec fn is_widened(stored: Row, row: Row, width: Size) -> Bool {
   row.cells.size == max(stored.cells.size, width) and every at, cell in row.cells {
     if at < stored.cells.size { identical(cell, stored.cells[at]) } else { cell is none }
