@@ -2038,3 +2038,31 @@ test "taking values out of a narrow range leaves it one value's rows" with scena
     expect figures_for("pence in (400, 500, 600)") == [(6, 6)]
   })
 }
+
+test "a session with two tables, from their creation to a drop" with scenarios {
+  with_tool(() => {
+    expect output("create pets id:int name:text") == "created pets\n"
+    expect output("create visits pet:int day:text") == "created visits\n"
+    pets = "name,id\nO'Malley,1\nRex,2\n,3\nRex,4\n\"\",5\nO'Malley,6\nRex,7\n"
+    expect output("insert pets", pets) == "inserted 7 rows\n"
+
+    refused = run_command(`db delete pets --where "id = 1" --where "id = 2"`)
+    expect (refused.exit_code, refused.stdout) == (2, "") and refused.stderr.contains("twice")
+
+    expect output("refresh --threshold 0") == "pets: sampled 7 of 7 rows\n"
+    expect output("stats pets name") == """
+      pets: 7 rows; sampled 7 of 7 rows, 0 edits ago
+
+      kind     values       sampled  distinct
+      missing                     1
+      common   'Rex'              3
+      common   'O''Malley'        2
+      common   ''                 1
+      total                       7         3
+
+      """
+
+    expect output("drop pets") == "dropped pets\n"
+    expect output("tables") == "visits pet:int day:text\n"
+  })
+}
