@@ -2,31 +2,17 @@
 import codec
 import file_details
 import io
-import sim
 import server/scenarios {
   CommandResult, check_all_or_nothing, check_concurrent, main_host, read_file_bytes, remove_file,
   run_command, start_command, write_file,
 }
-
-fn with_tool(scene: fn()) { scenarios.run(main, autostart: false, scene) }
-
-// Runs a command that has to succeed on the database "db", and returns what it printed.
-fn output(command: Str, input: Str = "") -> Text {
-  outcome = run_command("db {command}", input: input)
-  expect (outcome.exit_code, outcome.stderr) == (0, "")
-  outcome.stdout
+import ./end_to_end/helpers {
+  Files, Id, Slots, count_lines, expect_error, explained, figures_for, files_in, flip_bit,
+  insert_ids, interrupt_each_operation, link_files, long_text, output, printed_edits, put_files,
+  size_of, undisturbed, wide_rows,
 }
 
-fn expect_error(exit_code: Int, command: Str, message: Str, input: Str = "") {
-  expect run_command("db {command}", input: input)
-    == CommandResult { exit_code, stderr: "statcat: {message}\n" }
-}
-
-fn flip_bit(path: Str, at: Int) {
-  var contents = read_file_bytes(path) else panic("the file exists")
-  contents[at] ^= 1
-  write_file(path, contents)
-}
+pub fn with_tool(scene: fn()) { scenarios.run(main, autostart: false, scene) }
 
 test "tables are created and listed" with scenarios {
   with_tool(() => {
@@ -167,13 +153,7 @@ test "an option that's given twice is refused, and neither is dropped" with scen
   })
 }
 
-type Id = Int where 0 <= it <= 5
 type Step = insert(List<Id>) | renumber(from: Id, to: Id) | delete(Id)
-
-// Three of these rows fill a page, so edits keep, split and empty pages.
-fn wide_rows(ids: [Int]) -> Text {
-  "id,pad\n{ids.map(id => "{id},{"x".repeat(25_000)}\n").join("")}"
-}
 
 type Steps = List<Step> where it.size <= 8
 
@@ -311,7 +291,7 @@ const compacting_delete = "db delete wide --where id=0"
 fn with_wide_table(scene: fn()) {
   with_tool(() => {
     _ = output("create wide id:int pad:text")
-    _ = output("insert wide", "id,pad\n1,a\n0,{"x".repeat(300_000)}\n2,b\n")
+    _ = output("insert wide", "id,pad\n1,a\n0,{long_text()}\n2,b\n")
     scene()
   })
 }
@@ -342,7 +322,7 @@ fn before_move(command: Str, scene: fn()) {
     // The long row's space would still be in use if its edits were kept, so others outnumber them.
     _ = output("analyze wide --edits 2")
     _ = output("insert wide", "id\n{List.filled_by(20, id => "{id + 3}\n").join("")}")
-    _ = output("insert wide", "id,pad\n0,{"x".repeat(300_000)}\n")
+    _ = output("insert wide", "id,pad\n0,{long_text()}\n")
     if command == "db refresh" {
       // A bucket has the long text at both ends, which keeps most of the file in use until then.
       _ = output("analyze wide --common 0")
@@ -458,15 +438,10 @@ test "a small sample is spread evenly over a large table" with scenarios {
 
     // A quarter's estimate has a standard deviation of about 430 rows.
     for first in 0..20_000 by 5000 {
-      printed = output("explain numbers \"id between {first} and {first + 4999}\"")
-      figures = printed.lines()[3].replace(",", "")
-      expect figures.words().first()?.to_int() is some(estimated) and 3500 <= estimated <= 6500
+      expect figures_for("numbers", "id between {first} and {first + 4999}") is [(estimated, _)]
+        and 3500 <= estimated <= 6500
     }
   })
-}
-
-fn count_lines(command: Str, word: Str) -> Int {
-  output(command).lines().count(line => line.contains(word))
 }
 
 // Nine equal columns make 36 related pairs.
@@ -540,10 +515,6 @@ test "a table that's moved keeps its statistics and its edit count" with scenari
   })
 }
 
-fn insert_ids(table: Str, count: Size) {
-  _ = output("insert {table}", "id\n{List.filled_by(count, id => "{id}\n").join("")}")
-}
-
 // Makes a table that was sampled with `rows` rows, and has had `edits` more since.
 fn add_edited_table(name: Str, rows: Size, edits: Size) {
   _ = output("create {name} id:int")
@@ -580,6 +551,7 @@ test "the largest changed share is refreshed first, and not the most edits" with
 }
 
 type Slot = a | b | c
+
 type Few = Int where 0 <= it <= 4
 
 // With so few rows, shares often tie, and land exactly on a threshold.
@@ -768,7 +740,7 @@ test "a table that can't be opened doesn't hold up the rest" with scenarios {
 
 test "explain shows each step's reasoning beside its true count" with scenarios {
   with_people(() => {
-    expect output(`explain people "id > 1"`) == """
+    expect explained("people", "id > 1") == """
       people: 4 rows; never sampled
 
       estimate    actual  condition
@@ -778,7 +750,7 @@ test "explain shows each step's reasoning beside its true count" with scenarios 
       """
 
     _ = output("analyze people --common 1 --buckets 2")
-    expect output(`explain people "id > 1 and (town = 'Leeds' or town is null)"`) == """
+    expect explained("people", "id > 1 and (town = 'Leeds' or town is null)") == """
       people: 4 rows; sampled 4 of 4 rows, 0 edits ago
 
       estimate    actual  condition
@@ -797,9 +769,9 @@ test "a stale estimate stays within the table that's left" with scenarios {
   with_people(() => {
     _ = output("analyze people {each("", "--edits 3", "--edits 0")}")
     _ = output(`delete people --where "id > 1"`)
-    expect output(`explain people "id > 0"`).contains("\n       1         1  id > 0\n")
+    expect explained("people", "id > 0").contains("\n       1         1  id > 0\n")
     _ = output("delete people")
-    expect output(`explain people "id > 0"`).contains("\n       0         0  id > 0\n")
+    expect explained("people", "id > 0").contains("\n       0         0  id > 0\n")
   })
 }
 
@@ -827,15 +799,12 @@ test "explain's estimates follow a table that has grown or shrunk" (
     insert_twins(3 * added)
 
     third = added + if is_emptied { 0 } else { sampled + 10 }
-    printed = output(`explain twins "a < 2 and b >= 0"`)
+    condition = "a < 2 and b >= 0"
+    printed = explained("twins", condition)
     expect printed.starts_with("twins: {3 * third} rows; sampled {3 * (sampled + 10)} of ")
     expect printed.contains("independence would give {(2 * third).with_noun("row", "rows")}\n")
-    figures = printed.lines().filter_map(line => {
-      [estimated, actual, ..] = line.words().list() else return none
-      (try estimated.to_int(), try actual.to_int())
-    })
-
-    expect figures == [2, 2, 3].map(thirds => (thirds * third, thirds * third))
+    expect figures_for("twins", condition)
+      == [2, 2, 3].map(thirds => (thirds * third, thirds * third))
   })
 }
 
@@ -872,7 +841,7 @@ test "joint statistics keep to --common too" with scenarios {
 
 test "explain shows how related columns are looked up together" with scenarios {
   with_addresses(() => {
-    expect output(`explain addresses "town = 'Leeds' and code = 7"`) == """
+    expect explained("addresses", "town = 'Leeds' and code = 7") == """
       addresses: 200 rows; sampled 200 of 200 rows, 0 edits ago
 
       estimate    actual  condition
@@ -888,7 +857,7 @@ test "explain shows how related columns are looked up together" with scenarios {
 
       """
 
-    either = output(`explain addresses "town = 'Leeds' or code = 8"`)
+    either = explained("addresses", "town = 'Leeds' or code = 8")
     expect either.contains("so of the rows that fail on town, 6.25% pass on code\n")
     expect either.contains("| 100% - (100% - 20%) x (100% - 6.25%) = 25%, where")
   })
@@ -908,7 +877,7 @@ fn with_depots(scene: fn()) {
 
 test "a range of a town's codes gets the town's rows in the buckets it reaches" with scenarios {
   with_depots(() => {
-    expect output(`explain people "town = 'York' and code between 1 and 4"`) == """
+    expect explained("people", "town = 'York' and code between 1 and 4") == """
       people: 80 rows; sampled 80 of 80 rows, 0 edits ago
 
       estimate    actual  condition
@@ -929,7 +898,7 @@ test "a range of a town's codes gets the town's rows in the buckets it reaches" 
 
 test "a range that reaches none of a town's buckets gets no rows" with scenarios {
   with_depots(() => {
-    expect output(`explain people "town = 'York' and code between 31 and 34"`) == """
+    expect explained("people", "town = 'York' and code between 31 and 34") == """
       people: 80 rows; sampled 80 of 80 rows, 0 edits ago
 
       estimate    actual  condition
@@ -949,7 +918,7 @@ test "a range that reaches none of a town's buckets gets no rows" with scenarios
 
 test "a range of scattered codes gets only its share of a depot's rows" with scenarios {
   with_depots(() => {
-    expect output(`explain people "depot = 1 and code between 5 and 8"`) == """
+    expect explained("people", "depot = 1 and code between 5 and 8") == """
       people: 80 rows; sampled 80 of 80 rows, 0 edits ago
 
       estimate    actual  condition
@@ -1059,11 +1028,6 @@ test "--edits says how many edits are kept, and it's 3,000 at first" with scenar
   })
 }
 
-// Returns each edit that `edits` prints, with a changed row's two lines joined.
-fn printed_edits(table: Str) -> List<Text> {
-  output("edits {table}").replace("\nafter", " after").lines()[1..].map(line => copy line)
-}
-
 // Inserts, changes and then deletes 24 rows, in commands of `batch` rows, and returns what's kept.
 fn kept_in_batches(batch: Size, pad: Str) -> List<Text> {
   _ = output("create t id:int mark:int pad:text")
@@ -1103,8 +1067,8 @@ test "each sample is followed by a new draw of edits" with scenarios {
   })
 }
 
-type Slots = Int where 0 <= it <= 12
 type Action = insert(Id, Id) | renumber(from: Id, to: Id) | delete(Id) | analyze(Slots)
+
 type Actions = List<Action> where it.size <= 10
 
 // `serial` is different in every row, so that no two edits can be mistaken for each other.
@@ -1180,7 +1144,7 @@ test "kept edits are real, in order, and as many as they should be" (slots: Slot
 test "a damaged edit log is reported, and a new sample mends it" with scenarios {
   with_stale_people(() => {
     _ = output("delete people")
-    flip_bit("db/table-1.blocks", (read_file_bytes("db/table-1.blocks")?.size else 0) - 9)
+    flip_bit("db/table-1.blocks", size_of("db/table-1.blocks") - 9)
     expect run_command("db edits people").exit_code == 3
     expect run_command("db insert people more.csv").exit_code == 3
     _ = output("analyze people")
@@ -1214,12 +1178,12 @@ fn with_old_database(scene: fn()) {
 test "an older database's table starts keeping edits at its next sample" with scenarios {
   with_old_database(() => {
     // This moves the table, too.
-    _ = output("insert people", "id,town\n4,Hull\n0,{"x".repeat(300_000)}\n")
+    _ = output("insert people", "id,town\n4,Hull\n0,{long_text()}\n")
     _ = output("delete people --where id=0")
     expect read_file_bytes("db/table-1.blocks") is none
     _ = output("update people --set id=5 --where id=4")
     expect output("edits people") == "edit,id,town\n"
-    expect output(`explain people "town = 'Leeds'"`) == """
+    expect explained("people", "town = 'Leeds'") == """
       people: 4 rows; sampled 2 of 2 rows, 5 edits ago
 
       estimate    actual  condition
@@ -1236,7 +1200,7 @@ test "an older database's table starts keeping edits at its next sample" with sc
 
 test "each step of explain follows the edits" with scenarios {
   with_edited_orders(() => {
-    expect output(`explain orders "day >= 3 and status = 'done'"`) == """
+    expect explained("orders", "day >= 3 and status = 'done'") == """
       orders: 7 rows; sampled 8 of 8 rows, 9 edits ago
 
       estimate    actual  condition
@@ -1256,7 +1220,7 @@ test "each step of explain follows the edits" with scenarios {
 
 // Returns the line about the edits for a condition's first step, if it has one.
 fn correction_line(table: Str, condition: Str) -> Text? {
-  printed = output("explain {table} \"{condition}\"")
+  printed = explained(table, condition)
   line = try printed.lines().first_where(each => each.contains(" when sampled "))
   line.trim().trim_prefix("| ")
 }
@@ -1307,14 +1271,6 @@ test "estimates don't follow edits that are missing, or that chance would swamp"
   })
 }
 
-// Returns each step's estimate and true count.
-fn figures_for(condition: Str) -> List<(Int, Int)> {
-  output("explain t \"{condition}\"").lines().filter_map(line => {
-    [estimated, actual, ..] = line.words().list() else return none
-    (try estimated.to_int(), try actual.to_int())
-  })
-}
-
 test "one column stays exact while every edit is kept, and no estimate is impossible" (
   slots: Slots,
   actions: Actions,
@@ -1328,10 +1284,10 @@ test "one column stays exact while every edit is kept, and no estimate is imposs
     }
 
     [(both, _), (first, first_actual), (second, second_actual)] =
-      figures_for("id != {id} and serial >= {id}") else panic("there are three steps")
+      figures_for("t", "id != {id} and serial >= {id}") else panic("there are three steps")
     expect 0 <= both <= min(first, second) and max(first, second) <= history.rows.size
-    expect figures_for("id != {id}") == [(first, first_actual)]
-    expect figures_for("id != {id} or serial >= {id}").first() is some((either, _))
+    expect figures_for("t", "id != {id}") == [(first, first_actual)]
+    expect figures_for("t", "id != {id} or serial >= {id}").first() is some((either, _))
       and max(first, second) <= either <= history.rows.size
 
     if history.sampled > 0 and history.edits.size <= history.slots {
@@ -1432,7 +1388,7 @@ test "an added column is missing in the earlier sample and kept edits" with scen
 
       """
 
-    expect output(`explain people "age is null"`) == """
+    expect explained("people", "age is null") == """
       people: 5 rows; sampled 4 of 4 rows, 3 edits ago
 
       estimate    actual  condition
@@ -1449,9 +1405,9 @@ test "a column can be added to an older database's table" with scenarios {
     _ = output("add-column people age:int")
     _ = output("update people --set age=30 --where id=2")
     expect output("select people") == "id,town,age\n1,Leeds,\n2,York,30\n3,York,\n"
-    expect output(`explain people "age is null"`).contains("\n       3         2  age is null\n")
+    expect explained("people", "age is null").contains("\n       3         2  age is null\n")
     _ = output("refresh")
-    expect output(`explain people "age is null"`).contains("\n       2         2  age is null\n")
+    expect explained("people", "age is null").contains("\n       2         2  age is null\n")
   })
 }
 
@@ -1496,7 +1452,7 @@ fn transcript(turns: [Turn], adds_late: Bool) -> List<Text> {
       :analyze(rows, edits) => printed.push(output("analyze t --rows {rows + 1} --edits {edits}"))
       :move => {
         // This moves the table, unless the long row's edits are kept.
-        _ = output("insert t", "id,pad\n-1,{"x".repeat(300_000)}\n")
+        _ = output("insert t", "id,pad\n-1,{long_text()}\n")
         _ = output("delete t --where id<0")
       }
     }
@@ -1537,22 +1493,9 @@ test "a table with an added column keeps its values when it's moved" with scenar
   })
 }
 
-// Runs a command that has to succeed on another database, and returns what it printed.
-fn output_of(folder: Str, command: Str, input: Str = "") -> Text {
-  outcome = run_command("{folder} {command}", input: input)
-  expect (outcome.exit_code, outcome.stderr) == (0, "")
-  outcome.stdout
-}
-
-type Files = List<(Text, List<u8>)>  // The name and the bytes of each.
-
-fn files_in(folder: Path) -> Files {
-  io.list_names(folder).map(name => (name, io.read("{folder}/{name}")))
-}
-
 fn create_backup() {
-  for name in ["a", "b"] { _ = output_of("backup", "create {name} id:int") }
-  _ = output_of("backup", "insert b", "id\n8\n")
+  for name in ["a", "b"] { _ = output("create {name} id:int", folder: "backup") }
+  _ = output("insert b", "id\n8\n", folder: "backup")
 }
 
 test "a backup that's moved into place during an insert is left alone" with scenarios {
@@ -1567,37 +1510,8 @@ test "a backup that's moved into place during an insert is left alone" with scen
     insert.close_input()
     expect insert.wait_for_exit(1s) == 0
     expect files_in("db") == before
-    expect output_of("old", "select people") == "{people}5,\n"
+    expect output("select people", folder: "old") == "{people}5,\n"
   })
-}
-
-// Makes a folder with just these files, in place of whatever has that name.
-fn put_files(folder: Path, files: Files) {
-  io.remove_tree(folder)
-  io.make_folders(folder)
-  for (name, contents) in files { io.save("{folder}/{name}", contents) }
-}
-
-// Runs the command once for each of its file operations, and calls `interrupt` just before that
-// one.
-fn interrupt_each_operation(
-  command: Str,
-  prepare: fn(),
-  interrupt: concurrent fn(),
-  check: fn(CommandResult),
-) {
-  var operation = 1
-  loop {
-    prepare()
-    (outcome, interrupted) =
-      sim.pause_at_file_operation(operation, 1m, () => run_command(command), _ => interrupt())
-
-    if interrupted is none { break }
-    check(outcome)
-    operation += 1
-  }
-
-  expect operation > 1
 }
 
 // Runs the scene on a database that suits the command.
@@ -1607,21 +1521,15 @@ fn before_command(command: Str, scene: fn()) {
 
 const every_write: List<Text> = writes + ["db create pets id:int", compacting_delete]
 
-// Returns the command's outcome on a database with these files, and the files that it leaves.
-fn undisturbed(command: Str, files: Files) -> (CommandResult, Files) {
-  put_files("db", files)
-  (run_command(command), files_in("db"))
-}
-
 test "whenever the folder is replaced, a command keeps to one database" with scenarios {
   command = each(every_write + reads + ["db tables", "db explain people id>1"])
   is_link = each(false, true)
   before_command(command, () => {
     // Its blocks are as long as the first one's, so that a mixture would pass the checksums.
-    _ = output_of("backup", "create people id:int town:text")
-    _ = output_of("backup", "insert people", people.replace("Leeds", "Derby"))
-    _ = output_of("backup", "analyze people")
-    _ = output_of("backup", "insert people", "id,town\n9,Hull\n")
+    _ = output("create people id:int town:text", folder: "backup")
+    _ = output("insert people", people.replace("Leeds", "Derby"), folder: "backup")
+    _ = output("analyze people", folder: "backup")
+    _ = output("insert people", "id,town\n9,Hull\n", folder: "backup")
     create_backup()
 
     (first, second) = (files_in("db"), files_in("backup"))
@@ -1685,7 +1593,7 @@ test "a file can be a symbolic link to one in a subfolder, but not to one outsid
 
 test "a database's path can end in a dot" with scenarios {
   with_people(() => {
-    expect output_of("db/.", "insert people more.csv") == "inserted 2 rows\n"
+    expect output("insert people more.csv", folder: "db/.") == "inserted 2 rows\n"
   })
 }
 
@@ -1781,13 +1689,6 @@ test "a user who can't keep a table's owner or group lets nobody new in" with sc
   })
 }
 
-// Does what `cp -al` does, in place of whatever has that name.
-fn link_files(from: Path, to: Path) {
-  io.remove_tree(to)
-  io.make_folders(to)
-  for name in io.list_names(from) { file_details.make_hard_link("{from}/{name}", "{to}/{name}") }
-}
-
 test "a database and its hard-linked copy each keep their own rows" with scenarios {
   with_tool(() => {
     _ = output("create t id:int")
@@ -1796,8 +1697,8 @@ test "a database and its hard-linked copy each keep their own rows" with scenari
     _ = output("insert t", "id\n2\n")
     expect run_command("snap delete t --where 'nope = 1'").exit_code == 1
     expect output("select t") == "id\n1\n2\n"
-    _ = output_of("snap", "insert t", "id\n9\n")
-    expect (output("select t"), output_of("snap", "select t")) == ("id\n1\n2\n", "id\n1\n9\n")
+    _ = output("insert t", "id\n9\n", folder: "snap")
+    expect (output("select t"), output("select t", folder: "snap")) == ("id\n1\n2\n", "id\n1\n9\n")
   })
 }
 
@@ -1847,7 +1748,7 @@ fn visit(files: Files, visits: [Visit], links: Bool) -> List<CommandResult> {
 test "hard-linked copies act as whole copies do, and never change each other" (visits: Visits)
     with scenarios {
   with_people(() => {
-    _ = output("insert people", "id,town\n0,{"x".repeat(300_000)}\n9,Ely\n")
+    _ = output("insert people", "id,town\n0,{long_text()}\n9,Ely\n")
     _ = output("analyze people --rows 1 --edits 0")
     write_file("pets.csv", "id\n1\n")
 
@@ -1872,12 +1773,12 @@ test "a copy that's linked in the middle of a command is safe from it" with scen
       () => {
         link_files("db", "snap")
         if is_original_removed { io.remove_tree("db") }
-        _ = output_of("snap", "insert people", "id\n99\n")
+        _ = output("insert people", "id\n99\n", folder: "snap")
       },
       outcome => {
-        found = output_of("snap", "select people --where id!=99")
+        found = output("select people --where id!=99", folder: "snap")
         expect found == rows or found == rows_after
-        expect output_of("snap", "select people --where id=99").lines().size == 2
+        expect output("select people --where id=99", folder: "snap").lines().size == 2
         if not is_original_removed {
           expect outcome.exit_code == 0 and files_in("db") == files_after
         }
@@ -1940,8 +1841,6 @@ test "a linked file is only copied by a command that adds to it" with scenarios 
 }
 
 fn cut_file(path: Path, size: Size) { io.open_to_write(path).resize(size) }
-
-fn size_of(path: Path) -> Size { io.open(path).size() }
 
 test "analyze mends kept edits that were cut short" with scenarios {
   with_tool(() => {
@@ -2027,7 +1926,7 @@ test "taking values out of a narrow range leaves it one value's rows" with scena
     _ = output("create t pence:int item:text")
     _ = output("insert t", "pence,item\n{rows.join("")}")
     _ = output("analyze t --common 0 --buckets 1 --pairs 0")
-    expect output("explain t \"{condition.replace("not pence in", "pence not in")}\"") == """
+    expect explained("t", condition.replace("not pence in", "pence not in")) == """
       t: 40 rows; sampled 40 of 40 rows, 0 edits ago
 
       estimate    actual  condition
@@ -2035,7 +1934,7 @@ test "taking values out of a narrow range leaves it one value's rows" with scena
                           | about 2 in part of 1 bucket, of 40 sampled rows: 5%
 
       """
-    expect figures_for("pence in (400, 500, 600)") == [(6, 6)]
+    expect figures_for("t", "pence in (400, 500, 600)") == [(6, 6)]
   })
 }
 
