@@ -6,6 +6,10 @@ import server/scenarios {
   CommandResult, check_all_or_nothing, check_concurrent, main_host, read_file_bytes, remove_file,
   run_command, start_command, write_file,
 }
+import ./end_to_end/databases {
+  Trial, add_edited_table, changes, compacting_delete, moves, people, reads, with_edited_orders,
+  with_long_row, with_people, with_stale_people, with_wide_table, writes,
+}
 import ./end_to_end/helpers {
   Files, Id, Slots, count_lines, expect_error, explained, figures_for, files_in, flip_bit,
   insert_ids, interrupt_each_operation, link_files, long_text, output, printed_edits, put_files,
@@ -49,18 +53,6 @@ test "two tables can be created at once" with scenarios {
   with_tool(() => check_concurrent("db create a id:int", "db create b id:int", reads: [
     "db tables",
   ]))
-}
-
-const people = "id,town\n1,Leeds\n2,York\n3,\n4,Leeds\n"
-
-// Runs the scene on a database that has the table people. more.csv has more rows for it.
-fn with_people(scene: fn()) {
-  with_tool(() => {
-    _ = output("create people id:int town:text")
-    _ = output("insert people", people)
-    write_file("more.csv", "id,town\n5,Hull\n6,York\n")
-    scene()
-  })
 }
 
 test "rows are read back as they were inserted" with scenarios {
@@ -190,48 +182,17 @@ test "edits match a list of rows" (steps: Steps) with scenarios {
   })
 }
 
-// The table has statistics, and an edit that they don't know of.
-fn with_stale_people(scene: fn()) {
-  with_people(() => {
-    _ = output("analyze people")
-    _ = output("insert people", "id,town\n8,Bath\n")
-    scene()
-  })
-}
-
-// The commands that write, and the commands that show all that they change.
-const writes: List<Text> = [
-  "db insert people more.csv",
-  "db update people --set id=7 --where id=2",
-  `db delete people --where "id > 2"`,
-  "db drop people",
-  "db refresh",
-  "db analyze people --common 1",
-  "db add-column people age:int",
-]
-
-const reads: List<Text> = [
-  "db select people",
-  "db stats people town",
-  "db status",
-  "db edits people",
-]
-
-// If a dropped table's file can't be removed, it stays until the next commit.
-fn unused_after(command: Str) -> List<Text> {
-  if command == "db drop people" { ["db/table-1.blocks"] } else { [] }
-}
-
 test "whatever fails, a command happens entirely or not at all" with scenarios {
-  command = each(writes)
-  with_stale_people(
-    () => check_all_or_nothing(command, reads: reads, ignored_files: unused_after(command))
+  write = each(writes)
+  write.with_database(
+    () => check_all_or_nothing(write.command, reads: reads, ignored_files: write.leftovers)
   )
 }
 
 test "two commands at once act as if one ran after the other" with scenarios {
-  first = each(writes + reads)
-  second = each(writes)
+  commands = writes.map(write => write.command)
+  first = each(commands + reads)
+  second = each(commands)
   with_stale_people(() => check_concurrent(first, second, reads: reads))
 }
 
@@ -285,17 +246,6 @@ test "a database that has lost its catalog isn't started afresh" with scenarios 
   })
 }
 
-// This leaves so much of the file unused that the table is moved to a new one.
-const compacting_delete = "db delete wide --where id=0"
-
-fn with_wide_table(scene: fn()) {
-  with_tool(() => {
-    _ = output("create wide id:int pad:text")
-    _ = output("insert wide", "id,pad\n1,a\n0,{long_text()}\n2,b\n")
-    scene()
-  })
-}
-
 test "the space of deleted rows is given back" with scenarios {
   was_interrupted = each(false, true)
   with_wide_table(() => {
@@ -311,45 +261,20 @@ test "whatever fails while a table is moved, it keeps its rows" with scenarios {
   with_wide_table(() => check_all_or_nothing(compacting_delete, reads: ["db select wide"]))
 }
 
-// Each of these moves a table that has statistics, and edits that they don't know of.
-const moves: List<Text> = [compacting_delete, "db update wide --set pad=null", "db refresh"]
-
-fn before_move(command: Str, scene: fn()) {
-  with_tool(() => {
-    _ = output("create wide id:int pad:text")
-    _ = output("insert wide", "id,pad\n1,a\n2,b\n")
-
-    // The long row's space would still be in use if its edits were kept, so others outnumber them.
-    _ = output("analyze wide --edits 2")
-    _ = output("insert wide", "id\n{List.filled_by(20, id => "{id + 3}\n").join("")}")
-    _ = output("insert wide", "id,pad\n0,{long_text()}\n")
-    if command == "db refresh" {
-      // A bucket has the long text at both ends, which keeps most of the file in use until then.
-      _ = output("analyze wide --common 0")
-      _ = output(`delete wide --where "id = 0 or id > 2"`)
-    }
-
-    expect read_file_bytes("db/table-2.blocks") is none
-    scene()
-  })
-}
-
 test "a delete, an update or a refresh can move a table" with scenarios {
-  command = each(moves)
-  before_move(command, () => {
-    expect run_command(command).exit_code == 0
+  move = each(moves)
+  move.with_database(() => {
+    expect run_command(move.command).exit_code == 0
     expect read_file_bytes("db/table-1.blocks") is none
   })
 }
 
 test "whatever fails in a move, rows, statistics and edits change together" with scenarios {
-  command = each(moves)
+  move = each(moves)
   shown: List<Text> = ["db select wide", "db stats wide id", "db status", "db edits wide"]
-
-  // If the old file can't be removed it stays until the next commit, and a second refresh makes
-  // none.
-  unused: List<Text> = if command == "db refresh" { ["db/table-1.blocks"] } else { [] }
-  before_move(command, () => check_all_or_nothing(command, reads: shown, ignored_files: unused))
+  move.with_database(
+    () => check_all_or_nothing(move.command, reads: shown, ignored_files: move.leftovers)
+  )
 }
 
 test "a table can be read while it's moved" with scenarios {
@@ -513,14 +438,6 @@ test "a table that's moved keeps its statistics and its edit count" with scenari
     expect read_file_bytes("db/table-1.blocks") is none
     expect output("stats wide id") == before.replace("0 edits", "40 edits")
   })
-}
-
-// Makes a table that was sampled with `rows` rows, and has had `edits` more since.
-fn add_edited_table(name: Str, rows: Size, edits: Size) {
-  _ = output("create {name} id:int")
-  insert_ids(name, rows)
-  _ = output("analyze {name}")
-  insert_ids(name, edits)
 }
 
 test "the largest changed share is refreshed first, and not the most edits" with scenarios {
@@ -948,23 +865,6 @@ test "a table that keeps no pairs still has each column's statistics" with scena
       code          0         0            80         80        40
 
       """
-  })
-}
-
-// Nine edits follow the sample, which is as many as the table keeps.
-fn with_edited_orders(scene: fn()) {
-  with_tool(() => {
-    _ = output("create orders day:int status:text")
-    _ = output(
-      "insert orders",
-      "day,status\n1,done\n1,done\n2,done\n2,done\n3,open\n3,open\n4,open\n4,open\n",
-    )
-    expect output("analyze orders --pairs 0 --edits 9") == "orders: sampled 8 of 8 rows\n"
-    expect output("insert orders", "day,status\n6,open\n5,\n5,\"held, unpaid\"\n")
-      == "inserted 3 rows\n"
-    expect output(`update orders --set "status = 'done'" --where "day <= 3"`) == "updated 2 rows\n"
-    expect output(`delete orders --where "day <= 2"`) == "deleted 4 rows\n"
-    scene()
   })
 }
 
@@ -1482,7 +1382,7 @@ test "an added column is like one that was there all along" (before: Turns, afte
 }
 
 test "a table with an added column keeps its values when it's moved" with scenarios {
-  before_move(compacting_delete, () => {
+  with_long_row(() => {
     _ = output("add-column wide age:int")
     _ = output("insert wide", "id,age\n99,30\n")
     expect run_command(compacting_delete).exit_code == 0
@@ -1514,17 +1414,17 @@ test "a backup that's moved into place during an insert is left alone" with scen
   })
 }
 
-// Runs the scene on a database that suits the command.
-fn before_command(command: Str, scene: fn()) {
-  if command == compacting_delete { before_move(command, scene) } else { with_stale_people(scene) }
+fn every_command() -> List<Trial> {
+  others = reads + ["db create pets id:int", "db tables", "db explain people id>1"]
+  writes
+    + [Trial { command: compacting_delete, setup: :long_row }]
+    + others.map(command => Trial { command })
 }
 
-const every_write: List<Text> = writes + ["db create pets id:int", compacting_delete]
-
 test "whenever the folder is replaced, a command keeps to one database" with scenarios {
-  command = each(every_write + reads + ["db tables", "db explain people id>1"])
+  trial = each(every_command())
   is_link = each(false, true)
-  before_command(command, () => {
+  trial.with_database(() => {
     // Its blocks are as long as the first one's, so that a mixture would pass the checksums.
     _ = output("create people id:int town:text", folder: "backup")
     _ = output("insert people", people.replace("Leeds", "Derby"), folder: "backup")
@@ -1533,10 +1433,10 @@ test "whenever the folder is replaced, a command keeps to one database" with sce
     create_backup()
 
     (first, second) = (files_in("db"), files_in("backup"))
-    (on_first, first_after) = undisturbed(command, first)
-    (on_second, second_after) = undisturbed(command, second)
+    (on_first, first_after) = undisturbed(trial.command, first)
+    (on_second, second_after) = undisturbed(trial.command, second)
     interrupt_each_operation(
-      command,
+      trial.command,
       () => {
         for name in ["db", "old"] { io.remove_tree("./{name}") }
         put_files(if is_link { "old" } else { "db" }, first)
@@ -1654,10 +1554,10 @@ const accesses = [
 ]
 
 test "a table that's moved keeps its access, and never has more" with scenarios {
-  (command, access) = (each(moves), each(accesses))
-  before_move(command, () => {
+  (move, access) = (each(moves), each(accesses))
+  move.with_database(() => {
     files = files_in("db")
-    check_access_is_kept(command, access, () => put_files("db", files))
+    check_access_is_kept(move.command, access, () => put_files("db", files))
   })
 }
 
@@ -1761,14 +1661,14 @@ test "hard-linked copies act as whole copies do, and never change each other" (v
 }
 
 test "a copy that's linked in the middle of a command is safe from it" with scenarios {
-  command = each(writes.filter(write => write != "db drop people"))
+  change = each(changes)
   is_original_removed = each(false, true)
-  with_stale_people(() => {
+  change.with_database(() => {
     (files, rows) = (files_in("db"), output("select people"))
-    (_, files_after) = undisturbed(command, files)
+    (_, files_after) = undisturbed(change.command, files)
     rows_after = output("select people")
     interrupt_each_operation(
-      command,
+      change.command,
       () => put_files("db", files),
       () => {
         link_files("db", "snap")

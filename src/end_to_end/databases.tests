@@ -1,0 +1,135 @@
+// The databases that tests of several subjects start from, and the commands that they try on them.
+import server/scenarios { read_file_bytes, write_file }
+import ../main { with_tool }
+import ./helpers { insert_ids, long_text, output }
+
+pub const people = "id,town\n1,Leeds\n2,York\n3,\n4,Leeds\n"
+
+// Runs the scene on a database that has the table people. more.csv has more rows for it.
+pub fn with_people(scene: fn()) {
+  with_tool(() => {
+    _ = output("create people id:int town:text")
+    _ = output("insert people", people)
+    write_file("more.csv", "id,town\n5,Hull\n6,York\n")
+    scene()
+  })
+}
+
+// The table has statistics, and an edit that they don't know of.
+pub fn with_stale_people(scene: fn()) {
+  with_people(() => {
+    _ = output("analyze people")
+    _ = output("insert people", "id,town\n8,Bath\n")
+    scene()
+  })
+}
+
+// Makes a table that was sampled with `rows` rows, and has had `edits` more since.
+pub fn add_edited_table(name: Str, rows: Size, edits: Size) {
+  _ = output("create {name} id:int")
+  insert_ids(name, rows)
+  _ = output("analyze {name}")
+  insert_ids(name, edits)
+}
+
+// Nine edits follow the sample, which is as many as the table keeps.
+pub fn with_edited_orders(scene: fn()) {
+  with_tool(() => {
+    _ = output("create orders day:int status:text")
+    _ = output(
+      "insert orders",
+      "day,status\n1,done\n1,done\n2,done\n2,done\n3,open\n3,open\n4,open\n4,open\n",
+    )
+    expect output("analyze orders --pairs 0 --edits 9") == "orders: sampled 8 of 8 rows\n"
+    expect output("insert orders", "day,status\n6,open\n5,\n5,\"held, unpaid\"\n")
+      == "inserted 3 rows\n"
+    expect output(`update orders --set "status = 'done'" --where "day <= 3"`) == "updated 2 rows\n"
+    expect output(`delete orders --where "day <= 2"`) == "deleted 4 rows\n"
+    scene()
+  })
+}
+
+// The table wide has never been sampled, and has a long row between two short ones.
+pub fn with_wide_table(scene: fn()) {
+  with_tool(() => {
+    _ = output("create wide id:int pad:text")
+    _ = output("insert wide", "id,pad\n1,a\n0,{long_text()}\n2,b\n")
+    scene()
+  })
+}
+
+// The table wide has been sampled and edited. It moves if it loses the long text in its last row.
+pub fn with_long_row(scene: fn()) {
+  with_tool(() => {
+    _ = output("create wide id:int pad:text")
+    _ = output("insert wide", "id,pad\n1,a\n2,b\n")
+
+    // The long row's space would still be in use if its edits were kept, so others outnumber them.
+    _ = output("analyze wide --edits 2")
+    _ = output("insert wide", "id\n{List.filled_by(20, id => "{id + 3}\n").join("")}")
+    _ = output("insert wide", "id,pad\n0,{long_text()}\n")
+    expect read_file_bytes("db/table-2.blocks") is none
+    scene()
+  })
+}
+
+// The long row is gone, but a bucket has its text at both ends. That keeps most of the file in use
+// until the next sample, which moves the table.
+fn with_long_bucket(scene: fn()) {
+  with_long_row(() => {
+    _ = output("analyze wide --common 0")
+    _ = output(`delete wide --where "id = 0 or id > 2"`)
+    expect read_file_bytes("db/table-2.blocks") is none
+    scene()
+  })
+}
+
+// This leaves so much of the file unused that the table wide is moved to a new one.
+pub const compacting_delete = "db delete wide --where id=0"
+
+pub type Setup = stale_people | long_row | long_bucket
+
+// A command, with the database that it's tried on.
+pub data Trial {
+  command: Text,
+  setup: Setup = :stale_people,
+  // A file that can't be removed stays until the next commit. These are those that the command
+  // stops using, if running it again would commit nothing.
+  leftovers: List<Text> = [],
+}
+
+pub fn Trial.with_database(self, scene: fn()) {
+  match @setup {
+    :stale_people => with_stale_people(scene)
+    :long_row => with_long_row(scene)
+    :long_bucket => with_long_bucket(scene)
+  }
+}
+
+// The commands that change the table people, and leave it there.
+pub const changes: List<Trial> = [
+  Trial { command: "db insert people more.csv" },
+  Trial { command: "db update people --set id=7 --where id=2" },
+  Trial { command: `db delete people --where "id > 2"` },
+  Trial { command: "db refresh" },
+  Trial { command: "db analyze people --common 1" },
+  Trial { command: "db add-column people age:int" },
+]
+
+pub const writes: List<Trial> =
+  changes + [Trial { command: "db drop people", leftovers: ["db/table-1.blocks"] }]
+
+// Between them, these show all that the writes change.
+pub const reads: List<Text> = [
+  "db select people",
+  "db stats people town",
+  "db status",
+  "db edits people",
+]
+
+// Each of these moves a table that has statistics, and edits that they don't know of.
+pub const moves: List<Trial> = [
+  Trial { command: compacting_delete, setup: :long_row },
+  Trial { command: "db update wide --set pad=null", setup: :long_row },
+  Trial { command: "db refresh", setup: :long_bucket, leftovers: ["db/table-1.blocks"] },
+]
