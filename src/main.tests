@@ -11,7 +11,7 @@ import ./end_to_end/databases {
   with_long_row, with_people, with_stale_people, with_wide_table, writes,
 }
 import ./end_to_end/helpers {
-  Files, Id, Slots, count_lines, expect_error, explained, figures_for, files_in, flip_bit,
+  Files, Id, SmallSetting, count_lines, expect_error, explained, figures_for, files_in, flip_bit,
   insert_ids, interrupt_each_operation, link_files, long_text, output, printed_edits, put_files,
   size_of, undisturbed, wide_rows,
 }
@@ -145,16 +145,17 @@ test "an option that's given twice is refused, and neither is dropped" with scen
   })
 }
 
-type Step = insert(List<Id>) | renumber(from: Id, to: Id) | delete(Id)
+// An edit to the table wide, whose rows are told apart by their ids.
+type RowEdit = insert(List<Id>) | renumber(from: Id, to: Id) | delete(Id)
 
-type Steps = List<Step> where it.size <= 8
+type RowEdits = List<RowEdit> where it.size <= 8
 
-test "edits match a list of rows" (steps: Steps) with scenarios {
+test "edits match a list of rows" (row_edits: RowEdits) with scenarios {
   with_tool(() => {
     _ = output("create wide id:int pad:text")
     var ids = List<Int>(), edits = 0
-    for step in steps {
-      match step {
+    for row_edit in row_edits {
+      match row_edit {
         :insert(added) => {
           _ = output("insert wide", wide_rows(added))
           ids.extend(added)
@@ -467,9 +468,9 @@ test "the largest changed share is refreshed first, and not the most edits" with
   })
 }
 
-type Slot = a | b | c
+type TableName = a | b | c
 
-type Few = Int where 0 <= it <= 4
+type UpToFour = Int where 0 <= it <= 4
 
 // With so few rows, shares often tie, and land exactly on a threshold.
 table Percent | number: Int {
@@ -480,15 +481,16 @@ table Percent | number: Int {
   whole       | 100
 }
 
-type Event =
-  | recreate(Slot)
-  | insert(Slot, rows: Few)
-  | zero_ids(Slot, below: Few)
-  | delete(Slot, below: Few)
-  | analyze(Slot)
-  | refresh(Percent, limit: Few?)
+// A command that can change which tables are due, or their order.
+type ScheduleCommand =
+  | recreate(TableName)
+  | insert(TableName, rows: UpToFour)
+  | zero_ids(TableName, below: UpToFour)
+  | delete(TableName, below: UpToFour)
+  | analyze(TableName)
+  | refresh(Percent, limit: UpToFour?)
 
-type Events = List<Event> where it.size <= 10
+type ScheduleCommands = List<ScheduleCommand> where it.size <= 10
 
 // `base` is how many rows the table had at its last sample.
 data ModelTable { name: Text, ids: List<Int> = [], edits: Int = 0, base: Int = 0 }
@@ -519,40 +521,40 @@ fn refresh_model(edit model: List<ModelTable>, threshold: Int, limit: Int?) -> T
   printed
 }
 
-fn position_in(model: [ModelTable], slot: Slot) -> Size {
-  model.find_where(each => each.name == slot.name) else panic("every slot has a table")
+fn position_in(model: [ModelTable], table_name: TableName) -> Size {
+  model.find_where(each => each.name == table_name.name) else panic("every name has a table")
 }
 
-// Makes the event happen in both the database and the model.
-fn play(edit model: List<ModelTable>, event: Event) {
-  match event {
-    :recreate(slot) => {
-      _ = output("drop {slot.name}")
-      _ = output("create {slot.name} id:int")
-      _ = model.remove(position_in(model, slot))
-      model.push(ModelTable { name: slot.name })
+// Runs the command on both the database and the model.
+fn play(edit model: List<ModelTable>, command: ScheduleCommand) {
+  match command {
+    :recreate(table_name) => {
+      _ = output("drop {table_name.name}")
+      _ = output("create {table_name.name} id:int")
+      _ = model.remove(position_in(model, table_name))
+      model.push(ModelTable { name: table_name.name })
     }
-    :insert(slot, rows) => {
-      insert_ids(slot.name, rows)
-      edit table = model[position_in(model, slot)]
+    :insert(table_name, rows) => {
+      insert_ids(table_name.name, rows)
+      edit table = model[position_in(model, table_name)]
       table.ids.append(List.filled_by(rows, id => id))
       table.edits += rows
     }
-    :zero_ids(slot, below) => {
-      _ = output("update {slot.name} --set id=0 --where id<{below}")
-      edit table = model[position_in(model, slot)]
+    :zero_ids(table_name, below) => {
+      _ = output("update {table_name.name} --set id=0 --where id<{below}")
+      edit table = model[position_in(model, table_name)]
       table.edits += table.ids.count(id => 0 < id < below)
       table.ids = table.ids.map(id => if id < below { 0 } else { id })
     }
-    :delete(slot, below) => {
-      _ = output("delete {slot.name} --where id<{below}")
-      edit table = model[position_in(model, slot)]
+    :delete(table_name, below) => {
+      _ = output("delete {table_name.name} --where id<{below}")
+      edit table = model[position_in(model, table_name)]
       table.edits += table.ids.count(id => id < below)
       table.ids.retain(id => id >= below)
     }
-    :analyze(slot) => {
-      edit table = model[position_in(model, slot)]
-      expect output("analyze {slot.name}") == table.sample()
+    :analyze(table_name) => {
+      edit table = model[position_in(model, table_name)]
+      expect output("analyze {table_name.name}") == table.sample()
     }
     :refresh(threshold, limit) => {
       options = "--threshold {threshold.number} {limit.map(most => "--limit {most}") else ""}"
@@ -563,23 +565,27 @@ fn play(edit model: List<ModelTable>, event: Event) {
 
 // Each table starts with the first number of rows at its sample, and has the second added.
 test "edit counts and refreshes match a model" (
-  sizes: [(Few, Few); 3],
-  events: Events,
+  sizes: [(UpToFour, UpToFour); 3],
+  commands: ScheduleCommands,
   threshold: Percent,
-  limit: Few?,
+  limit: UpToFour?,
 ) with scenarios {
   with_tool(() => {
     var model = List<ModelTable>()
-    for index, slot in [Slot.b, :c, :a] {
-      _ = output("create {slot.name} id:int")
-      model.push(ModelTable { name: slot.name })
+    for index, table_name in [TableName.b, :c, :a] {
+      _ = output("create {table_name.name} id:int")
+      model.push(ModelTable { name: table_name.name })
       (sampled, added) = sizes[index]
-      for event in [Event.insert(slot, sampled), :analyze(slot), :insert(slot, added)] {
-        play(edit model, event)
+      for command in [
+        ScheduleCommand.insert(table_name, sampled),
+        :analyze(table_name),
+        :insert(table_name, added),
+      ] {
+        play(edit model, command)
       }
     }
 
-    for event in events { play(edit model, event) }
+    for command in commands { play(edit model, command) }
     status = output("status --threshold {threshold.number}")
     for table in model {
       line = status.lines().first_where(each => each.starts_with("{table.name} ")) else ""
@@ -692,7 +698,7 @@ test "a stale estimate stays within the table that's left" with scenarios {
   })
 }
 
-type Thirds = Int where 0 <= it <= 30  // A number of rows for each of three values.
+type RowsPerValue = Int where 0 <= it <= 30
 
 // The two columns are equal, so that they're related once there are enough rows.
 fn insert_twins(count: Size) {
@@ -703,9 +709,9 @@ fn insert_twins(count: Size) {
 }
 
 test "explain's estimates follow a table that has grown or shrunk" (
-  sampled: Thirds,
+  sampled: RowsPerValue,
   is_emptied: Bool,
-  added: Thirds,
+  added: RowsPerValue,
   keeps_edits: Bool,
 ) with scenarios {
   with_tool(() => {
@@ -967,9 +973,10 @@ test "each sample is followed by a new draw of edits" with scenarios {
   })
 }
 
-type Action = insert(Id, Id) | renumber(from: Id, to: Id) | delete(Id) | analyze(Slots)
+// A command that adds to the edits that the table t keeps, or starts them afresh.
+type EditOrSample = insert(Id, Id) | renumber(from: Id, to: Id) | delete(Id) | analyze(SmallSetting)
 
-type Actions = List<Action> where it.size <= 10
+type EditsAndSamples = List<EditOrSample> where it.size <= 10
 
 // `serial` is different in every row, so that no two edits can be mistaken for each other.
 data Numbered { serial: Int, id: Int }
@@ -977,17 +984,17 @@ data Numbered { serial: Int, id: Int }
 fn Numbered.line(self) -> Text { "{@serial},{@id}" }
 
 // The table t, and every edit since its sample, as `printed_edits` would give it.
-data History {
+data EditHistory {
   rows: List<Numbered> = [],
   serials: Int = 0,
   edits: List<Text> = [],
-  slots: Int = 0,
+  edit_limit: Int = 0,
   sampled: Int = 0,
 }
 
-// Takes the action in both the database and the model.
-fn History.play(edit self, action: Action) {
-  match action {
+// Runs the command on both the database and the model.
+fn EditHistory.play(edit self, command: EditOrSample) {
+  match command {
     :insert(first, second) => {
       added = [
         Numbered { serial: @serials, id: first },
@@ -1011,9 +1018,9 @@ fn History.play(edit self, action: Action) {
       @edits.append(@rows.filter(row => row.id == gone).map(row => "deleted,{row.line()}"))
       @rows.retain(row => row.id != gone)
     }
-    :analyze(slots) => {
-      _ = output("analyze t --edits {slots}")
-      (@edits, @slots, @sampled) = ([], slots, @rows.size)
+    :analyze(edit_limit) => {
+      _ = output("analyze t --edits {edit_limit}")
+      (@edits, @edit_limit, @sampled) = ([], edit_limit, @rows.size)
     }
   }
 }
@@ -1027,15 +1034,17 @@ fn is_subsequence(part: [Text], whole: [Text]) -> Bool {
   found == part.size
 }
 
-test "kept edits are real, in order, and as many as they should be" (slots: Slots, actions: Actions)
-    with scenarios {
+test "kept edits are real, in order, and as many as they should be" (
+  edit_limit: SmallSetting,
+  commands: EditsAndSamples,
+) with scenarios {
   with_tool(() => {
     _ = output("create t serial:int id:int")
-    var history = History {}
-    for action in [Action.insert(0, 1), :insert(2, 3), :analyze(slots)] + actions {
-      history.play(action)
+    var history = EditHistory {}
+    for command in [EditOrSample.insert(0, 1), :insert(2, 3), :analyze(edit_limit)] + commands {
+      history.play(command)
       kept = printed_edits("t")
-      expect kept.size == min(history.edits.size, history.slots)
+      expect kept.size == min(history.edits.size, history.edit_limit)
       expect is_subsequence(kept, history.edits)
     }
   })
@@ -1135,7 +1144,7 @@ test "an or is moved up to its largest part, and nothing is below zero" with sce
 }
 
 test "kept edits stand for all of them, with the usual commas and plurals" with scenarios {
-  (added, slots, expected) = each(
+  (added, edit_limit, expected) = each(
     (1, 5, "1 gained - 0 lost, going by 1 of 1 edit"),
     (7, 1, "7 gained - 0 lost, going by 1 of 7 edits"),
     (2500, 1200, "2,500 gained - 0 lost, going by 1,200 of 2,500 edits"),
@@ -1144,14 +1153,14 @@ test "kept edits stand for all of them, with the usual commas and plurals" with 
   with_tool(() => {
     _ = output("create numbers id:int")
     insert_ids("numbers", 1000)
-    _ = output("analyze numbers --edits {slots}")
+    _ = output("analyze numbers --edits {edit_limit}")
     insert_ids("numbers", added)
     expect correction_line("numbers", "id is not null") == "1,000 when sampled + {expected}"
   })
 }
 
 test "estimates don't follow edits that are missing, or that chance would swamp" with scenarios {
-  (sampled, slots, added, deleted, follows) = each(
+  (sampled, edit_limit, added, deleted, follows) = each(
     (10, 3, 0, 0, false),  // There are no edits,
     (10, 0, 1, 0, false),  // or none are kept,
     (0, 3, 2, 0, false),   // or no rows were sampled.
@@ -1164,7 +1173,7 @@ test "estimates don't follow edits that are missing, or that chance would swamp"
   with_tool(() => {
     _ = output("create numbers id:int")
     insert_ids("numbers", sampled)
-    _ = output("analyze numbers --edits {slots}")
+    _ = output("analyze numbers --edits {edit_limit}")
     insert_ids("numbers", added)
     _ = output("delete numbers --where id<{deleted}")
     expect (correction_line("numbers", "id>=0") is not none) == follows
@@ -1172,15 +1181,15 @@ test "estimates don't follow edits that are missing, or that chance would swamp"
 }
 
 test "one column stays exact while every edit is kept, and no estimate is impossible" (
-  slots: Slots,
-  actions: Actions,
+  edit_limit: SmallSetting,
+  commands: EditsAndSamples,
   id: Id,
 ) with scenarios {
   with_tool(() => {
     _ = output("create t serial:int id:int")
-    var history = History {}
-    for action in [Action.insert(0, 1), :insert(2, 3), :analyze(slots)] + actions {
-      history.play(action)
+    var history = EditHistory {}
+    for command in [EditOrSample.insert(0, 1), :insert(2, 3), :analyze(edit_limit)] + commands {
+      history.play(command)
     }
 
     [(both, _), (first, first_actual), (second, second_actual)] =
@@ -1190,7 +1199,7 @@ test "one column stays exact while every edit is kept, and no estimate is imposs
     expect figures_for("t", "id != {id} or serial >= {id}").first() is some((either, _))
       and max(first, second) <= either <= history.rows.size
 
-    if history.sampled > 0 and history.edits.size <= history.slots {
+    if history.sampled > 0 and history.edits.size <= history.edit_limit {
       expect (first, second) == (first_actual, second_actual)
     }
   })
@@ -1316,25 +1325,28 @@ test "two columns can be added at once, and an edit of one waits or is refused" 
   with_stale_people(() => check_concurrent("db add-column people age:int", other, reads: reads))
 }
 
+type ColumnPlace = Int where 0 <= it <= 4
+
 // What happens to a table. A column is given by its place, among those that it has so far.
-type Turn =
+type TableChange =
   | add_column
-  | insert(ids: (Id, Id), column: Few)
-  | set(column: Few, to: Id?, from_id: Id)
-  | delete(column: Few, Id?)
-  | analyze(rows: Slots, edits: Slots)
+  | insert(ids: (Id, Id), column: ColumnPlace)
+  | set(column: ColumnPlace, to: Id?, from_id: Id)
+  | delete(column: ColumnPlace, Id?)
+  | analyze(rows: SmallSetting, edits: SmallSetting)
   | move
 
-type Turns = List<Turn> where it.size <= 8
+type TableChanges = List<TableChange> where it.size <= 8
 
-// Takes the turns in a table that starts with the columns id, pad and c0, and gains c1 and so on.
+// Makes the changes to a table that starts with the columns id, pad and c0, and gains c1 and so on.
 // If `adds_late` is false, it's created with them all instead. Returns all that was printed.
-fn transcript(turns: [Turn], adds_late: Bool) -> List<Text> {
-  all_columns = List.filled_by(1 + turns.count(turn => turn is :add_column), at => "c{at}:int")
+fn transcript(history: [TableChange], adds_late: Bool) -> List<Text> {
+  all_columns =
+    List.filled_by(1 + history.count(change => change is :add_column), at => "c{at}:int")
   _ = output("create t id:int pad:text {if adds_late { "c0:int" } else { all_columns.join(" ") }}")
   var printed = List<Text>(), columns = 1
-  for turn in turns {
-    match turn {
+  for change in history {
+    match change {
       :add_column => {
         if adds_late { _ = output("add-column t {all_columns[columns]}") }
         columns += 1
@@ -1375,10 +1387,15 @@ fn transcript(turns: [Turn], adds_late: Bool) -> List<Text> {
   printed + shown.map(command => output(command))
 }
 
-test "an added column is like one that was there all along" (before: Turns, after: Turns)
-    with scenarios {
-  turns = [Turn.insert((0, 1), 0), :insert((2, 3), 0)] + before + [Turn.add_column] + after
-  with_tool(() => { expect transcript(turns, true) == transcript(turns, false) })
+test "an added column is like one that was there all along" (
+  before: TableChanges,
+  after: TableChanges,
+) with scenarios {
+  history =
+    [TableChange.insert((0, 1), 0), :insert((2, 3), 0)] + before + [TableChange.add_column] + after
+  with_tool(() => {
+    expect transcript(history, true) == transcript(history, false)
+  })
 }
 
 test "a table with an added column keeps its values when it's moved" with scenarios {
@@ -1602,32 +1619,33 @@ test "a database and its hard-linked copy each keep their own rows" with scenari
   })
 }
 
-table Deed       | command: Str {
-  insert         | "insert people more.csv"
-  failed_insert  | "insert people bad.csv"
-  update         | "update people --set id=7 --where id=2"
-  delete         | "delete people --where id>4"
-  refused_delete | "delete people --where nope=1"
-  move           | "delete people --where id=0"
-  analyze        | "analyze people --edits 2"
-  refresh        | "refresh"
-  add_column     | "add-column people age:int"
-  drop           | "drop people"
-  create         | "create pets id:int"
-  insert_pets    | "insert pets pets.csv"
+// What can be done to either copy of a database.
+table WriteCommand | command: Str {
+  insert           | "insert people more.csv"
+  failed_insert    | "insert people bad.csv"
+  update           | "update people --set id=7 --where id=2"
+  delete           | "delete people --where id>4"
+  refused_delete   | "delete people --where nope=1"
+  move             | "delete people --where id=0"
+  analyze          | "analyze people --edits 2"
+  refresh          | "refresh"
+  add_column       | "add-column people age:int"
+  drop             | "drop people"
+  create           | "create pets id:int"
+  insert_pets      | "insert pets pets.csv"
 }
 
-// With no deed, the other database is replaced by a copy of this one.
-data Visit { is_to_snap: Bool, deed: Deed? }
+// With no write, the other database is replaced by a copy of this one.
+data WriteOrCopy { is_on_snap: Bool, write: WriteCommand? }
 
-type Visits = List<Visit> where it.size <= 8
+type WritesAndCopies = List<WriteOrCopy> where it.size <= 8
 
-// Starts db and snap with these files, and returns all that they print during the visits.
-fn visit(files: Files, visits: [Visit], links: Bool) -> List<CommandResult> {
+// Starts db and snap with these files, and returns all that they print during this history.
+fn outcomes_of(files: Files, history: [WriteOrCopy], links: Bool) -> List<CommandResult> {
   put_files("db", files)
-  ([Visit { is_to_snap: false, deed: none }] + visits).flat_map(next => {
-    (here, other) = if next.is_to_snap { ("snap", "db") } else { ("db", "snap") }
-    deed = next.deed else {
+  ([WriteOrCopy { is_on_snap: false, write: none }] + history).flat_map(next => {
+    (here, other) = if next.is_on_snap { ("snap", "db") } else { ("db", "snap") }
+    write = next.write else {
       if links {
         link_files("./{here}", "./{other}")
       } else {
@@ -1638,15 +1656,16 @@ fn visit(files: Files, visits: [Visit], links: Bool) -> List<CommandResult> {
     }
 
     before = files_in("./{other}")
-    outcome = run_command("{here} {deed.command}")
+    outcome = run_command("{here} {write.command}")
     expect files_in("./{other}") == before
     shown = ["select people --where id!=0", "select pets", "edits people", "stats people id"]
     shown.map(command => run_command("{here} {command}")) + [outcome]
   })
 }
 
-test "hard-linked copies act as whole copies do, and never change each other" (visits: Visits)
-    with scenarios {
+test "hard-linked copies act as whole copies do, and never change each other" (
+  history: WritesAndCopies,
+) with scenarios {
   with_people(() => {
     _ = output("insert people", "id,town\n0,{long_text()}\n9,Ely\n")
     _ = output("analyze people --rows 1 --edits 0")
@@ -1656,7 +1675,7 @@ test "hard-linked copies act as whole copies do, and never change each other" (v
     write_file("bad.csv", "id,town\n1,{"x".repeat(70_000)}\nx,\n")
     write_file("db/table-2.blocks", "left by a killed command")
     files = files_in("db")
-    expect visit(files, visits, links: true) == visit(files, visits, links: false)
+    expect outcomes_of(files, history, links: true) == outcomes_of(files, history, links: false)
   })
 }
 

@@ -49,7 +49,7 @@ pub fn long_text() -> Text { "x".repeat(300_000) }
 
 pub type Id = Int where 0 <= it <= 5
 
-pub type Slots = Int where 0 <= it <= 12
+pub type SmallSetting = Int where 0 <= it <= 12  // For --edits or --rows.
 
 pub fn size_of(path: Path) -> Size { io.open(path).size() }
 
