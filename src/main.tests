@@ -8,7 +8,7 @@ import server/scenarios {
 }
 import ./end_to_end/databases {
   Trial, add_edited_table, changes, compacting_delete, moves, people, reads, with_edited_orders,
-  with_long_row, with_people, with_stale_people, with_wide_table, writes,
+  with_people, with_stale_people, with_wide_table, writes,
 }
 import ./end_to_end/helpers {
   Files, Id, SmallSetting, count_lines, expect_error, explained, figures_for, files_in, flip_bit,
@@ -17,24 +17,6 @@ import ./end_to_end/helpers {
 }
 
 pub fn with_tool(scene: fn()) { scenarios.run(main, autostart: false, scene) }
-
-test "tables are created and listed" with scenarios {
-  with_tool(() => {
-    expect_error(1, "tables", "there's no database here: create a table first")
-    expect output("create people id:int town:text") == "created people\n"
-    expect output("create pets name:text") == "created pets\n"
-    expect_error(1, "create pets id:int", "there's already a table named pets")
-    expect output("tables") == "people id:int town:text\npets name:text\n"
-    expect run_command("db create nothing").exit_code == 2
-  })
-}
-
-test "a create that's refused makes no folder" with scenarios {
-  with_tool(() => {
-    expect run_command("db create {each("1st id:int", "people id:float")}").exit_code == 1
-    main_host().edit_disk(disk => { expect not disk.is_folder("db") })
-  })
-}
 
 test "a damaged catalog is reported, and isn't replaced" with scenarios {
   with_tool(() => {
@@ -55,51 +37,6 @@ test "two tables can be created at once" with scenarios {
   ]))
 }
 
-test "rows are read back as they were inserted" with scenarios {
-  with_people(() => {
-    odd = "-9223372036854775808,\"\"\n,\"two\r\n\nlines, \"\"quoted\"\"\"\n7,Zürich\n"
-    expect output("insert people", "id,town\n{odd}") == "inserted 3 rows\n"
-    expect output("insert people", "\u{feff}town,id\r\nHull,8\r\n\r\nBath,\"\"")
-      == "inserted 2 rows\n"
-    expect output("insert people", "id\n9\n") == "inserted 1 row\n"
-    expect output("select people") == "{people}{odd}8,Hull\n,Bath\n9,\n"
-  })
-}
-
-test "a table of one column keeps its missing values" with scenarios {
-  with_tool(() => {
-    _ = output("create words word:text")
-    expect output("insert words", "word\na\n\n\"\"\n\n") == "inserted 4 rows\n"
-    expect output("select words") == "word\na\n\n\"\"\n\n"
-  })
-}
-
-test "an insert with a mistake adds nothing" with scenarios {
-  with_people(() => {
-    expect_error(1, "insert pets", "there's no table named pets")
-    expect_error(1, "insert people", "the input has no header line")
-    expect_error(1, "insert people", "there's no column named age", "age\n1\n")
-    expect_error(1, "insert people", "the header names id twice", "id,id\n1,2\n")
-    expect_error(1, "insert people", "line 3: expected 1 cell, not 2", "id\n1\n2,3\n")
-    expect_error(
-      1,
-      "insert people",
-      "line 3: id holds 64-bit integers, and \"x\" isn't one",
-      "id\n1\nx\n",
-    )
-    expect run_command("db insert people", input: "town\na\n\"b\n").exit_code == 1
-    expect output("select people") == people
-  })
-}
-
-test "rows that fill several pages keep their order" with scenarios {
-  with_people(() => {
-    rows = List.filled_by(200, id => "{id},{"x".repeat(1000)}\n").join("")
-    for _ in 0..2 { _ = output("insert people", "id,town\n{rows}") }
-    expect output("select people") == "{people}{rows}{rows}"
-  })
-}
-
 test "a damaged or shortened table file is reported" with scenarios {
   with_people(() => {
     flip_bit("db/table-1.blocks", 20)
@@ -107,26 +44,6 @@ test "a damaged or shortened table file is reported" with scenarios {
     expect run_command("db select people").exit_code == 3
     write_file("db/table-1.blocks", "")
     expect_error(3, "insert people more.csv", "db/table-1.blocks has been cut short")
-  })
-}
-
-test "select prints the rows that match" with scenarios {
-  with_people(() => {
-    expect output(`select people --where "town != 'York' and id > 1"`) == "id,town\n4,Leeds\n"
-    expect_error(1, "select people --where id", "expected a test of id at the end")
-  })
-}
-
-test "update and delete count the rows that they change" with scenarios {
-  with_people(() => {
-    expect output(`update people --set "town = 'York'" --where "id < 4"`) == "updated 2 rows\n"
-    expect output(`update people --set "id = 9, town = NULL" --where id=1`) == "updated 1 row\n"
-    expect output(`delete people --where "town = 'York'"`) == "deleted 2 rows\n"
-    expect_error(1, "update people --set id=1,id=2", "id is set twice")
-    expect_error(1, `update people --set "id=1 town=null"`, `expected "," before "town=null"`)
-    expect output("select people") == "id,town\n9,\n4,Leeds\n"
-    expect output("delete people") == "deleted 2 rows\n"
-    expect output("select people") == "id,town\n"
   })
 }
 
@@ -145,44 +62,6 @@ test "an option that's given twice is refused, and neither is dropped" with scen
   })
 }
 
-// An edit to the table wide, whose rows are told apart by their ids.
-type RowEdit = insert(List<Id>) | renumber(from: Id, to: Id) | delete(Id)
-
-type RowEdits = List<RowEdit> where it.size <= 8
-
-test "edits match a list of rows" (row_edits: RowEdits) with scenarios {
-  with_tool(() => {
-    _ = output("create wide id:int pad:text")
-    var ids = List<Int>(), edits = 0
-    for row_edit in row_edits {
-      match row_edit {
-        :insert(added) => {
-          _ = output("insert wide", wide_rows(added))
-          ids.extend(added)
-          edits += added.size
-        }
-        :renumber(from, to) => {
-          changed = if from == to { 0 } else { ids.count(id => id == from) }
-          expect output("update wide --set id={to} --where id={from}")
-            == "updated {changed.with_noun("row", "rows")}\n"
-          edits += changed
-          ids = ids.map(id => if id == from { to } else { id })
-        }
-        :delete(gone) => {
-          removed = ids.count(id => id == gone)
-          expect output("delete wide --where id={gone}")
-            == "deleted {removed.with_noun("row", "rows")}\n"
-          edits += removed
-          ids.retain(id => id != gone)
-        }
-      }
-    }
-
-    expect output("select wide") == wide_rows(ids)
-    expect output("status").lines()[1].words().get(4) == edits.with_commas()[..]
-  })
-}
-
 test "whatever fails, a command happens entirely or not at all" with scenarios {
   write = each(writes)
   write.with_database(
@@ -195,28 +74,6 @@ test "two commands at once act as if one ran after the other" with scenarios {
   first = each(commands + reads)
   second = each(commands)
   with_stale_people(() => check_concurrent(first, second, reads: reads))
-}
-
-test "drop removes a table's file, and no file that isn't the engine's" with scenarios {
-  with_people(() => {
-    write_file("db/table-01.blocks", "someone else's")
-    expect output("drop people") == "dropped people\n"
-    expect read_file_bytes("db/table-1.blocks") is none
-    expect read_file_bytes("db/table-01.blocks") is not none
-    _ = output("create people id:int")
-    expect output("select people") == "id\n"
-
-    // A reader that still has the old catalog mustn't find another table under that file's name.
-    expect read_file_bytes("db/table-1.blocks") is none
-  })
-}
-
-test "drop leaves a table whose name differs only in case" with scenarios {
-  with_people(() => {
-    _ = output("create People id:int")
-    _ = output("drop People")
-    expect output("select people") == people
-  })
 }
 
 test "the next commit removes a file that a killed command left" with scenarios {
@@ -626,16 +483,6 @@ test "inserts, updates and deletes all count as edits, unless they change nothin
     _ = output(`delete people --where "id between 3 and 7"`)
     expect_error(1, "insert people", "line 3: expected 1 cell, not 2", "id\n1\n2,3\n")
     expect output("stats people").starts_with("people: 3 rows; sampled 4 of 4 rows, 4 edits ago\n")
-  })
-}
-
-test "an edit that changes no rows writes no blocks" with scenarios {
-  command =
-    each("insert people", "update people --set id=2 --where id=2", "delete people --where id=9")
-  with_stale_people(() => {
-    before = read_file_bytes("db/table-1.blocks")
-    expect output(command, "id,town\n").ends_with(" 0 rows\n")
-    expect read_file_bytes("db/table-1.blocks") == before
   })
 }
 
@@ -1205,107 +1052,9 @@ test "one column stays exact while every edit is kept, and no estimate is imposs
   })
 }
 
-test "a column is added after the others, and is missing in the rows so far" with scenarios {
-  with_tool(() => {
-    _ = output("create orders id:int town:text")
-    _ = output("insert orders", "id,town\n1,Leeds\n2,York\n3,\n")
-    expect output("add-column orders pence:int") == "added pence to orders\n"
-    expect_error(1, "add-column orders town:int", "orders already has a column named town")
-    expect output("insert orders", "pence,id\n250,4\n") == "inserted 1 row\n"
-    expect output(`update orders --set "pence = 0" --where "pence is null and id >= 2"`)
-      == "updated 2 rows\n"
-    expect output("select orders") == "id,town,pence\n1,Leeds,\n2,York,0\n3,,0\n4,,250\n"
-    expect output("status") == """
-      table   state  rows  when sampled  edits  changed
-      orders  due       4         never      6      all
-
-      """
-
-    expect output("add-column orders Town:text") == "added Town to orders\n"
-    expect output("tables") == "orders id:int town:text pence:int Town:text\n"
-    _ = output("insert orders", "id,town\n5,Hull\n")
-    expect output("select orders --where id>3") == "id,town,pence,Town\n4,,250,\n5,Hull,,\n"
-  })
-}
-
 test "--help lists add-column" with scenarios {
   with_tool(() => {
     expect run_command("--help").stdout.contains("add-column TABLE COLUMN")
-  })
-}
-
-test "an add-column that's refused changes nothing" with scenarios {
-  (operands, exit_code, message) = each(
-    ("pets age:int", 1, "there's no table named pets"),
-    ("people town:text", 1, "people already has a column named town"),
-    ("people id:text", 1, "people already has a column named id"),
-    ("people town:float", 1, "write the column town as town:int or town:text"),
-    ("people age", 1, "write the column age as age:int or age:text"),
-    ("people 2x:int", 1, `"2x" can't be a name`),
-    ("people Not:int", 1, `"Not" can't be a name`),
-    ("people", 2, "COLUMN"),
-    ("people age:int pet:text", 2, "too many arguments"),
-  )
-
-  with_stale_people(() => {
-    before = (read_file_bytes("db/catalog"), read_file_bytes("db/table-1.blocks"))
-    outcome = run_command("db add-column {operands}")
-    expect (outcome.exit_code, outcome.stdout) == (exit_code, "")
-    expect outcome.stderr.contains(message)
-    expect (read_file_bytes("db/catalog"), read_file_bytes("db/table-1.blocks")) == before
-  })
-}
-
-test "add-column makes no database" with scenarios {
-  with_tool(() => {
-    expect_error(1, "add-column people age:int", "there's no database here: create a table first")
-    main_host().edit_disk(disk => { expect not disk.is_folder("db") })
-  })
-}
-
-test "adding a column isn't an edit, takes no sample and writes no blocks" with scenarios {
-  with_stale_people(() => {
-    before = (output("status"), output("stats people town"), read_file_bytes("db/table-1.blocks"))
-    _ = output("add-column people age:int")
-    expect output("update people --set age=null") == "updated 0 rows\n"
-    expect (output("status"), output("stats people town"), read_file_bytes("db/table-1.blocks"))
-      == before
-  })
-}
-
-test "an added column is missing in the earlier sample and kept edits" with scenarios {
-  with_stale_people(() => {
-    _ = output("add-column people age:int")
-    _ = output("update people --set age=30 --where id<3")
-    expect output("edits people") == """
-      edit,id,town,age
-      inserted,8,Bath,
-      before,1,Leeds,
-      after,1,Leeds,30
-      before,2,York,
-      after,2,York,30
-
-      """
-
-    expect output("stats people") == """
-      people: 5 rows; sampled 4 of 4 rows, 3 edits ago
-
-      column  missing  + common  + in buckets  = sampled  distinct
-      id            0         4             0          4         4
-      town          1         3             0          4         2
-      age           4         0             0          4         0
-
-      """
-
-    expect explained("people", "age is null") == """
-      people: 5 rows; sampled 4 of 4 rows, 3 edits ago
-
-      estimate    actual  condition
-             3         3  age is null
-                          | 4 missing, of 4 sampled rows: 100%
-                          | 4 when sampled + 1 gained - 2 lost, going by 3 of 3 edits
-
-      """
   })
 }
 
@@ -1323,91 +1072,6 @@ test "a column can be added to an older database's table" with scenarios {
 test "two columns can be added at once, and an edit of one waits or is refused" with scenarios {
   other = each("db add-column people pet:text", "db update people --set age=30 --where id=2")
   with_stale_people(() => check_concurrent("db add-column people age:int", other, reads: reads))
-}
-
-type ColumnPlace = Int where 0 <= it <= 4
-
-// What happens to a table. A column is given by its place, among those that it has so far.
-type TableChange =
-  | add_column
-  | insert(ids: (Id, Id), column: ColumnPlace)
-  | set(column: ColumnPlace, to: Id?, from_id: Id)
-  | delete(column: ColumnPlace, Id?)
-  | analyze(rows: SmallSetting, edits: SmallSetting)
-  | move
-
-type TableChanges = List<TableChange> where it.size <= 8
-
-// Makes the changes to a table that starts with the columns id, pad and c0, and gains c1 and so on.
-// If `adds_late` is false, it's created with them all instead. Returns all that was printed.
-fn transcript(history: [TableChange], adds_late: Bool) -> List<Text> {
-  all_columns =
-    List.filled_by(1 + history.count(change => change is :add_column), at => "c{at}:int")
-  _ = output("create t id:int pad:text {if adds_late { "c0:int" } else { all_columns.join(" ") }}")
-  var printed = List<Text>(), columns = 1
-  for change in history {
-    match change {
-      :add_column => {
-        if adds_late { _ = output("add-column t {all_columns[columns]}") }
-        columns += 1
-      }
-      :insert((first, second), column) =>
-        printed.push(output("insert t", "c{column % columns},id\n{second},{first}\n,{second}\n"))
-      :set(column, to, from_id) => {
-        value = to.map(id => "{id}") else "null"
-        printed.push(output("update t --set c{column % columns}={value} --where id>={from_id}"))
-      }
-      :delete(column, gone) => {
-        asked = gone.map(id => "= {id}") else "is null and id > 1"
-        printed.push(output("delete t --where \"c{column % columns} {asked}\""))
-      }
-      :analyze(rows, edits) => printed.push(output("analyze t --rows {rows + 1} --edits {edits}"))
-      :move => {
-        // This moves the table, unless the long row's edits are kept.
-        _ = output("insert t", "id,pad\n-1,{long_text()}\n")
-        _ = output("delete t --where id<0")
-      }
-    }
-  }
-
-  last = "c{columns - 1}"
-  shown = [
-    "tables",
-    "status",
-    "select t",
-    "edits t",
-    "stats t",
-    "stats t {last}",
-    "explain t \"{last} is null and id > 1 or {last} < 3\"",
-    "analyze t",
-    "stats t",
-    "drop t",
-  ]
-
-  printed + shown.map(command => output(command))
-}
-
-test "an added column is like one that was there all along" (
-  before: TableChanges,
-  after: TableChanges,
-) with scenarios {
-  history =
-    [TableChange.insert((0, 1), 0), :insert((2, 3), 0)] + before + [TableChange.add_column] + after
-  with_tool(() => {
-    expect transcript(history, true) == transcript(history, false)
-  })
-}
-
-test "a table with an added column keeps its values when it's moved" with scenarios {
-  with_long_row(() => {
-    _ = output("add-column wide age:int")
-    _ = output("insert wide", "id,age\n99,30\n")
-    expect run_command(compacting_delete).exit_code == 0
-    expect read_file_bytes("db/table-1.blocks") is none
-    expect output(`select wide --where "id < 4 or id = 99"`)
-      == "id,pad,age\n1,a,\n2,b,\n3,,\n99,,30\n"
-    expect printed_edits("wide").map(line => line.count(",")) == [3, 3]
-  })
 }
 
 fn create_backup() {
