@@ -7,8 +7,8 @@ import server/scenarios {
   run_command, start_command, write_file,
 }
 import ./end_to_end/databases {
-  Trial, add_edited_table, changes, compacting_delete, moves, people, reads, with_edited_orders,
-  with_people, with_stale_people, with_wide_table, writes,
+  Trial, add_edited_table, changes, compacting_delete, moves, people, reads, with_addresses,
+  with_depots, with_edited_orders, with_people, with_stale_people, with_wide_table, writes,
 }
 import ./end_to_end/helpers {
   Files, Id, SmallSetting, count_lines, expect_error, explained, figures_for, files_in, flip_bit,
@@ -139,152 +139,6 @@ test "a table can be read while it's moved" with scenarios {
   with_wide_table(() => check_concurrent("db select wide", compacting_delete))
 }
 
-test "analyze replaces the statistics, and stats shows them" with scenarios {
-  with_people(() => {
-    expect output("stats people") == "people: 4 rows; never sampled\n"
-    expect output("analyze people --common 1 --buckets 2") == "people: sampled 4 of 4 rows\n"
-    _ = output("insert people more.csv")
-    expect output("stats people") == """
-      people: 6 rows; sampled 4 of 4 rows, 2 edits ago
-
-      column  missing  + common  + in buckets  = sampled  distinct
-      id            0         0             4          4         4
-      town          1         2             1          4         2
-
-      """
-
-    // The table has kept its settings.
-    _ = output("analyze people")
-    expect output("stats people town") == """
-      people: 6 rows; sampled 6 of 6 rows, 0 edits ago
-
-      kind     values            sampled  distinct
-      missing                          1
-      common   'Leeds'                 2
-      bucket   'Hull' to 'York'        2         2
-      bucket   'York'                  1         1
-      total                            6         3
-
-      """
-    expect_error(1, "stats people age", "there's no column named age")
-    expect run_command("db analyze people --rows 0").exit_code == 2
-  })
-}
-
-test "an empty table can be sampled" with scenarios {
-  with_tool(() => {
-    _ = output("create empty id:int")
-    expect output("analyze empty") == "empty: sampled 0 of 0 rows\n"
-    expect output("stats empty id").contains("total")
-  })
-}
-
-test "a sample is drawn from every page, with no row twice" with scenarios {
-  with_tool(() => {
-    _ = output("create wide id:int pad:text")
-    _ = output("insert wide", wide_rows(List.filled_by(20, id => id)))
-    expect output("analyze wide --rows 19 --common 0") == "wide: sampled 19 of 20 rows\n"
-    buckets = output("stats wide id")
-      .lines()
-      .filter(line => line.starts_with("bucket"))
-      .map(line => copy line)
-    expect Set.of(buckets).size == 19
-  })
-}
-
-// Returns what five samples in a row say of a table whose rows don't change.
-fn five_samples() -> List<Text> {
-  _ = output("create numbers id:int")
-  insert_ids("numbers", 200)
-  samples = List.filled_by(5, _ => {
-    _ = output("analyze numbers --rows 10")
-    output("stats numbers id")
-  })
-
-  _ = output("drop numbers")
-  samples
-}
-
-test "each sample draws other rows, and the same history draws the same ones" with scenarios {
-  with_tool(() => {
-    samples = five_samples()
-    expect Set.of(samples).size == 5
-    expect five_samples() == samples
-  })
-}
-
-test "a small sample is spread evenly over a large table" with scenarios {
-  with_tool(() => {
-    _ = output("create numbers id:int")
-    insert_ids("numbers", 20_000)
-    _ = output("analyze numbers --rows 400")
-
-    // A quarter's estimate has a standard deviation of about 430 rows.
-    for first in 0..20_000 by 5000 {
-      expect figures_for("numbers", "id between {first} and {first + 4999}") is [(estimated, _)]
-        and 3500 <= estimated <= 6500
-    }
-  })
-}
-
-// Nine equal columns make 36 related pairs.
-test "--pairs says how many related pairs are kept, and it's 30 at first" with scenarios {
-  (option, kept) =
-    each(("", 30), ("--pairs 1", 1), ("--pairs 5", 5), ("--pairs 35", 35), ("--pairs 99", 36))
-  names = List.filled_by(9, column => "c{column}")
-  rows = List.filled_by(60, row => "{names.map(_ => "{row % 3}").join(",")}\n")
-  with_tool(() => {
-    _ = output("create alike {names.map(name => "{name}:int").join(" ")}")
-    _ = output("insert alike", "{names.join(",")}\n{rows.join("")}")
-    _ = output("analyze alike {option}")
-    expect count_lines("stats alike", " predicts ") == kept
-
-    _ = output("insert alike", "{names.join(",")}\n{rows.join("")}")
-    for command in ["refresh", "analyze alike"] {
-      expect output(command) == "alike: sampled 120 of 120 rows\n"
-      expect count_lines("stats alike", " predicts ") == kept
-    }
-  })
-}
-
-test "--pairs changes no column's statistics, even in a partial sample" with scenarios {
-  rows = List.filled_by(600, row => "town{row % 200 / 10},{row % 200}\n")
-  with_tool(() => {
-    shown = [0, 1, 30].map(pairs => {
-      _ = output("create people town:text code:int")
-      _ = output("insert people", "town,code\n{rows.join("")}")
-      _ = output("analyze people --rows 400 --common 5 --buckets 7 --pairs {pairs}")
-      expect count_lines("stats people", " predicts ") == min(pairs, 1)
-      columns = output("stats people town") + output("stats people code")
-      _ = output("drop people")
-      columns
-    })
-
-    expect shown[0] == shown[1] and shown[0] == shown[2]
-  })
-}
-
-test "a table keeps each of its other settings, above or below the usual ones" with scenarios {
-  (options, rows, common, buckets) = each(
-    ("", 1000, 100, 100),
-    ("--common 150 --buckets 120", 1000, 150, 120),
-    ("--common 7 --buckets 9", 1000, 7, 9),
-    ("--rows 600 --common 0", 600, 0, 100),
-  )
-
-  with_tool(() => {
-    _ = output("create numbers id:int")
-    insert_ids("numbers", 500)
-    _ = output("analyze numbers {options}")
-    insert_ids("numbers", 500)
-    for command in ["refresh", "analyze numbers"] {
-      expect output(command) == "numbers: sampled {rows.with_commas()} of 1,000 rows\n"
-      expect count_lines("stats numbers id", "common") == common
-      expect count_lines("stats numbers id", "bucket") == buckets
-    }
-  })
-}
-
 test "a table that's moved keeps its statistics and its edit count" with scenarios {
   with_tool(() => {
     _ = output("create wide id:int pad:text")
@@ -295,194 +149,6 @@ test "a table that's moved keeps its statistics and its edit count" with scenari
     _ = output("delete wide --where id=0")
     expect read_file_bytes("db/table-1.blocks") is none
     expect output("stats wide id") == before.replace("0 edits", "40 edits")
-  })
-}
-
-test "the largest changed share is refreshed first, and not the most edits" with scenarios {
-  with_tool(() => {
-    add_edited_table("quiet", 100, 9)
-    add_edited_table("big", 200, 20)
-    add_edited_table("small", 4, 2)
-    add_edited_table("tied", 10, 5)
-    _ = output("create empty id:int")
-    _ = output("create new id:int")
-    insert_ids("new", 1)
-    expect output("status") == """
-      table  state  rows  when sampled  edits  changed
-      new    due       1         never      1      all
-      tied   due      15            10      5    50.0%
-      small  due       6             4      2    50.0%
-      big    due     220           200     20    10.0%
-      quiet  ok      109           100      9     9.0%
-      empty  ok        0         never      0     0.0%
-
-      """
-
-    expect output("refresh --limit 2") == "new: sampled 1 of 1 row\ntied: sampled 15 of 15 rows\n"
-    expect output("refresh") == "small: sampled 6 of 6 rows\nbig: sampled 220 of 220 rows\n"
-    expect output("refresh") == "no table is due\n"
-    expect output("refresh --threshold 0") == "quiet: sampled 109 of 109 rows\n"
-  })
-}
-
-type TableName = a | b | c
-
-type UpToFour = Int where 0 <= it <= 4
-
-// With so few rows, shares often tie, and land exactly on a threshold.
-table Percent | number: Int {
-  zero        | 0
-  quarter     | 25
-  half        | 50
-  over_half   | 51
-  whole       | 100
-}
-
-// A command that can change which tables are due, or their order.
-type ScheduleCommand =
-  | recreate(TableName)
-  | insert(TableName, rows: UpToFour)
-  | zero_ids(TableName, below: UpToFour)
-  | delete(TableName, below: UpToFour)
-  | analyze(TableName)
-  | refresh(Percent, limit: UpToFour?)
-
-type ScheduleCommands = List<ScheduleCommand> where it.size <= 10
-
-// `base` is how many rows the table had at its last sample.
-data ModelTable { name: Text, ids: List<Int> = [], edits: Int = 0, base: Int = 0 }
-
-fn ModelTable.sample(edit self) -> Text {
-  (@edits, @base) = (0, @ids.size)
-  "{@name}: sampled {@base} of {@base.with_noun("row", "rows")}\n"
-}
-
-// These small numbers divide exactly enough, and a share of no rows is infinite.
-fn ModelTable.percent(self) -> F64 {
-  if @edits == 0 { 0.0 } else { F64(100 * @edits) / F64(@base) }
-}
-
-// Returns what `refresh` should print. The oldest table is first in the list.
-fn refresh_model(edit model: List<ModelTable>, threshold: Int, limit: Int?) -> Text {
-  var printed = ""
-  for turn in 0..=model.size {
-    best = model.find_min_by(each => (-each.percent(), -each.edits)) else break
-    if model[best].edits == 0 or model[best].percent() < F64(threshold) {
-      return if turn == 0 { "no table is due\n" } else { printed }
-    }
-
-    if turn == limit { break }
-    printed += model[best].sample()
-  }
-
-  printed
-}
-
-fn position_in(model: [ModelTable], table_name: TableName) -> Size {
-  model.find_where(each => each.name == table_name.name) else panic("every name has a table")
-}
-
-// Runs the command on both the database and the model.
-fn play(edit model: List<ModelTable>, command: ScheduleCommand) {
-  match command {
-    :recreate(table_name) => {
-      _ = output("drop {table_name.name}")
-      _ = output("create {table_name.name} id:int")
-      _ = model.remove(position_in(model, table_name))
-      model.push(ModelTable { name: table_name.name })
-    }
-    :insert(table_name, rows) => {
-      insert_ids(table_name.name, rows)
-      edit table = model[position_in(model, table_name)]
-      table.ids.append(List.filled_by(rows, id => id))
-      table.edits += rows
-    }
-    :zero_ids(table_name, below) => {
-      _ = output("update {table_name.name} --set id=0 --where id<{below}")
-      edit table = model[position_in(model, table_name)]
-      table.edits += table.ids.count(id => 0 < id < below)
-      table.ids = table.ids.map(id => if id < below { 0 } else { id })
-    }
-    :delete(table_name, below) => {
-      _ = output("delete {table_name.name} --where id<{below}")
-      edit table = model[position_in(model, table_name)]
-      table.edits += table.ids.count(id => id < below)
-      table.ids.retain(id => id >= below)
-    }
-    :analyze(table_name) => {
-      edit table = model[position_in(model, table_name)]
-      expect output("analyze {table_name.name}") == table.sample()
-    }
-    :refresh(threshold, limit) => {
-      options = "--threshold {threshold.number} {limit.map(most => "--limit {most}") else ""}"
-      expect output("refresh {options}") == refresh_model(edit model, threshold.number, limit)
-    }
-  }
-}
-
-// Each table starts with the first number of rows at its sample, and has the second added.
-test "edit counts and refreshes match a model" (
-  sizes: [(UpToFour, UpToFour); 3],
-  commands: ScheduleCommands,
-  threshold: Percent,
-  limit: UpToFour?,
-) with scenarios {
-  with_tool(() => {
-    var model = List<ModelTable>()
-    for index, table_name in [TableName.b, :c, :a] {
-      _ = output("create {table_name.name} id:int")
-      model.push(ModelTable { name: table_name.name })
-      (sampled, added) = sizes[index]
-      for command in [
-        ScheduleCommand.insert(table_name, sampled),
-        :analyze(table_name),
-        :insert(table_name, added),
-      ] {
-        play(edit model, command)
-      }
-    }
-
-    for command in commands { play(edit model, command) }
-    status = output("status --threshold {threshold.number}")
-    for table in model {
-      line = status.lines().first_where(each => each.starts_with("{table.name} ")) else ""
-      is_due = table.edits > 0 and table.percent() >= F64(threshold.number)
-      expect line.words().list() is [_, state, rows, _, edits, _]
-        and (state == "due") == is_due
-        and (rows.to_int(), edits.to_int()) == (some(table.ids.size), some(table.edits))
-    }
-
-    play(edit model, :refresh(threshold, limit))
-    play(edit model, :refresh(:zero, none))
-  })
-}
-
-test "of two tables with the same edits and share, the older goes first" with scenarios {
-  with_tool(() => {
-    for name in ["dropped", "c", "b", "a"] { add_edited_table(name, 2, 1) }
-    _ = output("drop dropped")
-    add_edited_table("A", 2, 1)
-    expect output("refresh")
-      == ["c", "b", "a", "A"].map(name => "{name}: sampled 3 of 3 rows\n").join("")
-  })
-}
-
-test "a share has to reach the threshold, which is 10% unless it's given" with scenarios {
-  with_tool(() => {
-    add_edited_table("under", 201, 20)
-    add_edited_table("exact", 200, 20)
-    expect output("refresh --threshold 11") == "no table is due\n"
-    expect output("refresh --limit 0") == ""
-    expect output("refresh") == "exact: sampled 220 of 220 rows\n"
-  })
-}
-
-test "inserts, updates and deletes all count as edits, unless they change nothing" with scenarios {
-  with_stale_people(() => {
-    _ = output(`update people --set "town = 'Leeds'" --where "id <= 2"`)
-    _ = output(`delete people --where "id between 3 and 7"`)
-    expect_error(1, "insert people", "line 3: expected 1 cell, not 2", "id\n1\n2,3\n")
-    expect output("stats people").starts_with("people: 3 rows; sampled 4 of 4 rows, 4 edits ago\n")
   })
 }
 
@@ -578,37 +244,6 @@ test "explain's estimates follow a table that has grown or shrunk" (
   })
 }
 
-// Each of 20 postal codes has 10 rows, and each of 5 towns has 4 of the codes.
-fn with_addresses(scene: fn()) {
-  towns = ["Bath", "Hull", "Leeds", "Wells", "York"]
-  with_tool(() => {
-    _ = output("create addresses town:text code:int")
-    rows = List.filled_by(200, row => "{towns[row % 5]},{row % 20}\n")
-    _ = output("insert addresses", "town,code\n{rows.join("")}")
-    _ = output("analyze addresses")
-    scene()
-  })
-}
-
-test "related columns get joint statistics" with scenarios {
-  with_addresses(() => {
-    expect output("stats addresses").ends_with("""
-      related columns     strength  common  + in buckets  = sampled
-      code predicts town      100%     200             0        200
-
-      """)
-    _ = output("analyze addresses --pairs 0")
-    expect not output("stats addresses").contains("related")
-  })
-}
-
-test "joint statistics keep to --common too" with scenarios {
-  with_addresses(() => {
-    _ = output("analyze addresses --common 3")
-    expect output("stats addresses").ends_with(" 100%      30           170        200\n")
-  })
-}
-
 test "explain shows how related columns are looked up together" with scenarios {
   with_addresses(() => {
     expect explained("addresses", "town = 'Leeds' and code = 7") == """
@@ -630,18 +265,6 @@ test "explain shows how related columns are looked up together" with scenarios {
     either = explained("addresses", "town = 'Leeds' or code = 8")
     expect either.contains("so of the rows that fail on town, 6.25% pass on code\n")
     expect either.contains("| 100% - (100% - 20%) x (100% - 6.25%) = 25%, where")
-  })
-}
-
-// Each of 8 towns has 5 codes in a row, and each code has 2 rows. The 4 depots take codes in turn.
-fn with_depots(scene: fn()) {
-  towns = ["York", "Bath", "Leeds", "Derby", "Wells", "Ely", "Ripon", "Hull"]
-  rows = List.filled_by(80, row => "{towns[row / 10]},{(row / 2 + 1) % 4},{row / 2 + 1}\n")
-  with_tool(() => {
-    _ = output("create people town:text depot:int code:int")
-    _ = output("insert people", "town,depot,code\n{rows.join("")}")
-    _ = output("analyze people --common 0 --buckets 1")
-    scene()
   })
 }
 
@@ -701,21 +324,6 @@ test "a range of scattered codes gets only its share of a depot's rows" with sce
                             | about 20 in part of 1 bucket, of 80 sampled rows: 25%
              8         8    code between 5 and 8
                             | about 8 in part of 1 bucket, of 80 sampled rows: 10%
-
-      """
-  })
-}
-
-test "a table that keeps no pairs still has each column's statistics" with scenarios {
-  with_depots(() => {
-    expect output("analyze people --pairs 0") == "people: sampled 80 of 80 rows\n"
-    expect output("stats people") == """
-      people: 80 rows; sampled 80 of 80 rows, 0 edits ago
-
-      column  missing  + common  + in buckets  = sampled  distinct
-      town          0         0            80         80         8
-      depot         0         0            80         80         4
-      code          0         0            80         80        40
 
       """
   })

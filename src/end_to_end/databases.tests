@@ -32,6 +32,30 @@ pub fn add_edited_table(name: Str, rows: Size, edits: Size) {
   insert_ids(name, edits)
 }
 
+// Each of 20 postal codes has 10 rows, and each of 5 towns has 4 of the codes.
+pub fn with_addresses(scene: fn()) {
+  towns = ["Bath", "Hull", "Leeds", "Wells", "York"]
+  with_tool(() => {
+    _ = output("create addresses town:text code:int")
+    rows = List.filled_by(200, row => "{towns[row % 5]},{row % 20}\n")
+    _ = output("insert addresses", "town,code\n{rows.join("")}")
+    _ = output("analyze addresses")
+    scene()
+  })
+}
+
+// Each of 8 towns has 5 codes in a row, and each code has 2 rows. The 4 depots take codes in turn.
+pub fn with_depots(scene: fn()) {
+  towns = ["York", "Bath", "Leeds", "Derby", "Wells", "Ely", "Ripon", "Hull"]
+  rows = List.filled_by(80, row => "{towns[row / 10]},{(row / 2 + 1) % 4},{row / 2 + 1}\n")
+  with_tool(() => {
+    _ = output("create people town:text depot:int code:int")
+    _ = output("insert people", "town,depot,code\n{rows.join("")}")
+    _ = output("analyze people --common 0 --buckets 1")
+    scene()
+  })
+}
+
 // Nine edits follow the sample, which is as many as the table keeps.
 pub fn with_edited_orders(scene: fn()) {
   with_tool(() => {
