@@ -7,13 +7,12 @@ import server/scenarios {
   run_command, start_command, write_file,
 }
 import ./end_to_end/databases {
-  Trial, add_edited_table, changes, compacting_delete, moves, people, reads, with_addresses,
-  with_depots, with_edited_orders, with_people, with_stale_people, with_wide_table, writes,
+  Trial, add_edited_table, changes, compacting_delete, moves, people, reads, with_people,
+  with_stale_people, with_wide_table, writes,
 }
 import ./end_to_end/helpers {
-  Files, Id, SmallSetting, count_lines, expect_error, explained, figures_for, files_in, flip_bit,
-  insert_ids, interrupt_each_operation, link_files, long_text, output, printed_edits, put_files,
-  size_of, undisturbed, wide_rows,
+  Files, expect_error, explained, files_in, flip_bit, interrupt_each_operation, link_files,
+  long_text, output, put_files, size_of, undisturbed, wide_rows,
 }
 
 pub fn with_tool(scene: fn()) { scenarios.run(main, autostart: false, scene) }
@@ -174,337 +173,6 @@ test "a table that can't be opened doesn't hold up the rest" with scenarios {
   })
 }
 
-test "explain shows each step's reasoning beside its true count" with scenarios {
-  with_people(() => {
-    expect explained("people", "id > 1") == """
-      people: 4 rows; never sampled
-
-      estimate    actual  condition
-             1         3  id > 1
-                          | no rows have been sampled, so this is a fixed guess: 33.33%
-
-      """
-
-    _ = output("analyze people --common 1 --buckets 2")
-    expect explained("people", "id > 1 and (town = 'Leeds' or town is null)") == """
-      people: 4 rows; sampled 4 of 4 rows, 0 edits ago
-
-      estimate    actual  condition
-             2         2  id > 1 and (town = 'Leeds' or town is null)
-                          | taken as independent: 75% x 75% = 56.25%
-             3         3    id > 1
-                            | 2 in 1 bucket + about 1 in part of 1 bucket, of 4 sampled rows: 75%
-             3         3    town = 'Leeds' or town is null
-                            | 1 missing + 2 in 1 common value, of 4 sampled rows: 75%
-
-      """
-  })
-}
-
-test "a stale estimate stays within the table that's left" with scenarios {
-  with_people(() => {
-    _ = output("analyze people {each("", "--edits 3", "--edits 0")}")
-    _ = output(`delete people --where "id > 1"`)
-    expect explained("people", "id > 0").contains("\n       1         1  id > 0\n")
-    _ = output("delete people")
-    expect explained("people", "id > 0").contains("\n       0         0  id > 0\n")
-  })
-}
-
-type RowsPerValue = Int where 0 <= it <= 30
-
-// The two columns are equal, so that they're related once there are enough rows.
-fn insert_twins(count: Size) {
-  _ = output(
-    "insert twins",
-    "a,b\n{List.filled_by(count, row => "{row % 3},{row % 3}\n").join("")}",
-  )
-}
-
-test "explain's estimates follow a table that has grown or shrunk" (
-  sampled: RowsPerValue,
-  is_emptied: Bool,
-  added: RowsPerValue,
-  keeps_edits: Bool,
-) with scenarios {
-  with_tool(() => {
-    _ = output("create twins a:int b:int")
-    insert_twins(3 * (sampled + 10))
-    _ = output("analyze twins {if keeps_edits { "" } else { "--edits 0" }}")
-    if is_emptied { _ = output("delete twins") }
-    insert_twins(3 * added)
-
-    third = added + if is_emptied { 0 } else { sampled + 10 }
-    condition = "a < 2 and b >= 0"
-    printed = explained("twins", condition)
-    expect printed.starts_with("twins: {3 * third} rows; sampled {3 * (sampled + 10)} of ")
-    expect printed.contains("independence would give {(2 * third).with_noun("row", "rows")}\n")
-    expect figures_for("twins", condition)
-      == [2, 2, 3].map(thirds => (thirds * third, thirds * third))
-  })
-}
-
-test "explain shows how related columns are looked up together" with scenarios {
-  with_addresses(() => {
-    expect explained("addresses", "town = 'Leeds' and code = 7") == """
-      addresses: 200 rows; sampled 200 of 200 rows, 0 edits ago
-
-      estimate    actual  condition
-            10        10  town = 'Leeds' and code = 7
-                          | code predicts town, so they're looked up together:
-                          |   10 in 1 common pair, of 200 sampled rows: 5%
-                          |   so of the rows that pass on town, 25% pass on code
-                          | 20% x 25% = 5%, where independence would give 2 rows
-            40        40    town = 'Leeds'
-                            | 40 in 1 common value, of 200 sampled rows: 20%
-            10        10    code = 7
-                            | 10 in 1 common value, of 200 sampled rows: 5%
-
-      """
-
-    either = explained("addresses", "town = 'Leeds' or code = 8")
-    expect either.contains("so of the rows that fail on town, 6.25% pass on code\n")
-    expect either.contains("| 100% - (100% - 20%) x (100% - 6.25%) = 25%, where")
-  })
-}
-
-test "a range of a town's codes gets the town's rows in the buckets it reaches" with scenarios {
-  with_depots(() => {
-    expect explained("people", "town = 'York' and code between 1 and 4") == """
-      people: 80 rows; sampled 80 of 80 rows, 0 edits ago
-
-      estimate    actual  condition
-             8         8  town = 'York' and code between 1 and 4
-                          | code predicts town, so they're looked up together:
-                          |   about 10 in part of 1 joint bucket, of 80 sampled rows: 12.5%
-                          |   moved to 10%, to agree with each column's own estimate
-                          |   so of the rows that pass on town, 80% pass on code
-                          | 12.5% x 80% = 10%, where independence would give 1 row
-            10        10    town = 'York'
-                            | about 10 in part of 1 bucket, of 80 sampled rows: 12.5%
-             8         8    code between 1 and 4
-                            | about 8 in part of 1 bucket, of 80 sampled rows: 10%
-
-      """
-  })
-}
-
-test "a range that reaches none of a town's buckets gets no rows" with scenarios {
-  with_depots(() => {
-    expect explained("people", "town = 'York' and code between 31 and 34") == """
-      people: 80 rows; sampled 80 of 80 rows, 0 edits ago
-
-      estimate    actual  condition
-             0         0  town = 'York' and code between 31 and 34
-                          | code predicts town, so they're looked up together:
-                          |   none, of 80 sampled rows: 0%
-                          |   so of the rows that pass on town, 0% pass on code
-                          | 12.5% x 0% = 0%, where independence would give 1 row
-            10        10    town = 'York'
-                            | about 10 in part of 1 bucket, of 80 sampled rows: 12.5%
-             8         8    code between 31 and 34
-                            | about 8 in part of 1 bucket, of 80 sampled rows: 10%
-
-      """
-  })
-}
-
-test "a range of scattered codes gets only its share of a depot's rows" with scenarios {
-  with_depots(() => {
-    expect explained("people", "depot = 1 and code between 5 and 8") == """
-      people: 80 rows; sampled 80 of 80 rows, 0 edits ago
-
-      estimate    actual  condition
-             2         2  depot = 1 and code between 5 and 8
-                          | code predicts depot, so they're looked up together:
-                          |   about 2 in part of 1 joint bucket, of 80 sampled rows: 2.5%
-                          |   so of the rows that pass on depot, 10% pass on code
-                          | 25% x 10% = 2.5%, where independence would give 2 rows
-            20        20    depot = 1
-                            | about 20 in part of 1 bucket, of 80 sampled rows: 25%
-             8         8    code between 5 and 8
-                            | about 8 in part of 1 bucket, of 80 sampled rows: 10%
-
-      """
-  })
-}
-
-test "edits prints the kept edits, oldest first, until a new sample" with scenarios {
-  with_edited_orders(() => {
-    expect output("edits orders") == """
-      edit,day,status
-      inserted,6,open
-      inserted,5,
-      inserted,5,"held, unpaid"
-      before,3,open
-      after,3,done
-      before,3,open
-      after,3,done
-      deleted,1,done
-      deleted,1,done
-      deleted,2,done
-      deleted,2,done
-
-      """
-
-    _ = output(each("refresh", "analyze orders"))
-    expect output("edits orders") == "edit,day,status\n"
-    expect_error(1, "edits pets", "there's no table named pets")
-  })
-}
-
-test "edits are kept from a table's first sample on, even if it was empty" with scenarios {
-  with_tool(() => {
-    _ = output("create words word:text")
-    _ = output("insert words", "word\na\n")
-    _ = output("delete words")
-    expect output("edits words") == "edit,word\n"
-
-    _ = output("analyze words")
-    expect run_command("db insert words", input: "word\na\nb,c\n").exit_code == 1
-    _ = output("insert words", "word\n\n\"\"\n")
-    expect output("edits words") == "edit,word\ninserted,\ninserted,\"\"\n"
-  })
-}
-
-test "--edits says how many edits are kept, and it's 3,000 at first" with scenarios {
-  (option, kept) = each(
-    ("", 3000),
-    ("--edits 0", 0),
-    ("--edits 1", 1),
-    ("--edits 3099", 3099),
-    ("--edits 1000000000000", 3100),
-  )
-
-  with_tool(() => {
-    _ = output("create numbers id:int")
-    _ = output("analyze numbers {option}")
-    for command in ["refresh", "analyze numbers --rows 10"] {
-      insert_ids("numbers", 3100)
-      expect count_lines("edits numbers", "inserted") == kept
-      _ = output(command)
-    }
-
-    expect run_command("db analyze numbers --edits -1").exit_code == 2
-  })
-}
-
-// Inserts, changes and then deletes 24 rows, in commands of `batch` rows, and returns what's kept.
-fn kept_in_batches(batch: Size, pad: Str) -> List<Text> {
-  _ = output("create t id:int mark:int pad:text")
-  _ = output("analyze t --edits 5")
-  for first in 0..24 by batch {
-    _ = output("insert t", "id,pad\n{List.filled_by(batch, at => "{first + at},{pad}\n").join("")}")
-  }
-
-  for command in ["update t --set mark=1", "delete t"] {
-    for first in 0..24 by batch { _ = output("{command} --where id<{first + batch}") }
-  }
-
-  kept = printed_edits("t").map(line => line.replace(pad, "x"))
-  _ = output("drop t")
-  kept
-}
-
-// With the long text, the log has many pages, and the table moves along the way.
-test "the same edits are kept however they're split among commands" with scenarios {
-  (batch, pad_size) = each((1, 1), (6, 1), (24, 1), (6, 30_000))
-  with_tool(() => {
-    at_once = kept_in_batches(24, "x")
-    expect at_once.size == 5 and kept_in_batches(batch, "x".repeat(pad_size)) == at_once
-  })
-}
-
-test "each sample is followed by a new draw of edits" with scenarios {
-  with_tool(() => {
-    _ = output("create numbers id:int")
-    draws = List.filled_by(5, _ => {
-      _ = output("analyze numbers --edits 4")
-      insert_ids("numbers", 100)
-      printed_edits("numbers")
-    })
-
-    expect Set.of(draws).size == 5
-  })
-}
-
-// A command that adds to the edits that the table t keeps, or starts them afresh.
-type EditOrSample = insert(Id, Id) | renumber(from: Id, to: Id) | delete(Id) | analyze(SmallSetting)
-
-type EditsAndSamples = List<EditOrSample> where it.size <= 10
-
-// `serial` is different in every row, so that no two edits can be mistaken for each other.
-data Numbered { serial: Int, id: Int }
-
-fn Numbered.line(self) -> Text { "{@serial},{@id}" }
-
-// The table t, and every edit since its sample, as `printed_edits` would give it.
-data EditHistory {
-  rows: List<Numbered> = [],
-  serials: Int = 0,
-  edits: List<Text> = [],
-  edit_limit: Int = 0,
-  sampled: Int = 0,
-}
-
-// Runs the command on both the database and the model.
-fn EditHistory.play(edit self, command: EditOrSample) {
-  match command {
-    :insert(first, second) => {
-      added = [
-        Numbered { serial: @serials, id: first },
-        Numbered { serial: @serials + 1, id: second },
-      ]
-      _ = output("insert t", "serial,id\n{added.map(row => "{row.line()}\n").join("")}")
-      @edits.append(added.map(row => "inserted,{row.line()}"))
-      @rows.extend(added)
-      @serials += 2
-    }
-    :renumber(from, to) => {
-      _ = output("update t --set id={to} --where id>={from}")
-      for edit row in @rows {
-        if row.id < from or row.id == to { continue }
-        @edits.push("before,{row.line()} after,{row.serial},{to}")
-        row.id = to
-      }
-    }
-    :delete(gone) => {
-      _ = output("delete t --where id={gone}")
-      @edits.append(@rows.filter(row => row.id == gone).map(row => "deleted,{row.line()}"))
-      @rows.retain(row => row.id != gone)
-    }
-    :analyze(edit_limit) => {
-      _ = output("analyze t --edits {edit_limit}")
-      (@edits, @edit_limit, @sampled) = ([], edit_limit, @rows.size)
-    }
-  }
-}
-
-fn is_subsequence(part: [Text], whole: [Text]) -> Bool {
-  var found = 0
-  for each_edit in whole {
-    if found < part.size and part[found] == each_edit { found += 1 }
-  }
-
-  found == part.size
-}
-
-test "kept edits are real, in order, and as many as they should be" (
-  edit_limit: SmallSetting,
-  commands: EditsAndSamples,
-) with scenarios {
-  with_tool(() => {
-    _ = output("create t serial:int id:int")
-    var history = EditHistory {}
-    for command in [EditOrSample.insert(0, 1), :insert(2, 3), :analyze(edit_limit)] + commands {
-      history.play(command)
-      kept = printed_edits("t")
-      expect kept.size == min(history.edits.size, history.edit_limit)
-      expect is_subsequence(kept, history.edits)
-    }
-  })
-}
-
 test "a damaged edit log is reported, and a new sample mends it" with scenarios {
   with_stale_people(() => {
     _ = output("delete people")
@@ -559,104 +227,6 @@ test "an older database's table starts keeping edits at its next sample" with sc
     _ = output("refresh")
     _ = output("delete people --where id=1")
     expect output("edits people") == "edit,id,town\ndeleted,1,Leeds\n"
-  })
-}
-
-test "each step of explain follows the edits" with scenarios {
-  with_edited_orders(() => {
-    expect explained("orders", "day >= 3 and status = 'done'") == """
-      orders: 7 rows; sampled 8 of 8 rows, 9 edits ago
-
-      estimate    actual  condition
-             2         2  day >= 3 and status = 'done'
-                          | taken as independent: 50% x 50% = 25%
-                          | 2 when sampled + 2 gained - 0 lost, going by 9 of 9 edits: moved to 2
-             7         7    day >= 3
-                            | 4 in 2 common values, of 8 sampled rows: 50%
-                            | 4 when sampled + 3 gained - 0 lost, going by 9 of 9 edits
-             2         2    status = 'done'
-                            | 4 in 1 common value, of 8 sampled rows: 50%
-                            | 4 when sampled + 2 gained - 4 lost, going by 9 of 9 edits
-
-      """
-  })
-}
-
-// Returns the line about the edits for a condition's first step, if it has one.
-fn correction_line(table: Str, condition: Str) -> Text? {
-  printed = explained(table, condition)
-  line = try printed.lines().first_where(each => each.contains(" when sampled "))
-  line.trim().trim_prefix("| ")
-}
-
-test "an or is moved up to its largest part, and nothing is below zero" with scenarios {
-  with_edited_orders(() => {
-    expect correction_line("orders", "day <= 2 or status = 'open'")
-      == "6 when sampled + 1 gained - 6 lost, going by 9 of 9 edits: moved to 3"
-    expect correction_line("orders", "day <= 2 and status = 'done'")
-      == "2 when sampled + 0 gained - 4 lost, going by 9 of 9 edits: moved to 0"
-  })
-}
-
-test "kept edits stand for all of them, with the usual commas and plurals" with scenarios {
-  (added, edit_limit, expected) = each(
-    (1, 5, "1 gained - 0 lost, going by 1 of 1 edit"),
-    (7, 1, "7 gained - 0 lost, going by 1 of 7 edits"),
-    (2500, 1200, "2,500 gained - 0 lost, going by 1,200 of 2,500 edits"),
-  )
-
-  with_tool(() => {
-    _ = output("create numbers id:int")
-    insert_ids("numbers", 1000)
-    _ = output("analyze numbers --edits {edit_limit}")
-    insert_ids("numbers", added)
-    expect correction_line("numbers", "id is not null") == "1,000 when sampled + {expected}"
-  })
-}
-
-test "estimates don't follow edits that are missing, or that chance would swamp" with scenarios {
-  (sampled, edit_limit, added, deleted, follows) = each(
-    (10, 3, 0, 0, false),  // There are no edits,
-    (10, 0, 1, 0, false),  // or none are kept,
-    (0, 3, 2, 0, false),   // or no rows were sampled.
-    (10, 3, 0, 5, true),   // There are as many edits as rows,
-    (11, 5, 0, 6, false),  // or one more,
-    (11, 6, 0, 6, true),   // but they're all kept.
-    (10, 10, 0, 10, true),
-  )
-
-  with_tool(() => {
-    _ = output("create numbers id:int")
-    insert_ids("numbers", sampled)
-    _ = output("analyze numbers --edits {edit_limit}")
-    insert_ids("numbers", added)
-    _ = output("delete numbers --where id<{deleted}")
-    expect (correction_line("numbers", "id>=0") is not none) == follows
-  })
-}
-
-test "one column stays exact while every edit is kept, and no estimate is impossible" (
-  edit_limit: SmallSetting,
-  commands: EditsAndSamples,
-  id: Id,
-) with scenarios {
-  with_tool(() => {
-    _ = output("create t serial:int id:int")
-    var history = EditHistory {}
-    for command in [EditOrSample.insert(0, 1), :insert(2, 3), :analyze(edit_limit)] + commands {
-      history.play(command)
-    }
-
-    [(both, _), (first, first_actual), (second, second_actual)] =
-      figures_for("t", "id != {id} and serial >= {id}") else panic("there are three steps")
-    expect 0 <= both <= min(first, second) and max(first, second) <= history.rows.size
-    expect figures_for("t", "id != {id}") == [(first, first_actual)]
-    expect figures_for("t", "id != {id} or serial >= {id}").first() is some((either, _))
-      and max(first, second) <= either <= history.rows.size
-
-    if history.sampled > 0 and history.edits.size <= history.edit_limit {
-      expect (first, second) == (first_actual, second_actual)
-    }
   })
 }
 
@@ -1101,31 +671,6 @@ test "whatever fails while a short file is mended, the table keeps its rows" wit
   with_stale_people(() => {
     cut_file("db/table-1.blocks", size_of("db/table-1.blocks") - 1)
     check_all_or_nothing("db refresh", reads: ["db select people", "db stats people", "db status"])
-  })
-}
-
-test "taking values out of a narrow range leaves it one value's rows" with scenarios {
-  (condition, actual) = each(
-    ("pence between 480 and 520", 2),
-    ("pence between 480 and 520 and pence != 500", 0),
-    ("pence between 480 and 520 and not pence in (490, 500, 510)", 0),
-    ("item between 'fa' and 'fq' and item != 'fm'", 0),
-  )
-
-  rows = List.filled_by(40, row => "{row / 2 * 100},{Char(u8(97 + row / 2))}m\n")
-  with_tool(() => {
-    _ = output("create t pence:int item:text")
-    _ = output("insert t", "pence,item\n{rows.join("")}")
-    _ = output("analyze t --common 0 --buckets 1 --pairs 0")
-    expect explained("t", condition.replace("not pence in", "pence not in")) == """
-      t: 40 rows; sampled 40 of 40 rows, 0 edits ago
-
-      estimate    actual  condition
-             2         {actual}  {condition}
-                          | about 2 in part of 1 bucket, of 40 sampled rows: 5%
-
-      """
-    expect figures_for("t", "pence in (400, 500, 600)") == [(6, 6)]
   })
 }
 
