@@ -1,50 +1,15 @@
 // These tests run the real main on a simulated machine.
-import codec
 import file_details
 import io
-import server/scenarios {
-  CommandResult, check_all_or_nothing, check_concurrent, main_host, read_file_bytes, remove_file,
-  run_command, start_command, write_file,
-}
+import server/scenarios { CommandResult, main_host, run_command, start_command, write_file }
 import ./end_to_end/databases {
-  Trial, add_edited_table, changes, compacting_delete, moves, people, reads, with_people,
-  with_stale_people, with_wide_table, writes,
+  Trial, changes, compacting_delete, moves, people, reads, with_people, with_wide_table, writes,
 }
 import ./end_to_end/helpers {
-  Files, expect_error, explained, files_in, flip_bit, interrupt_each_operation, link_files,
-  long_text, output, put_files, size_of, undisturbed, wide_rows,
+  Files, files_in, interrupt_each_operation, link_files, long_text, output, put_files, undisturbed,
 }
 
 pub fn with_tool(scene: fn()) { scenarios.run(main, autostart: false, scene) }
-
-test "a damaged catalog is reported, and isn't replaced" with scenarios {
-  with_tool(() => {
-    _ = output("create people id:int")
-    flip_bit("db/catalog", 9)
-    expect_error(3, "create pets id:int", "the catalog is damaged")
-    expect_error(3, "tables", "the catalog is damaged")
-  })
-}
-
-test "whatever fails, a table is created or not" with scenarios {
-  with_tool(() => check_all_or_nothing("db create people id:int", reads: ["db tables"]))
-}
-
-test "two tables can be created at once" with scenarios {
-  with_tool(() => check_concurrent("db create a id:int", "db create b id:int", reads: [
-    "db tables",
-  ]))
-}
-
-test "a damaged or shortened table file is reported" with scenarios {
-  with_people(() => {
-    flip_bit("db/table-1.blocks", 20)
-    expect_error(3, "insert people more.csv", "db/table-1.blocks is damaged in the block at byte 0")
-    expect run_command("db select people").exit_code == 3
-    write_file("db/table-1.blocks", "")
-    expect_error(3, "insert people more.csv", "db/table-1.blocks has been cut short")
-  })
-}
 
 test "an option that's given twice is refused, and neither is dropped" with scenarios {
   (command, option) = each(
@@ -61,195 +26,10 @@ test "an option that's given twice is refused, and neither is dropped" with scen
   })
 }
 
-test "whatever fails, a command happens entirely or not at all" with scenarios {
-  write = each(writes)
-  write.with_database(
-    () => check_all_or_nothing(write.command, reads: reads, ignored_files: write.leftovers)
-  )
-}
-
-test "two commands at once act as if one ran after the other" with scenarios {
-  commands = writes.map(write => write.command)
-  first = each(commands + reads)
-  second = each(commands)
-  with_stale_people(() => check_concurrent(first, second, reads: reads))
-}
-
-test "the next commit removes a file that a killed command left" with scenarios {
-  with_people(() => {
-    write_file("db/table-7.blocks", "unfinished")
-    _ = output("insert people more.csv")
-    expect read_file_bytes("db/table-7.blocks") is none
-  })
-}
-
-test "a file that can't be removed doesn't keep the later ones" with scenarios {
-  with_people(() => {
-    add_edited_table("other", 2, 1)
-    main_host().edit_disk(disk => disk.denied = ["db/table-1.blocks"])
-    for name in ["people", "other"] {
-      outcome = run_command("db drop {name}")
-      expect outcome.exit_code == 0 and outcome.stderr.contains("an unused file is left")
-    }
-
-    expect read_file_bytes("db/table-2.blocks") is none
-  })
-}
-
-test "a database that has lost its catalog isn't started afresh" with scenarios {
-  with_people(() => {
-    remove_file("db/catalog")
-    expect_error(3, "create pets id:int", "there are table files here, but the catalog is missing")
-  })
-}
-
-test "the space of deleted rows is given back" with scenarios {
-  was_interrupted = each(false, true)
-  with_wide_table(() => {
-    if was_interrupted { write_file("db/table-2.blocks", "unfinished".repeat(100)) }
-    expect run_command(compacting_delete).exit_code == 0
-    expect output("select wide") == "id,pad\n1,a\n2,b\n"
-    expect read_file_bytes("db/table-1.blocks") is none
-    expect read_file_bytes("db/table-2.blocks") is some(contents) and contents.size < 100
-  })
-}
-
-test "whatever fails while a table is moved, it keeps its rows" with scenarios {
-  with_wide_table(() => check_all_or_nothing(compacting_delete, reads: ["db select wide"]))
-}
-
-test "a delete, an update or a refresh can move a table" with scenarios {
-  move = each(moves)
-  move.with_database(() => {
-    expect run_command(move.command).exit_code == 0
-    expect read_file_bytes("db/table-1.blocks") is none
-  })
-}
-
-test "whatever fails in a move, rows, statistics and edits change together" with scenarios {
-  move = each(moves)
-  shown: List<Text> = ["db select wide", "db stats wide id", "db status", "db edits wide"]
-  move.with_database(
-    () => check_all_or_nothing(move.command, reads: shown, ignored_files: move.leftovers)
-  )
-}
-
-test "a table can be read while it's moved" with scenarios {
-  with_wide_table(() => check_concurrent("db select wide", compacting_delete))
-}
-
-test "a table that's moved keeps its statistics and its edit count" with scenarios {
-  with_tool(() => {
-    _ = output("create wide id:int pad:text")
-    _ = output("insert wide", wide_rows([1]))
-    _ = output("analyze wide --edits 3")
-    before = output("stats wide id")
-    _ = output("insert wide", wide_rows([0; 20]))
-    _ = output("delete wide --where id=0")
-    expect read_file_bytes("db/table-1.blocks") is none
-    expect output("stats wide id") == before.replace("0 edits", "40 edits")
-  })
-}
-
-test "a damaged table doesn't hold up the rest, and keeps its edit count" with scenarios {
-  is_lost = each(false, true)
-  with_people(() => {
-    add_edited_table("other", 2, 1)
-    if is_lost { remove_file("db/table-1.blocks") } else { flip_bit("db/table-1.blocks", 20) }
-    outcome = run_command("db refresh --limit 1")
-    expect outcome.exit_code == 3 and outcome.stdout == "other: sampled 3 of 3 rows\n"
-    expect outcome.stderr.starts_with("statcat: people: ")
-    expect output("status").contains("people  due       4         never      4      all")
-  })
-}
-
-test "a table that can't be opened doesn't hold up the rest" with scenarios {
-  with_people(() => {
-    add_edited_table("other", 2, 1)
-    main_host().edit_disk(disk => disk.denied = ["db/table-1.blocks"])
-    outcome = run_command("db refresh")
-    expect (outcome.exit_code, outcome.stdout) == (3, "other: sampled 3 of 3 rows\n")
-    expect outcome.stderr.starts_with("statcat: people: \"db/table-1.blocks\": access is denied\n")
-  })
-}
-
-test "a damaged edit log is reported, and a new sample mends it" with scenarios {
-  with_stale_people(() => {
-    _ = output("delete people")
-    flip_bit("db/table-1.blocks", size_of("db/table-1.blocks") - 9)
-    expect run_command("db edits people").exit_code == 3
-    expect run_command("db insert people more.csv").exit_code == 3
-    _ = output("analyze people")
-    expect output("edits people") == "edit,id,town\n"
-  })
-}
-
-// A version that kept no edits sampled the rows 1,Leeds and 2,York, and then inserted 3,York.
-const old_catalog = [
-  "824d2f5795a1080e13df30333d2f3ea07c8f90c0d6eeec83a038fcbeb7f282c5022f4918641864181e1930754670",
-  "656f706c6501a1026e56af9982ad42fcfa187718380318afa202df30503b426964c0b7eb44746f776ec0d8f30183",
-  "766b37a14edf0182ad42fcfa182718500202ce4b054d",
-]
-
-const old_blocks = [
-  "1181f81262c1b7eb01c1d8f3454c656564731081f81262c1b7eb02c1d8f344596f726bd59c35c583ea41ba618f90",
-  "82df934edf020260a205c5022f49df93f3b46db660a202af99deac01c1b7eb0101c1b7eb0202000260a202af99de",
-  "ac01c1d8f3454c6565647301c1d8f344596f726b02000289e634641181f81262c1b7eb01c1d8f3454c6565647310",
-  "81f81262c1b7eb02c1d8f344596f726b1081f81262c1b7eb03c1d8f344596f726b80d7c963",
-]
-
-fn with_old_database(scene: fn()) {
-  with_tool(() => {
-    _ = output("create people id:int town:text")
-    write_file("db/catalog", codec.from_hex(old_catalog.join("")) else panic("it's hex"))
-    write_file("db/table-1.blocks", codec.from_hex(old_blocks.join("")) else panic("it's hex"))
-    scene()
-  })
-}
-
-test "an older database's table starts keeping edits at its next sample" with scenarios {
-  with_old_database(() => {
-    // This moves the table, too.
-    _ = output("insert people", "id,town\n4,Hull\n0,{long_text()}\n")
-    _ = output("delete people --where id=0")
-    expect read_file_bytes("db/table-1.blocks") is none
-    _ = output("update people --set id=5 --where id=4")
-    expect output("edits people") == "edit,id,town\n"
-    expect explained("people", "town = 'Leeds'") == """
-      people: 4 rows; sampled 2 of 2 rows, 5 edits ago
-
-      estimate    actual  condition
-             2         1  town = 'Leeds'
-                          | 1 in 1 common value, of 2 sampled rows: 50%
-
-      """
-
-    _ = output("refresh")
-    _ = output("delete people --where id=1")
-    expect output("edits people") == "edit,id,town\ndeleted,1,Leeds\n"
-  })
-}
-
 test "--help lists add-column" with scenarios {
   with_tool(() => {
     expect run_command("--help").stdout.contains("add-column TABLE COLUMN")
   })
-}
-
-test "a column can be added to an older database's table" with scenarios {
-  with_old_database(() => {
-    _ = output("add-column people age:int")
-    _ = output("update people --set age=30 --where id=2")
-    expect output("select people") == "id,town,age\n1,Leeds,\n2,York,30\n3,York,\n"
-    expect explained("people", "age is null").contains("\n       3         2  age is null\n")
-    _ = output("refresh")
-    expect explained("people", "age is null").contains("\n       2         2  age is null\n")
-  })
-}
-
-test "two columns can be added at once, and an edit of one waits or is refused" with scenarios {
-  other = each("db add-column people pet:text", "db update people --set age=30 --where id=2")
-  with_stale_people(() => check_concurrent("db add-column people age:int", other, reads: reads))
 }
 
 fn create_backup() {
@@ -561,23 +341,6 @@ test "a copy that's linked while an insert waits doesn't get its bytes" with sce
   })
 }
 
-test "whatever fails while a linked file is copied, both databases are whole" with scenarios {
-  command = each("db insert people more.csv", "db analyze people")
-  with_stale_people(() => {
-    link_files("db", "snap")
-    check_all_or_nothing(command, reads: reads + ["snap select people", "snap edits people"])
-  })
-}
-
-test "a database and its linked copy can be used at once" with scenarios {
-  first = each("db insert people more.csv", "db select people")
-  second = each("snap update people --set id=7", "db delete people --where id=1")
-  with_stale_people(() => {
-    link_files("db", "snap")
-    check_concurrent(first, second, reads: reads + ["snap select people"])
-  })
-}
-
 test "a linked file's copy keeps its access, and never has more" with scenarios {
   access = each(accesses)
   with_people(() => {
@@ -598,79 +361,6 @@ test "a linked file is only copied by a command that adds to it" with scenarios 
     link_files("db", "snap")
     _ = run_command("db {command}")
     expect io.is_same_file("db/table-1.blocks", "snap/table-1.blocks") == not is_copied
-  })
-}
-
-fn cut_file(path: Path, size: Size) { io.open_to_write(path).resize(size) }
-
-test "analyze mends kept edits that were cut short" with scenarios {
-  with_tool(() => {
-    _ = output("create t id:int")
-    _ = output("insert t", "id\n1\n2\n")
-    _ = output("analyze t")
-    _ = output("insert t", "id\n3\n")
-    cut_file("db/table-1.blocks", size_of("db/table-1.blocks") - 1)
-    expect output("analyze t") == "t: sampled 3 of 3 rows\n"
-    _ = output("insert t", "id\n4\n")
-    expect output("edits t") == "edit,id\ninserted,4\n"
-  })
-}
-
-// Returns what a new sample prints, and what shows that the table works and has its settings.
-fn after_sample(command: Str) -> List<Text> {
-  [command, "stats people id", "insert people more.csv", "edits people", "select people"].map(
-    next => output(next)
-  )
-}
-
-// The file ends with the kept edits, or else with the statistics.
-test "wherever a file is cut, a sample mends it just if every row is whole" with scenarios {
-  (command, ends_with_edits) =
-    each(("analyze people", false), ("analyze people", true), ("refresh", true))
-  is_linked = each(false, true)
-  with_people(() => {
-    _ = output("analyze people --rows 3 --common 1 --buckets 1 --edits 1")
-    if ends_with_edits { _ = output("insert people more.csv") }
-    files = files_in("db")
-    size = size_of("db/table-1.blocks")
-    expected = after_sample(command)
-    for kept in 0..size {
-      put_files("db", files)
-      cut_file("db/table-1.blocks", kept)
-      if is_linked { link_files("db", "snap") }
-      damaged = files_in("db")
-      expect_error(3, "insert people more.csv", "db/table-1.blocks has been cut short")
-      if run_command("db select people").exit_code == 0 {
-        expect after_sample(command) == expected
-      } else {
-        expect run_command("db {command}").exit_code == 3 and files_in("db") == damaged
-      }
-
-      if is_linked { expect files_in("snap") == damaged }
-    }
-  })
-}
-
-test "a file that was cut short isn't mended if it has lost a row that isn't drawn" with scenarios {
-  is_altered = each(false, true)
-  with_tool(() => {
-    _ = output("create wide id:int pad:text")
-    _ = output("analyze wide --rows 1 --edits 0")
-    _ = output("insert wide", wide_rows([0; 30]))
-    if is_altered {
-      _ = output("analyze wide")
-      flip_bit("db/table-1.blocks", 400_000)
-    }
-
-    cut_file("db/table-1.blocks", size_of("db/table-1.blocks") - 1)
-    expect run_command("db analyze wide").exit_code == 3
-  })
-}
-
-test "whatever fails while a short file is mended, the table keeps its rows" with scenarios {
-  with_stale_people(() => {
-    cut_file("db/table-1.blocks", size_of("db/table-1.blocks") - 1)
-    check_all_or_nothing("db refresh", reads: ["db select people", "db stats people", "db status"])
   })
 }
 

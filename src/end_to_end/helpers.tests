@@ -53,6 +53,8 @@ pub type SmallSetting = Int where 0 <= it <= 12  // For --edits or --rows.
 
 pub fn size_of(path: Path) -> Size { io.open(path).size() }
 
+pub fn cut_file(path: Path, size: Size) { io.open_to_write(path).resize(size) }
+
 pub fn flip_bit(path: Str, at: Int) {
   var contents = read_file_bytes(path) else panic("the file exists")
   contents[at] ^= 1
