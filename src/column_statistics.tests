@@ -18,12 +18,12 @@ test "a column is split into missing values, common values and buckets" {
   expect summary.buckets == [bucket(1, 4, 2, 3), bucket(7, 8, 2, 2)]
 }
 
-type Small = Int where 0 <= it <= 6
+type UpToSix = Int where 0 <= it <= 6
 
 test "each count is true of the sample" (
-  numbers: List<Small?>,
-  common: Small,
-  buckets: Small,
+  numbers: List<UpToSix?>,
+  common: UpToSix,
+  buckets: UpToSix,
   unsampled: u8,
 ) {
   cells = cells_of(numbers.map(number => number))

@@ -2,11 +2,11 @@ import bytes
 import codec
 import random
 import ./catalog { Settings }
-import ./column_statistics { Detail, Span }
-import ./joint_statistics { Pair }
+import ./column_statistics { Detail }
+import ./generators { AnyCondition, AnyRow, AnyTest, Few }
+import ./joint_statistics { Pair, is_within }
 import ./parser
 import ./schema { Column }
-import ./samples { AnyCondition, AnyRow, AnyTest }
 import ./values { Row, Value }
 
 fn count(rows: [Row], condition: Condition) -> Int { rows.count(row => condition.matches(row)) }
@@ -54,8 +54,6 @@ test "an estimate on two related columns is exact if every pair is common" (
   known = with_every_pair(rows, rows.size, Settings {})
   expect estimate(condition, known).rows(rows.size) == count(rows, condition)
 }
-
-type Few = Int where 0 <= it <= 3
 
 test "coarse statistics give an estimate for any condition" (
   picks: List<AnyRow>,
@@ -319,10 +317,6 @@ fn Question.parts(self, country: Country) -> List<Condition> {
 
 fn Question.is_towns_with_range(self) -> Bool {
   @towns is :equal | :listed and @codes is :between | :outside | :at_least | :less
-}
-
-fn is_within(value: Value, side: Span?) -> Bool {
-  side is some(span) and not value.is_before(span.low) and not span.high.is_before(value)
 }
 
 // The sampled rows that the rule counts, found by trying each of the country's towns and codes.

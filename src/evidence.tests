@@ -1,6 +1,6 @@
 import ./column_statistics { Detail }
 import ./conditions { Test }
-import ./samples { AnyTest, Pick }
+import ./generators { AnyTest, Pick }
 import ./value_sets
 
 // The rows that a test is estimated to match, where the cells are a sample of `table_rows` rows.

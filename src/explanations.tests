@@ -1,6 +1,6 @@
 import ./catalog { Settings }
 import ./conditions { Condition }
-import ./samples { AnyCondition, AnyRow }
+import ./generators { AnyCondition, AnyRow }
 import ./statistics
 
 const columns: List<Column> = [
@@ -44,7 +44,9 @@ fn is_match(condition: Condition, pick: AnyRow?) -> Bool {
   pick is some(present) and condition.matches(present.row())
 }
 
-// The ticket's four steps, done plainly. Returns the corrections of this step and all below it.
+// A plain model: start from the rows at the sample, count the gains and losses, scale those up to
+// the edit count, and take the nearest number that's possible. Returns the corrections of this step
+// and all below it.
 fn by_the_rule(
   estimate: Estimate,
   kept: [AnyEdit],
@@ -71,15 +73,15 @@ fn by_the_rule(
   [Correction { when_sampled, gained, lost, rows }] + parts.flat_map(part => part)
 }
 
-type Small = Int where 0 <= it <= 40
+type RowCount = Int where 0 <= it <= 40
 
 test "each step is corrected as a plain model does it" (
   picks: List<AnyRow>,
   shape: AnyCondition,
   edits: List<AnyEdit>,
-  unsampled: Small,
-  unkept: Small,
-  rows_now: Small,
+  unsampled: RowCount,
+  unkept: RowCount,
+  rows_now: RowCount,
 ) {
   kept = edits.filter(each => each.change() is not none)
   if picks.is_empty() or kept.is_empty() { return }  // Then there's no correction.

@@ -1,13 +1,11 @@
-import ./samples { AnyRow }
+import ./generators { AnyRow, Few }
 
 const any_relation = Relation { predictor: 0, predicted: 1, basis: :values, strength: 1.0 }
 
-fn is_within(cell: Value?, side: Span?) -> Bool {
+pub fn is_within(cell: Value?, side: Span?) -> Bool {
   (some(value), some(span)) = (cell, side) else return cell is none and side is none
   not value.is_before(span.low) and not span.high.is_before(value)
 }
-
-type Few = Int where 0 <= it <= 3
 
 test "every pair is counted as common or lies in a bucket" (
   picks: List<AnyRow>,

@@ -1,7 +1,5 @@
 import ./column_statistics { Detail }
-import ./samples { AnyRow }
-
-type Few = Int where 0 <= it <= 3
+import ./generators { AnyRow, Few }
 
 test "the setting for pairs never changes a column's statistics" (
   picks: List<AnyRow>,

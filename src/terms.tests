@@ -1,4 +1,4 @@
-import ./samples { AnyCondition, AnyRow }
+import ./generators { AnyCondition, AnyRow }
 import ./values { Row }
 
 // Returns whether the shape matches, and checks that each part's condition agrees with its shape.

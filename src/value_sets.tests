@@ -1,5 +1,5 @@
 import ./conditions { Condition }
-import ./samples { AnyTest, Number, Pick }
+import ./generators { AnyTest, Number, Pick }
 import ./values { Row }
 
 type Tests = List<(AnyTest, Bool)> where it.size >= 1

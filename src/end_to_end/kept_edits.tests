@@ -1,10 +1,26 @@
 // Which edits a table keeps after its sample, and how the estimates in `explain` follow them.
 import server/scenarios { run_command }
 import ../main { with_tool }
-import ./databases { with_edited_orders }
 import ./helpers {
   Id, SmallSetting, count_lines, expect_error, explained, figures_for, insert_ids, output,
   printed_edits,
+}
+
+// Nine edits follow the sample, which is as many as the table keeps.
+fn with_edited_orders(scene: fn()) {
+  with_tool(() => {
+    _ = output("create orders day:int status:text")
+    _ = output(
+      "insert orders",
+      "day,status\n1,done\n1,done\n2,done\n2,done\n3,open\n3,open\n4,open\n4,open\n",
+    )
+    expect output("analyze orders --pairs 0 --edits 9") == "orders: sampled 8 of 8 rows\n"
+    expect output("insert orders", "day,status\n6,open\n5,\n5,\"held, unpaid\"\n")
+      == "inserted 3 rows\n"
+    expect output(`update orders --set "status = 'done'" --where "day <= 3"`) == "updated 2 rows\n"
+    expect output(`delete orders --where "day <= 2"`) == "deleted 4 rows\n"
+    scene()
+  })
 }
 
 test "edits prints the kept edits, oldest first, until a new sample" with scenarios {

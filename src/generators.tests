@@ -1,6 +1,9 @@
-// Generated cells and conditions for the tests. There are few values, so that they often meet.
+// Generated counts, cells and conditions for the tests. There are few values, so that they often
+// meet.
 import ./conditions { Condition, Operator, Test }
 import ./values { Row, Value }
+
+pub type Few = Int where 0 <= it <= 3
 
 pub table Number | number: Int {
   lowest         | Int.min_value()
