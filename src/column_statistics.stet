@@ -1,6 +1,7 @@
 // What a sample says about one column.
 import bytes { Bytes }
 import ./frequencies { Common, Coverage, Positive }
+import ./value_sets { Range }
 import ./values { Value }
 
 // The lowest and highest of some sampled values, and an estimate of how many different ones they
@@ -18,6 +19,8 @@ pub fn Span.around(sorted: [Value], coverage: Coverage) -> Span {
 
   Span { low, high, distinct }
 }
+
+pub fn Span.bounds(self) -> Range { Range { from: @low, to: @high.next() } }
 
 // How many values there are from `low` to `high`, unless there are too many to count.
 fn room_between(low: Value, high: Value) -> Int? {

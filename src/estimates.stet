@@ -2,6 +2,8 @@
 import ./conditions { Condition }
 import ./evidence { Evidence }
 import ./fractions { Fraction, Overlap }
+import ./guesses
+import ./joint_evidence
 import ./joint_statistics { JointStatistics }
 import ./relations { Relation }
 import ./statistics { Statistics }
@@ -50,7 +52,7 @@ fn for_term(term: Term, known: Statistics?) -> Estimate {
       found = evidence.for_column(usable.columns[column], usable.coverage, set)
       Estimate { condition, matching: found.matching, reason: :sampled(found) }
     } else {
-      Estimate { condition, matching: evidence.without_statistics(set), reason: :no_statistics }
+      Estimate { condition, matching: guesses.for_set(set), reason: :no_statistics }
     }
     :group(joiner, members) => {
       parts = members.map(member => for_term(member, known))
@@ -108,7 +110,7 @@ fn ties_for(
   for joint in joints {
     first = tested.first_where(each => each.column == joint.relation.predictor) else continue
     second = tested.first_where(each => each.column == joint.relation.predicted) else continue
-    found = evidence.for_pair(joint, first.set, second.set)
+    found = joint_evidence.for_pair(joint, first.set, second.set)
     overlap =
       fractions.overlap(parts[first.part].matching, parts[second.part].matching, found.matching)
     ties.push(Tie {

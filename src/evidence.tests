@@ -2,6 +2,7 @@ import ./column_statistics { Detail }
 import ./conditions { Test }
 import ./generators { AnyTest, Pick }
 import ./value_sets
+import ./values { Value }
 
 // The rows that a test is estimated to match, where the cells are a sample of `table_rows` rows.
 fn estimate(cells: [Value?], table_rows: Size, detail: Detail, test: Test) -> Int {
@@ -70,12 +71,3 @@ test "a range is wrong by no more than the buckets at its two ends" (
   guess = estimate(cells, cells.size, Detail { common: Int(has_common), buckets: 6 }, test)
   expect (guess - actual).abs() <= 2 * (cells.size.ceil_div(6) - Int(not cells.is_empty()))
 }
-
-fn blind_guess(test: Test) -> Int {
-  without_statistics(value_sets.where_test_is(true, test)).of_rows(600)
-}
-
-expect blind_guess(:compare(:equal, :int(1))) == 3 and blind_guess(:is_missing) == 3
-expect blind_guess(:compare(:unequal, :int(1))) == 594
-expect blind_guess(:compare(:less, :int(1))) == 200
-expect blind_guess(:between(:int(2), :int(1))) == 0

@@ -11,6 +11,10 @@ pub fn zero() -> Fraction { Fraction { parts: 0 } }
 
 pub fn one() -> Fraction { Fraction { parts: scale } }
 
+pub fn all_or_none(is_match: Bool) -> Fraction {
+  if is_match { one() } else { zero() }
+}
+
 // Any count of rows, or of the integers in a range.
 pub type Amount = i128 where 0 <= it <= 1 << 64
 
