@@ -4,14 +4,15 @@ import ./fractions { Fraction }
 import ./value_sets { ValueSet }
 
 pub fn for_set(set: ValueSet) -> Fraction {
-  whole = set.cut_from() else return guess(set)
+  if not set.is_cut() { return guess(set) }
+  uncut = set.uncut()
 
-  // As in a bucket, it's counted in the way that `whole` would be.
-  if whole.other_values().separate_values() is some(count) {
-    return rare_values(count + set.values_taken_out() + Int(not set.has_missing)).rest()
+  // As in a bucket, it's counted in the way that `uncut` would be.
+  if uncut.other_values().separate_values() is some(count) {
+    return rare_values(count + set.values_cut() + Int(not set.has_missing)).rest()
   }
 
-  guess(set).at_most(guess(whole))
+  guess(set).at_most(guess(uncut))
 }
 
 fn guess(set: ValueSet) -> Fraction {

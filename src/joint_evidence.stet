@@ -41,7 +41,7 @@ fn towns_with_ranges(
 
   codes = try joint.codes
   towns = if codes is :first { second } else { first }
-  if not towns.whole().is_all_named() { return none }
+  if not towns.uncut().is_all_named() { return none }
   ranges = if codes is :first { first.given_ranges() } else { second.given_ranges() }
   TownsWithRanges { towns, ranges, codes }
 }
@@ -54,7 +54,7 @@ fn TownsWithRanges.in_reached(self, bucket: PairBucket) -> Fraction? {
     :second => (try bucket.second, try bucket.first)
   }
 
-  (reached, _) = @ranges.divide(code_span.bounds())
+  reached = @ranges.divide(code_span.bounds()).inside
   if reached.is_empty() { none } else { spans.matching(town_span, @towns) }
 }
 
@@ -87,8 +87,8 @@ fn in_side(side: Span?, set: ValueSet) -> Fraction {
 // How many of the set's cells lie within the side, if they're all separate ones.
 fn values_in_side(side: Span?, set: ValueSet) -> Size? {
   span = side else return Int(set.has_missing)
-  (inside, _) = set.divide(span.bounds())
-  (ranges, _) = set.whole().divide(span.bounds())
+  inside = set.divide(span.bounds()).inside
+  ranges = set.uncut().divide(span.bounds()).inside
 
   // What's left of a range wasn't asked for by name, however little it is.
   if are_separate_values(ranges) { inside.size } else { none }

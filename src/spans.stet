@@ -1,7 +1,7 @@
 // How much of a span, which is a bucket or one side of a joint bucket, a set of values matches.
 import ./column_statistics { Span }
 import ./fractions { Fraction, all_or_none }
-import ./value_sets { Range, ValueSet, are_separate_values }
+import ./value_sets { Division, Range, ValueSet, are_separate_values }
 import ./values { Value }
 import ./widths { width_in }
 
@@ -11,9 +11,9 @@ pub data Exceptions { common: Set<Value> = Set(), shared: Set<Value> = Set() }
 
 // The fraction of a span's rows that are in the set.
 pub fn matching(span: Span, set: ValueSet, exceptions: Exceptions = Exceptions {}) -> Fraction {
-  (inside, outside) = set.divide(span.bounds())
+  Division { inside, outside } = set.divide(span.bounds())
   if inside.is_empty() or outside.is_empty() { return all_or_none(outside.is_empty()) }
-  if set.cut_from() is some(whole) { return in_cut_ranges(span, set, whole, exceptions) }
+  if set.is_cut() { return in_cut_ranges(span, set, exceptions) }
 
   // All but a few values, as in "x != 5", is the rest of what those few would match.
   if are_separate_values(outside) and not are_separate_values(inside) {
@@ -23,21 +23,21 @@ pub fn matching(span: Span, set: ValueSet, exceptions: Exceptions = Exceptions {
   in_ranges(span, inside, exceptions)
 }
 
-// The same for a set that's `whole` with some values taken out. It's counted in the way that
-// `whole` would be, whatever pieces are left, so that taking out a value can only lower it.
-fn in_cut_ranges(span: Span, set: ValueSet, whole: ValueSet, exceptions: Exceptions) -> Fraction {
-  (ranges, gaps) = whole.divide(span.bounds())
+// The same for a set whose ranges have been cut. It's counted in the way that
+// the uncut set would be, whatever pieces are left, so that taking out a value can only lower it.
+fn in_cut_ranges(span: Span, set: ValueSet, exceptions: Exceptions) -> Fraction {
+  Division { inside: ranges, outside: gaps } = set.uncut().divide(span.bounds())
   var by_width = fractions.zero()
   for range in ranges {
-    by_width = by_width.plus_up_to_one(in_pieces(span, set.divide(range).0, exceptions))
+    by_width = by_width.plus_up_to_one(in_pieces(span, set.divide(range).inside, exceptions))
   }
 
   // The gaps are separate values too if the condition happens to rule each of them out by name.
-  named_gaps = gaps.flat_map(gap => set.divide(gap).1)
+  named_gaps = gaps.flat_map(gap => set.divide(gap).outside)
   if are_separate_values(ranges) or not are_separate_values(named_gaps) { return by_width }
 
-  taken_out = ranges.flat_map(range => set.divide(range).1)
-  (left, _) = set.divide(span.bounds())
+  taken_out = ranges.flat_map(range => set.divide(range).outside)
+  left = set.divide(span.bounds()).inside
   by_rest = in_ranges(span, named_gaps + taken_out, exceptions)
     .rest()
     .at_least(in_ranges(span, left, exceptions).at_most(in_halves(2, span, exceptions)))

@@ -97,20 +97,21 @@ fn in_at_least(needed: Size, sets: [ValueSet]) -> ValueSet {
   ValueSet { has_missing: sets.count(set => set.has_missing) >= needed, edges, named, uncut }
 }
 
-// Returns the set that "!=" or "not in" took values out of, if they took any. All values together
-// aren't a range, so it's none for "x != 5" alone.
-pub fn ValueSet.cut_from(self) -> read ValueSet? {
-  whole = try @uncut?.value
-  if whole.edges == @edges or whole.edges == [values.first()] { none } else { whole }
+// Whether "!=" or "not in" took any values out of a range. All values together aren't a range, so
+// "x != 5" alone isn't cut.
+pub fn ValueSet.is_cut(self) -> Bool {
+  @uncut is some(uncut) and uncut.edges != @edges and uncut.edges != [values.first()]
 }
 
-// The set as it was before any values were taken out of its ranges.
-pub fn ValueSet.whole(self) -> read ValueSet { @cut_from() else self }
+// The set as it was before its ranges were cut.
+pub fn ValueSet.uncut(self) -> read ValueSet {
+  if @is_cut() and @uncut is some(uncut) { uncut.value } else { self }
+}
 
-// How many values were taken out of `whole`.
-pub fn ValueSet.values_taken_out(self) -> Size {
-  whole = @whole()
-  @named.count(value => whole.has_value(value) and not @has_value(value))
+// How many values were cut from its ranges.
+pub fn ValueSet.values_cut(self) -> Size {
+  uncut = @uncut()
+  @named.count(value => uncut.has_value(value) and not @has_value(value))
 }
 
 fn ValueSet.edges_up_to(self, value: Value) -> Size {
@@ -123,8 +124,10 @@ pub fn ValueSet.has(self, cell: Value?) -> Bool {
   if cell is some(value) { @has_value(value) } else { @has_missing }
 }
 
-// The parts of `bounds` that are in the set, and those that aren't.
-pub fn ValueSet.divide(self, bounds: Range) -> (List<Range>, List<Range>) {
+// The parts of a range that are in a set, and those that aren't.
+pub data Division { inside: List<Range>, outside: List<Range> }
+
+pub fn ValueSet.divide(self, bounds: Range) -> Division {
   var inside = List<Range>(), outside = List<Range>()
   var from = copy bounds.from, passed = @edges_up_to(from)
   while from != bounds.to {
@@ -139,14 +142,14 @@ pub fn ValueSet.divide(self, bounds: Range) -> (List<Range>, List<Range>) {
     passed += 1
   }
 
-  (inside, outside)
+  Division { inside, outside }
 }
 
-// Returns a range for each of these values if they're all named, and otherwise the range whole.
-fn ValueSet.split_if_named(self, range: Range) -> List<Range> {
+// Returns a range for each of these values, or none unless they're all named.
+fn ValueSet.as_named_values(self, range: Range) -> List<Range>? {
   var singles = List<Range>(), value = copy range.from
   while value != range.to {
-    if not @named.has(value) { return [range] }
+    if not @named.has(value) { return none }
     singles.push(Range { from: value, to: value.next() })
     value = value.next()
   }
@@ -154,15 +157,22 @@ fn ValueSet.split_if_named(self, range: Range) -> List<Range> {
   singles
 }
 
+fn ValueSet.split_if_named(self, range: Range) -> List<Range> {
+  @as_named_values(range) else [range]
+}
+
+// Returns the set's ranges that have an end, and the start of the endless one if it has that.
+fn ValueSet.ranges(self) -> (List<Range>, Value?) {
+  bounded =
+    List.filled_by(@edges.size / 2, at => Range { from: @edges[2 * at], to: @edges[2 * at + 1] })
+  (bounded, @edges.get(2 * bounded.size))
+}
+
 // How many values the set has, if they're all separate ones.
 pub fn ValueSet.separate_values(self) -> Size? {
-  var ranges = List<Range>()
-  for pair in @edges.chunks(2) {
-    [from, to] = pair else return none
-    ranges.append(@split_if_named(Range { from, to }))
-  }
-
-  if are_separate_values(ranges) { ranges.size } else { none }
+  (bounded, none) = @ranges() else return none
+  pieces = bounded.flat_map(range => @split_if_named(range))
+  if are_separate_values(pieces) { pieces.size } else { none }
 }
 
 // Whether the condition named each of the set's values, as "=" and "in" do.
@@ -175,13 +185,12 @@ pub fn ValueSet.given_ranges(self) -> ValueSet {
 
 // A named value that touches a range stays, as part of it.
 fn ValueSet.without_named_values(self) -> ValueSet {
+  (bounded, endless_from) = @ranges()
   var edges = List<Value>()
-  for pair in @edges.chunks(2) {
-    is_named = pair is [from, to]
-      and @split_if_named(Range { from, to })
-        .all(range => range.is_one_value() and @named.has(range.from))
-    if not is_named { edges.extend(pair) }
+  for range in bounded {
+    if @as_named_values(range) is none { edges.extend([range.from, range.to]) }
   }
 
+  if endless_from is some(from) { edges.push(from) }
   ValueSet { edges }
 }

@@ -31,7 +31,8 @@ test "a range is divided at the set's edges" {
     Value.int(3),
     Value.int(9),
   ])))
-  expect set.divide(range(3, 9)) == ([range(3, 4), range(7, 8)], [range(4, 7), range(8, 9)])
+  expect set.divide(range(3, 9))
+    == Division { inside: [range(3, 4), range(7, 8)], outside: [range(4, 7), range(8, 9)] }
 }
 
 expect union([only(:int(1)), only(:int(5))]).separate_values() == 2
