@@ -1,6 +1,6 @@
 // How much of a span, which is a bucket or one side of a joint bucket, a set of values matches.
 import ./column_statistics { Span }
-import ./fractions { Fraction, all_or_none }
+import ./fractions { Amount, Fraction, all_or_none }
 import ./value_sets { Division, Range, ValueSet, are_separate_values }
 import ./values { Value }
 import ./widths { width_in }
@@ -13,64 +13,43 @@ pub data Exceptions { common: Set<Value> = Set(), shared: Set<Value> = Set() }
 pub fn matching(span: Span, set: ValueSet, exceptions: Exceptions = Exceptions {}) -> Fraction {
   Division { inside, outside } = set.divide(span.bounds())
   if inside.is_empty() or outside.is_empty() { return all_or_none(outside.is_empty()) }
-  if set.is_cut() { return in_cut_ranges(span, set, exceptions) }
 
-  // All but a few values, as in "x != 5", is the rest of what those few would match.
-  if are_separate_values(outside) and not are_separate_values(inside) {
-    return in_ranges(span, outside, exceptions).rest()
-  }
-
-  in_ranges(span, inside, exceptions)
+  spread = Spread { span, exceptions }
+  if set.is_cut() { return spread.in_cut_set(set, left: inside) }
+  if is_all_but_a_few(inside, outside) { spread.all_but(outside) } else { spread.in_ranges(inside) }
 }
 
-// The same for a set whose ranges have been cut. It's counted in the way that
-// the uncut set would be, whatever pieces are left, so that taking out a value can only lower it.
-fn in_cut_ranges(span: Span, set: ValueSet, exceptions: Exceptions) -> Fraction {
-  Division { inside: ranges, outside: gaps } = set.uncut().divide(span.bounds())
-  var by_width = fractions.zero()
-  for range in ranges {
-    by_width = by_width.plus_up_to_one(in_pieces(span, set.divide(range).inside, exceptions))
-  }
-
-  // The gaps are separate values too if the condition happens to rule each of them out by name.
-  named_gaps = gaps.flat_map(gap => set.divide(gap).outside)
-  if are_separate_values(ranges) or not are_separate_values(named_gaps) { return by_width }
-
-  taken_out = ranges.flat_map(range => set.divide(range).outside)
-  left = set.divide(span.bounds()).inside
-  by_rest = in_ranges(span, named_gaps + taken_out, exceptions)
-    .rest()
-    .at_least(in_ranges(span, left, exceptions).at_most(in_halves(2, span, exceptions)))
-    .at_most(in_ranges(span, named_gaps, exceptions).rest())
-  if are_separate_values(gaps) { by_rest } else { by_rest.at_most(by_width) }
+// A set that has all but a few of a span's values, as "x != 5" does, is counted by those few.
+fn is_all_but_a_few(ranges: [Range], gaps: [Range]) -> Bool {
+  are_separate_values(gaps) and not are_separate_values(ranges)
 }
 
-// What's left of one range has one value's rows at least, unless it's known to have fewer.
-fn in_pieces(span: Span, pieces: [Range], exceptions: Exceptions) -> Fraction {
-  one_value = in_halves(2, span, exceptions)
-  apart = in_ranges(span, pieces, exceptions)
-  if apart.parts < one_value.parts { apart } else { width_in(span, pieces).at_least(one_value) }
+// How a span's rows are taken to be spread. Its values are evenly spaced, and each has as many rows
+// as any other, apart from the exceptions. Each Fraction below is of those rows.
+data Spread { span: read Span, exceptions: read Exceptions }
+
+// Twice the number of values, since one at an edge that's shared only counts as a half.
+fn Spread.halves(self) -> Amount {
+  claim result >= 2
+
+  shared_edges = Int(@exceptions.shared.has(@span.low)) + Int(@exceptions.shared.has(@span.high))
+  max(2 * i128(@span.distinct) - shared_edges, 2)
 }
 
-// The fraction of a span's rows that this many halves of an average value have.
-fn in_halves(count: Size, span: Span, exceptions: Exceptions) -> Fraction {
-  require count <= 2
+fn Spread.one_value(self) -> Fraction { fractions.ratio(2, @halves()) }
 
-  shared_edges = Int(exceptions.shared.has(span.low)) + Int(exceptions.shared.has(span.high))
-  fractions.ratio(count, max(2 * i128(span.distinct) - shared_edges, 2))
-}
+fn Spread.half_a_value(self) -> Fraction { fractions.ratio(1, @halves()) }
 
-// Each of a span's values is taken to have as many rows as any other, and to be evenly spaced.
-fn in_ranges(span: Span, ranges: [Range], exceptions: Exceptions) -> Fraction {
-  (half_value, one_value) = (in_halves(1, span, exceptions), in_halves(2, span, exceptions))
+fn Spread.in_ranges(self, ranges: [Range]) -> Fraction {
+  (half_a_value, one_value) = (@half_a_value(), @one_value())
   var total = fractions.zero()
   for range in ranges {
     in_range = if not range.is_one_value() {
-      width_in(span, [range]).at_least(one_value)
-    } else if exceptions.common.has(range.from) {
+      width_in(@span, [range]).at_least(one_value)
+    } else if @exceptions.common.has(range.from) {
       fractions.zero()
-    } else if exceptions.shared.has(range.from) {
-      half_value
+    } else if @exceptions.shared.has(range.from) {
+      half_a_value
     } else {
       one_value
     }
@@ -79,4 +58,40 @@ fn in_ranges(span: Span, ranges: [Range], exceptions: Exceptions) -> Fraction {
   }
 
   total
+}
+
+fn Spread.all_but(self, gaps: [Range]) -> Fraction { @in_ranges(gaps).rest() }
+
+// Rule 13: a set whose ranges have been cut is counted in the way that the uncut set would be,
+// whatever pieces are `left`, so that a cut can only lower it.
+fn Spread.in_cut_set(self, set: ValueSet, left: [Range]) -> Fraction {
+  Division { inside: ranges, outside: gaps } = set.uncut().divide(@span.bounds())
+  var by_width = fractions.zero(), cuts = List<Range>()
+  for range in ranges {
+    divided = set.divide(range)
+    by_width = by_width.plus_up_to_one(@in_pieces(divided.inside))
+    cuts.extend(divided.outside)
+  }
+
+  // A wide gap comes apart into separate values if the condition rules out each of them by name.
+  named_gaps = gaps.flat_map(gap => set.divide(gap).outside)
+  if not is_all_but_a_few(ranges, named_gaps) { return by_width }
+
+  // Each cut is charged a value's rows, though it may not occur, so many cuts could leave nothing.
+  // What's left keeps one value's rows, unless it's known to have fewer.
+  least = @in_ranges(left).at_most(@one_value())
+
+  // That mustn't lift it above what it has without the cuts, as when the gaps take every row.
+  by_gaps = @all_but(named_gaps + cuts).at_least(least).at_most(@all_but(named_gaps))
+
+  // If it took the cuts' names to break up the gaps, the uncut set is counted by its width, which
+  // may come to less.
+  if is_all_but_a_few(ranges, gaps) { by_gaps } else { by_gaps.at_most(by_width) }
+}
+
+// What's left of one range has one value's rows at least, unless it's known to have fewer. That's
+// once for the range, and not for each of its pieces.
+fn Spread.in_pieces(self, pieces: [Range]) -> Fraction {
+  (apart, one_value) = (@in_ranges(pieces), @one_value())
+  if apart.parts < one_value.parts { apart } else { width_in(@span, pieces).at_least(one_value) }
 }
