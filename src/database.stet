@@ -32,9 +32,7 @@ fn no_database() -> Problem {
 }
 
 fn find_catalog(folder: Folder) -> Catalog? {
-  stored = folder.opened.read(folder.locate("catalog")) catch io.Error { reason: :missing, .. } {
-    return none
-  }
+  stored = folder.read("catalog") catch io.Error { reason: :missing, .. } { return none }
 
   payload = checksums.verified(stored) else fail Problem.damaged("the catalog is damaged")
   bytes.try_decode<Catalog>(payload)
@@ -72,11 +70,11 @@ pub type Writer { folder: Folder, lock: io.Lock, pub readonly catalog: Catalog }
 
 pub fn writer(path: Path) -> Writer {
   folder = folders.open_to_edit(path) catch io.Error { reason: :missing, .. } { fail no_database() }
-  lock = folder.opened.lock()
+  lock = folder.lock()
 
   // The last writer may have stopped before its catalog was durable. This one may find nothing left
   // to do, and its answer has to outlast a power cut too.
-  folder.opened.sync()
+  folder.sync()
   catalog = catalog_in(folder)
   Writer { folder, lock, catalog }
 }
@@ -84,7 +82,7 @@ pub fn writer(path: Path) -> Writer {
 // Makes the database if there's none.
 pub fn writer_or_new(path: Path) -> Writer {
   folder = folders.open_or_create(path)
-  lock = folder.opened.lock()
+  lock = folder.lock()
   if find_catalog(folder) is some(catalog) { return Writer { folder, lock, catalog } }
 
   // A new catalog would have these files overwritten or removed.
@@ -116,7 +114,7 @@ fn Writer.commit(edit self, take catalog: Catalog) {
   }
 
   if not keeps_edit_counts(@catalog, catalog) { panic("a command lost count of its edits") }
-  @folder.opened.save(@folder.locate("catalog"), checksums.with_checksum(bytes.encode(catalog)))
+  @folder.save("catalog", checksums.with_checksum(bytes.encode(catalog)))
   @catalog = catalog
 
   // The change has been made, so this mustn't fail the command. The next commit tries again.

@@ -24,27 +24,23 @@ const draft_number = 0
 
 fn file_name(number: Int) -> Text { "table-{number}.blocks" }
 
-fn open(folder: Folder, number: Int) -> io.File {
-  folder.opened.open(folder.locate(file_name(number)))
-}
-
 // Returns the numbers of the table files in the folder, and ignores any other files.
 pub fn list(folder: Folder) -> List<Int> {
-  folder.opened.list_names().filter_map(name => {
+  folder.list_names().filter_map(name => {
     number = try name.trim_prefix("table-").trim_suffix(".blocks").to_int()
     if name == file_name(number) { number } else { none }
   })
 }
 
-pub fn is_empty(folder: Folder, number: Int) -> Bool { open(folder, number).size() == 0 }
+pub fn is_empty(folder: Folder, number: Int) -> Bool { folder.open(file_name(number)).size() == 0 }
 
-pub fn remove(folder: Folder, number: Int) { folder.opened.remove(file_name(number)) }
+pub fn remove(folder: Folder, number: Int) { folder.remove(file_name(number)) }
 
 // `end` is where the committed blocks end.
 pub fn open_to_read(folder: Folder, number: Int, end: Size) -> TableFile {
   from folder
 
-  TableFile { folder, file: open(folder, number), number, end }
+  TableFile { folder, file: folder.open(file_name(number)), number, end }
 }
 
 // Drops whatever an unfinished command left after the committed blocks, unless the file is shared,
@@ -64,7 +60,7 @@ pub fn open_to_write(folder: Folder, number: Int, end: Size) -> TableFile {
   claim before io.File.resize(_, size) { size == end and last TableFile.is_own returned true }
 
   {
-    file = folder.opened.open_to_write(folder.locate(file_name(number)), create: false)
+    file = folder.open_to_write(file_name(number))
     size = file.size()
     is_locked = try_to_lock(file)
     opened = TableFile { folder, file, number, end, is_locked, was_cut_short: size < end }
@@ -97,16 +93,10 @@ pub fn create(folder: Folder, number: Int, replacing: Int?) -> TableFile {
   }
 
   // What a killed command left under this name may be open to others, so it isn't used again.
-  folder.opened.remove(file_name(number), durable: false)
-  file = if replacing is some(former) {
-    // The mode only counts if the former file has disappeared.
-    folder.opened.create_new(file_name(number), folder.locate(file_name(former)), mode: 0o600)
-  } else {
-    folder.opened.create_new(file_name(number), none)
-  }
-
+  folder.remove(file_name(number), durable: false)
+  file = folder.create_new(file_name(number), replacing.map(former => file_name(former)))
   file.lock(wait: 0s)
-  folder.opened.sync()
+  folder.sync()
   TableFile { folder, file, number, end: 0, is_locked: true }
 }
 
@@ -161,8 +151,7 @@ fn TableFile.write_at_end(edit self, stored: [u8]) -> Block {
 // asked before each write. Counting links would miss a command that's still writing to it, for a
 // database that has just been removed, but that command has the lock.
 fn TableFile.is_own(self) -> Bool {
-  named = file_details.metadata_in(@folder.opened, @folder.locate(file_name(@number)))
-    else fail @file.error(:missing)
+  named = @folder.metadata(file_name(@number)) else fail @file.error(:missing)
   if not named.is_same_file(file_details.metadata_of(@file)) { fail @file.error(:changed) }
   named.links == 1 and @is_locked
 }
@@ -192,7 +181,7 @@ fn TableFile.replace_with_copy(edit self) {
   }
 
   draft.file.sync()
-  @folder.opened.rename(file_name(draft_number), file_name(@number))
+  @folder.rename(file_name(draft_number), file_name(@number))
   (@is_locked, @was_cut_short) = (draft.is_locked, false)
   @file = io.File.of((take draft.file).into_handle(), @file.name)
 }
