@@ -1,4 +1,4 @@
-// What each command does, once its arguments have been read.
+// What each command does, once its arguments have been read. `path` is the database's folder.
 import cli
 import io
 import ./catalog { Table }
@@ -21,36 +21,36 @@ import ./schema
 import ./statistics
 import ./table_files
 
-pub fn create(folder: Path, name: Str, definitions: [Text]) {
+pub fn create(path: Path, name: Str, definitions: [Text]) {
   schema.check_name(name)
   columns = schema.parse_columns(definitions)
-  var writer = database.writer_or_new(folder)
+  var writer = database.writer_or_new(path)
   writer.create_table(name, columns)
   Console.print("created {name}")
 }
 
-pub fn add_column(folder: Path, name: Str, definition: Str) {
+pub fn add_column(path: Path, name: Str, definition: Str) {
   column = schema.parse_column(definition)
-  var writer = database.writer(folder)
+  var writer = database.writer(path)
   writer.change_table(name, (edit table, edit _file) => table.add_column(column))
   Console.print("added {column.name} to {name}")
 }
 
-pub fn drop(folder: Path, name: Str) {
-  var writer = database.writer(folder)
+pub fn drop(path: Path, name: Str) {
+  var writer = database.writer(path)
   writer.drop_table(name)
   Console.print("dropped {name}")
 }
 
-pub fn tables(folder: Path) {
-  for table in database.load(folder).tables {
+pub fn tables(path: Path) {
+  for table in database.load(path).tables {
     definitions = table.columns.map(column => "{column.name}:{column.kind.name}")
     Console.print("{table.name} {definitions.join(" ")}")
   }
 }
 
-pub fn insert(folder: Path, name: Str, source: Path?) {
-  var writer = database.writer(folder)
+pub fn insert(path: Path, name: Str, source: Path?) {
+  var writer = database.writer(path)
   inserted = writer.change_table(name, (edit table, edit file) => {
     var packer = Packer.after(file, table.pages), recorder = Recorder(table, file)
     csv_rows.read_rows(io.reader_or_stdin(source), table.columns, row => {
@@ -75,8 +75,7 @@ fn parse_filter(filter: Str?, table: Table) -> Condition {
 }
 
 pub fn select(path: Path, name: Str, filter: Str?) {
-  folder = database.open_to_read(path)
-  snapshot = database.snapshot(folder, name)
+  snapshot = database.snapshot(path, name)
   condition = parse_filter(filter, snapshot.table)
   io.with_stdout(print => {
     print(csv_rows.header_line(snapshot.table.columns))
@@ -84,8 +83,8 @@ pub fn select(path: Path, name: Str, filter: Str?) {
   })
 }
 
-pub fn update(folder: Path, name: Str, assignments: Str, filter: Str?) {
-  var writer = database.writer(folder)
+pub fn update(path: Path, name: Str, assignments: Str, filter: Str?) {
+  var writer = database.writer(path)
   updated = writer.change_table(name, (edit table, edit file) => {
     action = edits.Edit.update(parser.parse_assignments(assignments, table.columns))
     edits.apply(edit table, edit file, parse_filter(filter, table), action)
@@ -94,8 +93,8 @@ pub fn update(folder: Path, name: Str, assignments: Str, filter: Str?) {
   Console.print("updated {reports.counted(updated, "row")}")
 }
 
-pub fn delete(folder: Path, name: Str, filter: Str?) {
-  var writer = database.writer(folder)
+pub fn delete(path: Path, name: Str, filter: Str?) {
+  var writer = database.writer(path)
   deleted = writer.change_table(name, (edit table, edit file) => {
     edits.apply(edit table, edit file, parse_filter(filter, table), :delete)
   })
@@ -104,8 +103,7 @@ pub fn delete(folder: Path, name: Str, filter: Str?) {
 }
 
 pub fn list_edits(path: Path, name: Str) {
-  folder = database.open_to_read(path)
-  Snapshot { table, file } = database.snapshot(folder, name)
+  Snapshot { table, file } = database.snapshot(path, name)
   io.with_stdout(print => {
     print("edit,{csv_rows.header_line(table.columns)}")
     kept_edits.each_kept(table, file, change => print(match change {
@@ -128,8 +126,8 @@ pub data Sampling {
 
 pub Sampling is cli.Cli
 
-pub fn analyze(folder: Path, name: Str, chosen: Sampling) {
-  var writer = database.writer(folder)
+pub fn analyze(path: Path, name: Str, chosen: Sampling) {
+  var writer = database.writer(path)
   coverage = writer.change_table(name, takes_sample: true, (edit table, edit file) => {
     edit settings = table.settings
     settings.sample_rows = chosen.rows else settings.sample_rows
@@ -144,8 +142,7 @@ pub fn analyze(folder: Path, name: Str, chosen: Sampling) {
 }
 
 pub fn stats(path: Path, name: Str, column_name: Str?) {
-  folder = database.open_to_read(path)
-  Snapshot { table, file } = database.snapshot(folder, name)
+  Snapshot { table, file } = database.snapshot(path, name)
   column = column_name.map(each => schema.find_column(table.columns, each))
   known = statistics.load(table, file)
   var report = reports.freshness(table, known)
@@ -189,8 +186,7 @@ pub fn explain(path: Path, name: Str, condition: Str) {
 
   claim before reports.freshness(shown, _) { shown.pages.sum(page => page.rows) == rows_counted() }
 
-  folder = database.open_to_read(path)
-  snapshot = database.snapshot(folder, name)
+  snapshot = database.snapshot(path, name)
   table = snapshot.table
   known = statistics.load(table, snapshot.file)
   estimate = estimates.estimate(parser.parse_condition(condition, table.columns), known)
@@ -206,14 +202,14 @@ pub fn explain(path: Path, name: Str, condition: Str) {
   )
 }
 
-pub fn status(folder: Path, threshold_percent: Size) {
-  io.write_stdout(reports.status(database.load(folder), threshold_percent))
+pub fn status(path: Path, threshold_percent: Size) {
+  io.write_stdout(reports.status(database.load(path), threshold_percent))
 }
 
 spec fn has_write_failed() -> Bool {
   table_files.create failed
-    or table_files.TableFile.append failed
-    or table_files.TableFile.sync failed
+    or table_files.WritableFile.append failed
+    or table_files.WritableFile.sync failed
     or database.Writer.commit failed
 }
 
@@ -239,7 +235,7 @@ fn resample(edit writer: database.Writer, name: Str) -> Coverage {
 spec fn tables_refreshed() -> Int { resample.calls.count(call => call.result is not none) }
 
 // The lock is held throughout, so no edit can put the queue out of date.
-pub fn refresh(folder: Path, threshold_percent: Size, limit: Size?) {
+pub fn refresh(path: Path, threshold_percent: Size, limit: Size?) {
   // Rule 4: it asks which of this database's tables are due, and takes them in that order.
   claim before schedule.due(listed, percent) {
     percent == threshold_percent
@@ -259,7 +255,7 @@ pub fn refresh(folder: Path, threshold_percent: Size, limit: Size?) {
 
   claim if succeeds { resample never failed }
 
-  var writer = database.writer(folder), refreshed = 0, unreadable = 0
+  var writer = database.writer(path), refreshed = 0, unreadable = 0
   due = schedule.due(writer.catalog.tables, threshold_percent)
   if due.is_empty() { Console.print("no table is due") }
   for turn, entry in due {

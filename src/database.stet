@@ -9,13 +9,13 @@ import ./kept_edits
 import ./pages
 import ./problems { Problem }
 import ./schema { Column }
-import ./table_files { TableFile }
+import ./table_files { TableFile, WritableFile }
 import ./values { Row }
 
 // Returns the catalog as it was last committed.
 pub fn load(path: Path) -> Catalog { catalog_in(open_to_read(path)) }
 
-pub fn open_to_read(path: Path) -> Folder {
+fn open_to_read(path: Path) -> Folder {
   folders.open_to_read(path) catch io.Error { reason: :missing, .. } { fail no_database() }
 }
 
@@ -42,12 +42,11 @@ fn find_catalog(folder: Folder) -> Catalog? {
 // A table as it was at one moment, whatever is committed afterward.
 pub data Snapshot { table: Table, file: TableFile }
 
-pub fn snapshot(folder: Folder, name: Str) -> Snapshot {
-  from folder
-
+pub fn snapshot(path: Path, name: Str) -> Snapshot {
+  folder = open_to_read(path)
   var table = catalog_in(folder).table(name)
   loop {
-    file = table_files.open_to_read(folder, table.file_number, table.file_end) catch failure {
+    file = table_files.open_to_read(folder, table.file_number) catch failure {
       // A writer may have moved or dropped the table since the catalog was read.
       latest = catalog_in(folder).table(name)
       if latest.file_number == table.file_number { fail failure }
@@ -158,15 +157,15 @@ pub fn Writer.change_table<T: Owned, E>(
   edit self,
   name: Str,
   takes_sample: Bool = false,
-  change: fn(edit Table, edit TableFile) -> T fails E,
+  change: fn(edit Table, edit WritableFile) -> T fails E,
 ) -> T {
   // The catalog isn't committed until the file's blocks are on the disk.
-  claim before Writer.commit(_, _) { last TableFile.sync(_) returned _ }
+  claim before Writer.commit(_, _) { last WritableFile.sync(_) returned _ }
 
   // That sync is of the file that the new catalog names, even if the table has moved, and reaches
   // its committed end. main.stet claims that no block is written after it.
   claim before Writer.commit(_, next) {
-    last TableFile.sync(synced) returned _ and is_only_change(old @catalog, next, synced)
+    last WritableFile.sync(synced) returned _ and is_only_change(old @catalog, next, synced)
   }
 
   claim if succeeds { Writer.commit(_, _) returned _ }
@@ -174,11 +173,11 @@ pub fn Writer.change_table<T: Owned, E>(
   var catalog = copy @catalog, table = catalog.table(name)
   var file = table_files.open_to_write(@folder, table.file_number, table.file_end)
   if file.was_cut_short {
-    if not takes_sample { fail file.cut_short() }
+    if not takes_sample { fail file.contents.cut_short() }
 
     // A sample replaces all but the rows, so only they have to be whole. It may not draw from every
     // page, though.
-    for page in table.pages { _ = file.read(page.block) }
+    for page in table.pages { _ = file.contents.read(page.block) }
   }
 
   outcome = change(edit table, edit file)
@@ -194,7 +193,7 @@ pub fn Writer.change_table<T: Owned, E>(
 }
 
 // Each table is as it was, or else is in this file and ends where it does.
-spec fn is_only_change(was: Catalog, now: Catalog, file: TableFile) -> Bool {
+spec fn is_only_change(was: Catalog, now: Catalog, file: WritableFile) -> Bool {
   now.tables.size == was.tables.size and every at, table in now.tables {
     identical(table, was.tables[at])
       or (table.file_number == file.number and table.file_end == file.end)
@@ -209,13 +208,14 @@ fn is_wasteful(file_bytes: Size, live_bytes: Size) -> Bool {
 }
 
 // Moves the table to a new file, and returns that.
-fn Writer.compact(self, edit table: Table, source: TableFile, number: Int) -> TableFile {
+fn Writer.compact(self, edit table: Table, source: WritableFile, number: Int) -> WritableFile {
   from self
 
   var target = table_files.create(@folder, number, replacing: source.number)
-  moved_pages = pages.repack(source, table.pages, edit target)
-  moved_statistics = table.last_sample.map(last => target.append(source.read(last.statistics)))
-  table.record_edit_log(kept_edits.repack(table, source, edit target))
+  moved_pages = pages.repack(source.contents, table.pages, edit target)
+  moved_statistics =
+    table.last_sample.map(last => target.append(source.contents.read(last.statistics)))
+  table.record_edit_log(kept_edits.repack(table, source.contents, edit target))
   table.record_move(number, moved_pages, moved_statistics)
   target
 }

@@ -3,7 +3,7 @@ import ./catalog { Table }
 import ./conditions { Condition }
 import ./kept_edits { Recorder }
 import ./pages { Packer }
-import ./table_files { TableFile }
+import ./table_files { WritableFile }
 import ./values { Row, Value }
 
 pub data Assignment { column: Size, value: Value? }
@@ -11,7 +11,12 @@ pub type Edit = update(List<Assignment>) | delete
 
 // Edits the rows that match, and returns how many of them changed. Only their pages are written
 // again.
-pub fn apply(edit table: Table, edit file: TableFile, condition: Condition, action: Edit) -> Size {
+pub fn apply(
+  edit table: Table,
+  edit file: WritableFile,
+  condition: Condition,
+  action: Edit,
+) -> Size {
   // Rule 5: the table's count rises by what changed in each of its pages.
   claim if succeeds { edit_rows.calls.size == (old table).pages.size }
   claim if succeeds {
@@ -22,7 +27,7 @@ pub fn apply(edit table: Table, edit file: TableFile, condition: Condition, acti
   for done, page in table.pages {
     invariant edit_rows.calls.size == done and recorder.count == changes_so_far()
 
-    rows = page.read_rows(file, table.width())
+    rows = page.read_rows(file.contents, table.width())
     edited = edit_rows(rows, condition, action, edit recorder, edit file)
     if edited.changed == 0 {
       packer.keep(edit file, page)
@@ -48,7 +53,7 @@ fn edit_rows(
   condition: Condition,
   action: Edit,
   edit recorder: Recorder,
-  edit file: TableFile,
+  edit file: WritableFile,
 ) -> Edited {
   // No row goes, or comes out different, without being counted.
   claim if succeeds and action is :delete { result.changed == (old rows).size - result.rows.size }

@@ -9,7 +9,7 @@ import bytes { Bytes }
 import random
 import ./catalog { Table }
 import ./pages { Packer, Page }
-import ./table_files { TableFile }
+import ./table_files { TableFile, WritableFile }
 import ./values { Row }
 
 pub type Change = inserted(Row) | deleted(Row) | changed(before: Row, after: Row)
@@ -62,7 +62,7 @@ pub type Recorder {
   has_logged: Bool = false,
 }
 
-pub fn Recorder.new(table: Table, file: TableFile) -> Recorder {
+pub fn Recorder.new(table: Table, file: WritableFile) -> Recorder {
   Recorder {
     slots: table.edit_limit(),
     seed: table.samples_taken(),
@@ -72,7 +72,7 @@ pub fn Recorder.new(table: Table, file: TableFile) -> Recorder {
 }
 
 // `change` is only called if the edit is kept, which saves copying the rows of all the others.
-pub fn Recorder.add(edit self, edit file: TableFile, change: fn() -> Change) {
+pub fn Recorder.add(edit self, edit file: WritableFile, change: fn() -> Change) {
   claim if succeeds { @count == old @count + 1 }
 
   if slot_for(@earlier + @count, @slots, @seed) is some(slot) {
@@ -89,7 +89,7 @@ pub fn Recorder.finish(
   take self,
   edit table: Table,
   take pages: List<Page>,
-  edit file: TableFile,
+  edit file: WritableFile,
 ) -> Size {
   claim if succeeds {
     result == old @count and table.edits == (old table).edits + result
@@ -108,7 +108,7 @@ pub fn each_kept<E>(table: Table, file: TableFile, handle: fn(Change) fails E) {
 }
 
 // Copies the log to another file, without the entries that have been replaced.
-pub fn repack(table: Table, source: TableFile, edit target: TableFile) -> List<Page> {
+pub fn repack(table: Table, source: TableFile, edit target: WritableFile) -> List<Page> {
   var packer = Packer.after(target, [])
   each_holder(table, source, entry => packer.add(edit target, entry))
   packer.finish(edit target)

@@ -16,7 +16,7 @@ claim before io.Folder.save(_, _, _, _, _) { last catalog.keeps_edit_counts(_, _
 
 // No catalog is saved until a sync has followed the last block that was written.
 claim before io.Folder.save(_, _, _, _, _) {
-  after io.File.write_at(_, _, _) returned _ { table_files.TableFile.sync(_) returned _ }
+  after io.File.write_at(_, _, _) returned _ { table_files.WritableFile.sync(_) returned _ }
 }
 
 // These are the only ways to change a file, so their claims cover all that's written.
@@ -29,8 +29,8 @@ claim never uses files except [
   database.Writer.commit,
   table_files.create,
   table_files.open_to_write,
-  table_files.TableFile.append,
-  table_files.TableFile.sync,
+  table_files.WritableFile.append,
+  table_files.WritableFile.sync,
 ]
 
 claim never uses database.Writer.commit except [
@@ -97,22 +97,22 @@ Update is cli.Cli {
 Filter is cli.Cli { condition as "--where CONDITION" }
 Options is cli.Cli { database as "DATABASE", command as "COMMAND" }
 
-fn run(folder: Path, command: Command) {
+fn run(path: Path, command: Command) {
   match command {
-    :create(table, columns) => commands.create(folder, table, columns)
-    :add_column(table, column) => commands.add_column(folder, table, column)
-    :drop(table) => commands.drop(folder, table)
-    :tables => commands.tables(folder)
-    :insert(table, file) => commands.insert(folder, table, file?.path())
-    :select(table, filter) => commands.select(folder, table, filter.condition)
-    :update(table, update) => commands.update(folder, table, update.assignments, update.condition)
-    :delete(table, filter) => commands.delete(folder, table, filter.condition)
-    :edits(table) => commands.list_edits(folder, table)
-    :analyze(table, chosen) => commands.analyze(folder, table, chosen)
-    :stats(table, column) => commands.stats(folder, table, column)
-    :explain(table, condition) => commands.explain(folder, table, condition)
-    :status(chosen) => commands.status(folder, chosen.threshold)
-    :refresh(chosen) => commands.refresh(folder, chosen.threshold, chosen.limit)
+    :create(table, columns) => commands.create(path, table, columns)
+    :add_column(table, column) => commands.add_column(path, table, column)
+    :drop(table) => commands.drop(path, table)
+    :tables => commands.tables(path)
+    :insert(table, file) => commands.insert(path, table, file?.path())
+    :select(table, filter) => commands.select(path, table, filter.condition)
+    :update(table, update) => commands.update(path, table, update.assignments, update.condition)
+    :delete(table, filter) => commands.delete(path, table, filter.condition)
+    :edits(table) => commands.list_edits(path, table)
+    :analyze(table, chosen) => commands.analyze(path, table, chosen)
+    :stats(table, column) => commands.stats(path, table, column)
+    :explain(table, condition) => commands.explain(path, table, condition)
+    :status(chosen) => commands.status(path, chosen.threshold)
+    :refresh(chosen) => commands.refresh(path, chosen.threshold, chosen.limit)
   }
 }
 

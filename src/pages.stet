@@ -2,7 +2,7 @@
 // its size before it, so it can be skipped without being decoded.
 import bytes { Anywhere, Bytes }
 import cursor
-import ./table_files { Block, TableFile }
+import ./table_files { Block, TableFile, WritableFile }
 import ./values { Row }
 
 // A page is closed once it has this many bytes.
@@ -61,11 +61,11 @@ pub type Packer { pages: List<Page> = [], payload: List<u8> = [], rows: Size = 0
 
 // Starts after these pages. If the last has room, it's written again with the new rows, so that
 // small inserts don't each leave a page.
-pub fn Packer.after(file: TableFile, pages: [Page]) -> Packer {
+pub fn Packer.after(file: WritableFile, pages: [Page]) -> Packer {
   if pages.last() is some(last) and last.block.size < full_page_bytes {
     return Packer {
       pages: pages[..pages.size - 1],
-      payload: file.read(last.block),
+      payload: file.contents.read(last.block),
       rows: last.rows,
     }
   }
@@ -73,36 +73,36 @@ pub fn Packer.after(file: TableFile, pages: [Page]) -> Packer {
   Packer { pages }
 }
 
-pub fn Packer.add<T: Bytes<Anywhere>>(edit self, edit file: TableFile, row: T) {
+pub fn Packer.add<T: Bytes<Anywhere>>(edit self, edit file: WritableFile, row: T) {
   @add_encoded(edit file, bytes.encode(row))
 }
 
-fn Packer.add_encoded(edit self, edit file: TableFile, encoded: [u8]) {
+fn Packer.add_encoded(edit self, edit file: WritableFile, encoded: [u8]) {
   cursor.put_length_prefixed(edit @payload, encoded)
   @rows += 1
   if @payload.size >= full_page_bytes { @close_page(edit file) }
 }
 
 // Adds a page that's already in the file.
-pub fn Packer.keep(edit self, edit file: TableFile, page: Page) {
+pub fn Packer.keep(edit self, edit file: WritableFile, page: Page) {
   @close_page(edit file)
   @pages.push(page)
 }
 
-fn Packer.close_page(edit self, edit file: TableFile) {
+fn Packer.close_page(edit self, edit file: WritableFile) {
   if @rows == 0 { return }
   @pages.push(Page { block: file.append(replace(edit @payload, [])), rows: @rows })
   @rows = 0
 }
 
 // Returns all of the table's pages.
-pub fn Packer.finish(take self, edit file: TableFile) -> List<Page> {
+pub fn Packer.finish(take self, edit file: WritableFile) -> List<Page> {
   @close_page(edit file)
   @pages
 }
 
 // Copies the rows of these pages into full pages of another file.
-pub fn repack(source: TableFile, pages: [Page], edit target: TableFile) -> List<Page> {
+pub fn repack(source: TableFile, pages: [Page], edit target: WritableFile) -> List<Page> {
   var packer = Packer {}
   for page in pages {
     payload = source.read(page.block)

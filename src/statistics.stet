@@ -7,7 +7,7 @@ import ./frequencies { Coverage }
 import ./joint_statistics { JointStatistics, Pair }
 import ./relations
 import ./sampling
-import ./table_files { TableFile }
+import ./table_files { TableFile, WritableFile }
 import ./values { Row }
 
 pub data Statistics {
@@ -73,7 +73,7 @@ pub fn of_sample(sample: [Row], width: Size, table_rows: Size, settings: Setting
 
 // Samples the table, and points it at the new statistics. The old ones stay in the file, for
 // readers that have started and in case this is never committed.
-pub fn renew(edit table: Table, edit file: TableFile) -> Coverage {
+pub fn renew(edit table: Table, edit file: WritableFile) -> Coverage {
   // No two samples of a table have the same seed, but the same history gives the same statistics.
   claim before random.new(seed) { seed == (old table).samples_taken() }
   claim if succeeds { table.samples_taken() == (old table).samples_taken() + 1 }
@@ -82,7 +82,8 @@ pub fn renew(edit table: Table, edit file: TableFile) -> Coverage {
   claim before of_sample(_, _, _, settings) { settings == (old table).settings }
 
   var rng = random.new(table.samples_taken())
-  sample = sampling.draw(file, table.pages, table.width(), table.settings.sample_rows, edit rng)
+  sample =
+    sampling.draw(file.contents, table.pages, table.width(), table.settings.sample_rows, edit rng)
   fresh = of_sample(sample, table.width(), table.rows(), table.settings)
   table.record_statistics(file.append(bytes.encode(fresh)))
   fresh.coverage
