@@ -1,7 +1,7 @@
 // What each command does, once its arguments have been read. `path` is the database's folder.
 import cli
 import io
-import ./catalog { Table }
+import ./catalog { Settings, Table }
 import ./conditions { Condition }
 import ./corrections
 import ./csv_rows
@@ -126,18 +126,19 @@ pub data Sampling {
 
 pub Sampling is cli.Cli
 
+fn Sampling.applied_to(self, take settings: Settings) -> Settings {
+  settings.sample_rows = @rows else settings.sample_rows
+  settings.detail.common = @common else settings.detail.common
+  settings.detail.buckets = @buckets else settings.detail.buckets
+  settings.pairs = @pairs else settings.pairs
+  settings.edits = @edits else settings.edits
+  settings
+}
+
 pub fn analyze(path: Path, name: Str, chosen: Sampling) {
   var writer = database.writer(path)
-  coverage = writer.change_table(name, takes_sample: true, (edit table, edit file) => {
-    edit settings = table.settings
-    settings.sample_rows = chosen.rows else settings.sample_rows
-    settings.detail.common = chosen.common else settings.detail.common
-    settings.detail.buckets = chosen.buckets else settings.detail.buckets
-    settings.pairs = chosen.pairs else settings.pairs
-    settings.edits = chosen.edits else settings.edits
-    statistics.renew(edit table, edit file)
-  })
-
+  settings = chosen.applied_to(writer.catalog.table(name).settings)
+  coverage = writer.sample_table(name, settings)
   Console.print("{name}: {reports.sample_size(coverage)}")
 }
 
@@ -214,9 +215,9 @@ spec fn has_write_failed() -> Bool {
 }
 
 fn resample(edit writer: database.Writer, name: Str) -> Coverage {
-  claim before database.Writer.change_table(_, changed, _, _) { changed == name }
+  claim before database.Writer.sample_table(_, sampled, _) { sampled == name }
   claim if succeeds {
-    statistics.renew returned _ and database.Writer.change_table returned _
+    statistics.renew returned _ and database.Writer.sample_table returned _
   }
 
   // A disk error ends the whole refresh, so only a write may give one.
@@ -225,11 +226,7 @@ fn resample(edit writer: database.Writer, name: Str) -> Coverage {
   // It's safe to go on after a damaged table, since the saved catalog is still the writer's.
   claim if fails Problem.damaged(_) { database.Writer.commit never called }
 
-  writer.change_table(
-    name,
-    takes_sample: true,
-    (edit table, edit file) => statistics.renew(edit table, edit file),
-  )
+  writer.sample_table(name)
 }
 
 spec fn tables_refreshed() -> Int { resample.calls.count(call => call.result is not none) }

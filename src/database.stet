@@ -2,13 +2,15 @@
 // Readers take no lock.
 import bytes
 import io
-import ./catalog { Catalog, Table, keeps_edit_counts }
+import ./catalog { Catalog, Settings, Table, keeps_edit_counts }
 import ./checksums
 import ./folders { Folder }
+import ./frequencies { Coverage }
 import ./kept_edits
 import ./pages
 import ./problems { Problem }
 import ./schema { Column }
+import ./statistics
 import ./table_files { TableFile, WritableFile }
 import ./values { Row }
 
@@ -152,35 +154,48 @@ pub fn Writer.create_table(edit self, name: Str, columns: [Column]) {
 }
 
 // Lets `change` add blocks to a table's file and point the table at them, and commits the outcome.
-// If it fails, nothing is committed. Only a change that `takes_sample` can mend a short file.
+// If it fails, nothing is committed.
 pub fn Writer.change_table<T: Owned, E>(
   edit self,
   name: Str,
-  takes_sample: Bool = false,
   change: fn(edit Table, edit WritableFile) -> T fails E,
 ) -> T {
-  // The catalog isn't committed until the file's blocks are on the disk.
-  claim before Writer.commit(_, _) { last WritableFile.sync(_) returned _ }
-
-  // That sync is of the file that the new catalog names, even if the table has moved, and reaches
-  // its committed end. main.stet claims that no block is written after it.
-  claim before Writer.commit(_, next) {
-    last WritableFile.sync(synced) returned _ and is_only_change(old @catalog, next, synced)
-  }
-
+  claim before Writer.commit(_, next) { is_ready_to_commit(old @catalog, next) }
   claim if succeeds { Writer.commit(_, _) returned _ }
 
-  var catalog = copy @catalog, table = catalog.table(name)
+  var table = @catalog.table(name)
   var file = table_files.open_to_write(@folder, table.file_number, table.file_end)
-  if file.was_cut_short {
-    if not takes_sample { fail file.contents.cut_short() }
-
-    // A sample replaces all but the rows, so only they have to be whole. It may not draw from every
-    // page, though.
-    for page in table.pages { _ = file.contents.read(page.block) }
-  }
-
   outcome = change(edit table, edit file)
+  next = @prepare_commit(table, edit file)
+  @commit(next)
+  outcome
+}
+
+// Commits new statistics for a table, along with any new settings that they're made with.
+pub fn Writer.sample_table(edit self, name: Str, settings: Settings? = none) -> Coverage {
+  claim before Writer.commit(_, next) { is_ready_to_commit(old @catalog, next) }
+  claim if succeeds { Writer.commit(_, _) returned _ }
+
+  var table = @catalog.table(name)
+  table.settings = settings else table.settings
+
+  // A sample replaces all but the rows, so it can mend a short file if they're whole. All of them
+  // are checked, since it may not draw from every page.
+  rows = table.pages.map(page => page.block)
+  var file = table_files.open_to_mend(@folder, table.file_number, table.file_end, needed: rows)
+  coverage = statistics.renew(edit table, edit file)
+  next = @prepare_commit(table, edit file)
+  @commit(next)
+  coverage
+}
+
+// Returns the catalog with this table in it, once its blocks are on the disk. The table moves first
+// if too much of its file is unused. The caller keeps the file, so that it's locked until the
+// commit.
+fn Writer.prepare_commit(self, take table: Table, edit file: WritableFile) -> Catalog {
+  from self
+
+  var catalog = copy @catalog
   if is_wasteful(file.end, table.live_bytes()) {
     file = @compact(edit table, file, catalog.new_file_number())
   }
@@ -188,8 +203,13 @@ pub fn Writer.change_table<T: Owned, E>(
   table.record_file_end(file.end)
   catalog.put(table)
   file.sync()
-  @commit(catalog)
-  outcome
+  catalog
+}
+
+// A catalog isn't committed until the file that it names has been synced up to its committed end,
+// even if the table has moved. main.stet claims that no block is written after that.
+spec fn is_ready_to_commit(was: Catalog, now: Catalog) -> Bool {
+  last WritableFile.sync(synced) returned _ and is_only_change(was, now, synced)
 }
 
 // Each table is as it was, or else is in this file and ends where it does.

@@ -28,7 +28,7 @@ claim never uses files except [
   io.Folder.sync,
   database.Writer.commit,
   table_files.create,
-  table_files.open_to_write,
+  table_files.open_as_found,
   table_files.WritableFile.append,
   table_files.WritableFile.sync,
 ]
@@ -36,6 +36,7 @@ claim never uses files except [
 claim never uses database.Writer.commit except [
   database.Writer.create_table,
   database.Writer.change_table,
+  database.Writer.sample_table,
   database.Writer.drop_table,
 ]
 

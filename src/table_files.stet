@@ -35,7 +35,7 @@ pub fn open_to_read(folder: Folder, number: Int) -> TableFile {
 // A file that can't be opened or read counts as damaged, since that's only its own table's trouble.
 fn unusable(error: io.Error) -> Problem { Problem.damaged("{error}") }
 
-pub fn TableFile.cut_short(self) -> Problem { Problem.damaged("{@file.name} has been cut short") }
+fn TableFile.cut_short(self) -> Problem { Problem.damaged("{@file.name} has been cut short") }
 
 pub fn TableFile.damage_at(self, block: Block) -> Problem {
   Problem.damaged("{@file.name} is damaged in the block at byte {block.at}")

@@ -1,4 +1,4 @@
-// Adding blocks to a table's file. A file that's shared with another database is copied first.
+// Adding blocks to a table's file, which is copied first if it's shared or has to be mended.
 part of table_files
 
 pub type WritableFile {
@@ -7,25 +7,51 @@ pub type WritableFile {
   pub readonly number: Int,
   pub readonly end: Size,  // Where the next block goes.
   is_locked: Bool,
-  // Whether it stopped before `end` when it was opened.
-  pub readonly was_cut_short: Bool = false,
+  must_copy: Bool = false,  // Whether the next block goes into a copy, even if it isn't shared.
 }
 
 // A catalog's numbers start at 1, so a file with this one is removed by the next commit.
 const draft_number = 0
 
-// `end` is where the committed blocks end. Whatever an unfinished command left after them is
-// dropped, unless the file is shared, when those bytes may be another database's.
+// `end` is where the committed blocks end. Fails if the file has been cut short of that.
 pub fn open_to_write(folder: Folder, number: Int, end: Size) -> WritableFile {
   from folder
-  claim if succeeds { result.number == number and result.end == end }
+  claim if succeeds { was_opened_as(result, number, end) }
+
+  (file, is_short) = open_as_found(folder, number, end)
+  if is_short { fail file.contents.cut_short() }
+  file
+}
+
+// The same, but a file that has been cut short is accepted if the `needed` blocks are all whole.
+// The caller has to replace the others. The first block that it adds mends the file.
+pub fn open_to_mend(folder: Folder, number: Int, end: Size, needed: [Block]) -> WritableFile {
+  from folder
+  claim if succeeds { was_opened_as(result, number, end) }
+
+  (file, is_short) = open_as_found(folder, number, end)
+  if not is_short { return file }
+  for block in needed { _ = file.contents.read(block) }
+
+  // A block that's written past a gap could be lost for good, once a sync has failed there. A copy
+  // has zeros in place of the gap.
+  WritableFile { ..file, must_copy: true }
+}
+
+spec fn was_opened_as(file: WritableFile, number: Int, end: Size) -> Bool {
+  file.number == number
+    and file.end == end
+    and any io.Folder.open_to_write returned opened { file.contents.file.name == opened.name }
+}
+
+// Also returns whether the file stops short of `end`. Whatever an unfinished command left after
+// that is dropped, unless the file is shared, when those bytes may be another database's.
+fn open_as_found(folder: Folder, number: Int, end: Size) -> (WritableFile, Bool) {
+  from folder
+  claim if succeeds { was_opened_as(result.0, number, end) }
   claim before Folder.locate(_, name) { name == file_name(number) }
   claim before io.Folder.open_to_write(_, name, _, _, _) {
     last Folder.locate returned located and name == located
-  }
-
-  claim if succeeds {
-    any io.Folder.open_to_write returned opened { result.contents.file.name == opened.name }
   }
 
   claim before io.File.resize(_, size) { size == end and last WritableFile.is_own returned true }
@@ -34,17 +60,9 @@ pub fn open_to_write(folder: Folder, number: Int, end: Size) -> WritableFile {
     file = folder.open_to_write(file_name(number))
     size = file.size()
     is_locked = try_to_lock(file)
-    opened = WritableFile {
-      folder,
-      contents: TableFile { file },
-      number,
-      end,
-      is_locked,
-      was_cut_short: size < end,
-    }
-
+    opened = WritableFile { folder, contents: TableFile { file }, number, end, is_locked }
     if size > end and opened.is_own() { opened.contents.file.resize(end) }
-    opened
+    (opened, size < end)
   } catch io.Error(error) {
     fail unusable(error)
   }
@@ -98,9 +116,7 @@ pub fn WritableFile.append(edit self, take payload: List<u8>) -> Block {
   ]
 
   stored = checksums.with_checksum(payload)
-
-  // A block that's written past a gap could be lost for good, once a sync has failed there.
-  if @was_cut_short or not @is_own() { @replace_with_copy() }
+  if @must_copy or not @is_own() { @replace_with_copy() }
   @write_at_end(stored)
 }
 
@@ -159,7 +175,7 @@ fn WritableFile.replace_with_copy(edit self) {
 
   draft.contents.file.sync()
   @folder.rename(file_name(draft_number), file_name(@number))
-  (@is_locked, @was_cut_short) = (draft.is_locked, false)
+  (@is_locked, @must_copy) = (draft.is_locked, false)
   @contents.file = io.File.of((take draft.contents.file).into_handle(), @contents.file.name)
 }
 
