@@ -12,9 +12,12 @@ import ./table_files { Block }
 pub data Settings {
   sample_rows: Positive = 30_000,
   detail: Detail = Detail {},
-  pairs: Size = 30,    // How many related pairs of columns get joint statistics.
-  edits: Size = 3000,  // How many of the edits since a sample are kept.
+  pairs: Size = 30,         // How many related pairs of columns get joint statistics.
+  edit_limit: Size = 3000,  // How many of the edits since a sample are kept.
 }
+
+// The limit and `Table.edit_count` are stored under the name that they both once had.
+pub Settings is Bytes { edit_limit as "edits" }
 
 pub data LastSample {
   number: Positive,  // A table's first sample is number 1.
@@ -29,19 +32,19 @@ pub type Table {
   pub readonly file_number: Int,
   pub readonly file_end: Size = 0,  // Where the file's committed blocks end.
   pub readonly pages: List<Page> = [],
-  pub readonly edits: Size = 0,  // Rows inserted, changed or deleted since the last sample.
+  pub readonly edit_count: Size = 0,  // Rows inserted, changed or deleted since the last sample.
   pub readonly last_sample: LastSample? = none,
   pub settings: Settings = Settings {},
 }
   // Rule 5: only new statistics lower the edit count.
-  claim every method except [record_statistics] { @edits >= old @edits }
+  claim every method except [record_statistics] { @edit_count >= old @edit_count }
   // Nor does anything else change which sample the table has, or the base of its changed share.
   claim every method except [record_statistics] {
     @last_sample?.number == (old @last_sample)?.number
       and @last_sample?.table_rows == (old @last_sample)?.table_rows
   }
 
-pub Table is Bytes
+pub Table is Bytes { edit_count as "edits" }
 
 pub fn Table.rows(self) -> Size { @pages.sum(page => page.rows) }
 
@@ -54,10 +57,10 @@ pub fn Table.edit_log(self) -> List<Page> { @last_sample?.edit_log else [] }
 
 // The setting only changes along with a new sample, so this is the same for all of a log's life.
 pub fn Table.edit_limit(self) -> Size {
-  if @last_sample?.edit_log is none { 0 } else { @settings.edits }
+  if @last_sample?.edit_log is none { 0 } else { @settings.edit_limit }
 }
 
-pub fn Table.edits_kept(self) -> Size { min(@edits, @edit_limit()) }
+pub fn Table.edits_kept(self) -> Size { min(@edit_count, @edit_limit()) }
 
 // Nothing that's stored is written again. Rows, kept edits and statistics are widened when read.
 pub fn Table.add_column(edit self, take column: Column) {
@@ -80,23 +83,23 @@ pub fn Table.record_edit_log(edit self, take pages: List<Page>) {
 
 // Gives the table the pages that came from editing `count` rows.
 pub fn Table.record_edits(edit self, take pages: List<Page>, count: Size) {
-  claim @edits == old @edits + count
+  claim @edit_count == old @edit_count + count
 
   @pages = pages
-  @edits += count
+  @edit_count += count
 }
 
 // Gives the table statistics of the rows that it has now.
 pub fn Table.record_statistics(edit self, statistics: Block) {
-  claim @edits == 0 and @samples_taken() == (old self).samples_taken() + 1
+  claim @edit_count == 0 and @samples_taken() == (old self).samples_taken() + 1
   claim @last_sample is some(last) and last.table_rows == @rows() and last.statistics == statistics
 
   // Rule 8: the old edits are discarded, and new ones will be kept.
-  claim @edit_log().is_empty() and @edit_limit() == (old self).settings.edits
+  claim @edit_log().is_empty() and @edit_limit() == (old self).settings.edit_limit
 
   number = @samples_taken() + 1
   @last_sample = LastSample { number, table_rows: @rows(), statistics, edit_log: some([]) }
-  @edits = 0
+  @edit_count = 0
 }
 
 pub fn Table.record_file_end(edit self, end: Size) { @file_end = end }
@@ -173,11 +176,11 @@ pub fn Catalog.drop(edit self, name: Str) {
 pub fn keeps_edit_counts(was: Catalog, now: Catalog) -> Bool {
   positions = Map.of_pairs(List.filled_by(was.tables.size, at => (was.tables[at].name[..], at)))
   now.tables.all(after => {
-    before = was.tables[positions.get(after.name) else return after.edits >= after.rows()]
+    before = was.tables[positions.get(after.name) else return after.edit_count >= after.rows()]
     if after.last_sample is some(last) and last.number > before.samples_taken() {
-      after.edits >= (after.rows() - last.table_rows).abs()
+      after.edit_count >= (after.rows() - last.table_rows).abs()
     } else {
-      after.edits - before.edits >= least_edits(before, after)
+      after.edit_count - before.edit_count >= least_edits(before, after)
     }
   })
 }

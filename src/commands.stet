@@ -121,17 +121,17 @@ pub data Sampling {
   common: Size?,       // how many common values to keep (at first 100)
   buckets: Positive?,  // how many range buckets to make (at first 100)
   pairs: Size?,        // how many related pairs of columns to keep (at first 30)
-  edits: Size?,        // how many of the edits since the sample to keep (at first 3000)
+  edit_limit: Size?,   // how many of the edits since the sample to keep (at first 3000)
 }
 
-pub Sampling is cli.Cli
+pub Sampling is cli.Cli { edit_limit as "--edits" }
 
 fn Sampling.applied_to(self, take settings: Settings) -> Settings {
   settings.sample_rows = @rows else settings.sample_rows
   settings.detail.common = @common else settings.detail.common
   settings.detail.buckets = @buckets else settings.detail.buckets
   settings.pairs = @pairs else settings.pairs
-  settings.edits = @edits else settings.edits
+  settings.edit_limit = @edit_limit else settings.edit_limit
   settings
 }
 

@@ -5,7 +5,7 @@ import ./frequencies { Positive }
 import ./statistics { Statistics }
 
 // What a correction goes by. `rows_then` is the table's size when it was sampled.
-pub data Basis { rows_then: Size, kept: Positive, edits: Size }
+pub data Basis { rows_then: Size, kept: Positive, edit_count: Size }
 
 // Returns none if the table's estimates don't follow its edits.
 pub fn basis(table: Table, known: Statistics?) -> Basis? {
@@ -13,11 +13,11 @@ pub fn basis(table: Table, known: Statistics?) -> Basis? {
     == (known is some(found)
       and found.coverage.sampled > 0
       and table.edits_kept() > 0
-      and (table.edits_kept() == table.edits or table.edits <= table.rows()))
+      and (table.edits_kept() == table.edit_count or table.edit_count <= table.rows()))
   claim if result is some(used) {
     used.rows_then == known?.coverage.table_rows
       and used.kept == table.edits_kept()
-      and used.edits == table.edits
+      and used.edit_count == table.edit_count
   }
 
   coverage = try known?.coverage
@@ -25,16 +25,16 @@ pub fn basis(table: Table, known: Statistics?) -> Basis? {
   if kept == 0 or coverage.sampled == 0 { return none }
 
   // Chance would swamp the answer.
-  if kept < table.edits and table.edits > table.rows() { return none }
-  Basis { rows_then: coverage.table_rows, kept, edits: table.edits }
+  if kept < table.edit_count and table.edit_count > table.rows() { return none }
+  Basis { rows_then: coverage.table_rows, kept, edit_count: table.edit_count }
 }
 
 // How many of all the edits `count` of the kept ones stand for, to the nearest.
 fn Basis.scaled(self, count: Size) -> Size {
-  claim 2 * (result * @kept - count * @edits).abs() <= @kept
-  claim if @kept == @edits { result == count }
+  claim 2 * (result * @kept - count * @edit_count).abs() <= @kept
+  claim if @kept == @edit_count { result == count }
 
-  Int((2 * i128(count) * i128(@edits) + @kept) / (2 * i128(@kept)))
+  Int((2 * i128(count) * i128(@edit_count) + @kept) / (2 * i128(@kept)))
 }
 
 // The kept edits that made a row match a condition, and those that made one stop matching.
@@ -72,7 +72,7 @@ pub fn Basis.correct(
 
   // Rule 9: with every edit kept, a test of one column changes by just what they did to it.
   spec exact = estimate.rows(@rows_then) + tally.gains - tally.losses
-  claim if @kept == @edits and estimate.reason is :sampled(_) and 0 <= exact <= table_rows {
+  claim if @kept == @edit_count and estimate.reason is :sampled(_) and 0 <= exact <= table_rows {
     result.rows == exact
   }
 

@@ -20,7 +20,7 @@ pub fn apply(
   // Rule 5: the table's count rises by what changed in each of its pages.
   claim if succeeds { edit_rows.calls.size == (old table).pages.size }
   claim if succeeds {
-    result == changes_so_far() and table.edits == (old table).edits + result
+    result == changes_so_far() and table.edit_count == (old table).edit_count + result
   }
 
   var packer = Packer.after(file, []), recorder = Recorder(table, file)

@@ -141,7 +141,7 @@ fn correction_text(correction: Correction, basis: Basis) -> Text {
   sum = "{correction.when_sampled.with_commas()} when sampled"
     + " + {correction.gained.with_commas()} gained - {correction.lost.with_commas()} lost"
   moved = if correction.was_moved() { ": moved to {correction.rows.with_commas()}" } else { "" }
-  "{sum}, going by {basis.kept.with_commas()} of {counted(basis.edits, "edit")}{moved}"
+  "{sum}, going by {basis.kept.with_commas()} of {counted(basis.edit_count, "edit")}{moved}"
 }
 
 fn product_text(joiner: Joiner, factors: [Factor]) -> Text {

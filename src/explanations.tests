@@ -59,7 +59,7 @@ fn by_the_rule(
   losses =
     kept.count(each => is_match(condition, each.before) and not is_match(condition, each.after))
   [gained, lost] = [gains, losses].map(count => {
-    (F64(count * basis.edits) / F64(kept.size)).round().to_int() else panic("it's small")
+    (F64(count * basis.edit_count) / F64(kept.size)).round().to_int() else panic("it's small")
   }) else panic("there are two")
 
   when_sampled = estimate.rows(basis.rows_then)
@@ -87,7 +87,12 @@ test "each step is corrected as a plain model does it" (
   if picks.is_empty() or kept.is_empty() { return }  // Then there's no correction.
 
   rows = picks.map(pick => pick.row())
-  basis = Basis { rows_then: rows.size + unsampled, kept: kept.size, edits: kept.size + unkept }
+  basis = Basis {
+    rows_then: rows.size + unsampled,
+    kept: kept.size,
+    edit_count: kept.size + unkept,
+  }
+
   known = statistics.of_sample(rows, 3, basis.rows_then, Settings {})
   estimate = estimates.estimate(shape.within(3), known)
   var explanation = of_estimate(estimate)

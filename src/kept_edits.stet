@@ -1,10 +1,10 @@
-// The edits that a table keeps from one sample to the next. They're a reservoir sample: there's a
-// slot for each edit that can be kept, and once those are full, a new edit may take an older one's.
+// The edits that a table keeps from one sample to the next. They're a reservoir sample: the table's
+// edit limit is the number of slots, and once those are full, a new edit may take an older one's.
 //
 // An edit that gets a slot is added to the table's edit log, so no command has to hold the others
 // or write them again. A slot belongs to the last entry that names it. The entries that it has
-// replaced stay until the table moves or is sampled, and n edits leave about ln(n / slots) of them
-// for each slot.
+// replaced stay until the table moves or is sampled, and n edits leave about ln(n / edit_limit) of
+// them for each slot.
 import bytes { Bytes }
 import random
 import ./catalog { Table }
@@ -39,22 +39,22 @@ Entry is Bytes { is_saved = true }
 
 // Returns the slot for the edit that follows `earlier` others, or none if it isn't kept. Each edit
 // has its own draw, so it doesn't matter which command made it.
-fn slot_for(earlier: Size, slots: Size, seed: Int) -> Size? {
+fn slot_for(earlier: Size, edit_limit: Size, seed: Int) -> Size? {
   // No edit is passed over, or replaces another, while a slot is free.
-  claim if earlier < slots { result == earlier }
-  claim if result is some(slot) { slot < slots }
+  claim if earlier < edit_limit { result == earlier }
+  claim if result is some(slot) { slot < edit_limit }
 
-  if earlier < slots { return earlier }
-  if slots == 0 { return none }
+  if earlier < edit_limit { return earlier }
+  if edit_limit == 0 { return none }
 
   var rng = random.stream(seed, earlier)
   drawn = rng.below(earlier + 1)
-  if drawn < slots { drawn } else { none }
+  if drawn < edit_limit { drawn } else { none }
 }
 
 // Counts one command's edits, and logs those that get a slot.
 pub type Recorder {
-  slots: Size,
+  edit_limit: Size,
   seed: Int,
   earlier: Size,  // The table's edit count before this command.
   pub readonly count: Size = 0,
@@ -64,9 +64,9 @@ pub type Recorder {
 
 pub fn Recorder.new(table: Table, file: WritableFile) -> Recorder {
   Recorder {
-    slots: table.edit_limit(),
+    edit_limit: table.edit_limit(),
     seed: table.samples_taken(),
-    earlier: table.edits,
+    earlier: table.edit_count,
     log: Packer.after(file, table.edit_log()),
   }
 }
@@ -75,7 +75,7 @@ pub fn Recorder.new(table: Table, file: WritableFile) -> Recorder {
 pub fn Recorder.add(edit self, edit file: WritableFile, change: fn() -> Change) {
   claim if succeeds { @count == old @count + 1 }
 
-  if slot_for(@earlier + @count, @slots, @seed) is some(slot) {
+  if slot_for(@earlier + @count, @edit_limit, @seed) is some(slot) {
     @log.add(edit file, Entry { slot, change: change() })
     @has_logged = true
   }
@@ -92,7 +92,7 @@ pub fn Recorder.finish(
   edit file: WritableFile,
 ) -> Size {
   claim if succeeds {
-    result == old @count and table.edits == (old table).edits + result
+    result == old @count and table.edit_count == (old table).edit_count + result
   }
 
   table.record_edits(pages, @count)

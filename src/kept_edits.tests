@@ -1,8 +1,8 @@
 // Returns the edits that end up holding the slots, each by its place in the count.
-fn holders_after(edits: Size, slots: Size, seed: Int) -> List<Int> {
-  var holders = List.filled(slots, -1)
-  for earlier in 0..edits {
-    if slot_for(earlier, slots, seed) is some(slot) { holders[slot] = earlier }
+fn holders_after(edit_count: Size, edit_limit: Size, seed: Int) -> List<Int> {
+  var holders = List.filled(edit_limit, -1)
+  for earlier in 0..edit_count {
+    if slot_for(earlier, edit_limit, seed) is some(slot) { holders[slot] = earlier }
   }
 
   holders.sorted()

@@ -34,8 +34,8 @@ pub fn status(catalog: Catalog, threshold_percent: Size) -> Text {
       if entry.is_due(threshold_percent) { "due" } else { "ok" },
       table.rows().with_commas(),
       table.last_sample?.table_rows.with_commas() else "never",
-      table.edits.with_commas(),
-      if entry.share.base == 0 { "all" } else { percent(entry.share.edits, entry.share.base) },
+      table.edit_count.with_commas(),
+      if entry.share.base == 0 { "all" } else { percent(entry.share.edit_count, entry.share.base) },
     ]
 
     line
@@ -47,7 +47,7 @@ pub fn status(catalog: Catalog, threshold_percent: Size) -> Text {
 // How old the statistics are.
 pub fn freshness(table: Table, known: Statistics?) -> Text {
   history = if known is some(found) {
-    "{sample_size(found.coverage)}, {counted(table.edits, "edit")} ago"
+    "{sample_size(found.coverage)}, {counted(table.edit_count, "edit")} ago"
   } else {
     "never sampled"
   }

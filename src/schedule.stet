@@ -3,38 +3,42 @@ import ./catalog { Table }
 
 pub const usual_threshold_percent = 10
 
-// A table's changed share is `edits / base`. With no base it's endless, and beats any other.
-pub data Share { edits: Size, base: Size } where edits > 0 or base > 0
+// A table's changed share is `edit_count / base`. With no base it's endless, and beats any other.
+pub data Share { edit_count: Size, base: Size } where edit_count > 0 or base > 0
 
 pub fn changed_share(table: Table) -> Share {
-  claim result.edits == table.edits
-  claim if table.edits > 0 { result.base == (table.last_sample?.table_rows else 0) }
+  claim result.edit_count == table.edit_count
+  claim if table.edit_count > 0 { result.base == (table.last_sample?.table_rows else 0) }
 
-  if table.edits == 0 { return Share { edits: 0, base: 1 } }
-  Share { edits: table.edits, base: table.last_sample?.table_rows else 0 }
+  if table.edit_count == 0 { return Share { edit_count: 0, base: 1 } }
+  Share { edit_count: table.edit_count, base: table.last_sample?.table_rows else 0 }
 }
 
 // Among equal shares, the one with more edits goes first.
 fn goes_before(a: Share, b: Share) -> Bool {
-  (i128(a.edits) * i128(b.base), a.edits) > (i128(b.edits) * i128(a.base), b.edits)
+  (i128(a.edit_count) * i128(b.base), a.edit_count)
+    > (i128(b.edit_count) * i128(a.base), b.edit_count)
 }
 
 // A table's place in the queue. `position` is its place in the catalog, which has the oldest first.
 pub data Entry { name: Text, position: Size, share: Share }
 
 pub fn Entry.is_due(self, threshold_percent: Size) -> Bool {
-  @share.edits > 0 and i128(@share.edits) * 100 >= i128(threshold_percent) * i128(@share.base)
+  @share.edit_count > 0
+    and i128(@share.edit_count) * 100 >= i128(threshold_percent) * i128(@share.base)
 }
 
 // The claims below are in terms of the tables, and use none of the code above.
 spec fn base_of(table: Table) -> Int {
-  if table.edits == 0 { 1 } else { table.last_sample?.table_rows else 0 }
+  if table.edit_count == 0 { 1 } else { table.last_sample?.table_rows else 0 }
 }
 
-spec fn has_larger_share(a: Table, b: Table) -> Bool { a.edits * base_of(b) > b.edits * base_of(a) }
+spec fn has_larger_share(a: Table, b: Table) -> Bool {
+  a.edit_count * base_of(b) > b.edit_count * base_of(a)
+}
 
 spec fn reaches(table: Table, percent: Int) -> Bool {
-  table.edits > 0 and 100 * table.edits >= percent * base_of(table)
+  table.edit_count > 0 and 100 * table.edit_count >= percent * base_of(table)
 }
 
 // Rule 4 and its ties: the larger share, then more edits, then the older table.
@@ -42,13 +46,13 @@ spec fn is_ahead(tables: [Table], first: Int, second: Int) -> Bool {
   (some(a), some(b)) = (tables.get(first), tables.get(second)) else return false
   has_larger_share(a, b)
     or (not has_larger_share(b, a)
-      and (a.edits > b.edits or (a.edits == b.edits and first < second)))
+      and (a.edit_count > b.edit_count or (a.edit_count == b.edit_count and first < second)))
 }
 
 spec fn is_entry_of(tables: [Table], entry: Entry) -> Bool {
   tables.get(entry.position) is some(table)
     and entry.name == table.name
-    and entry.share.edits == table.edits
+    and entry.share.edit_count == table.edit_count
     and entry.share.base == base_of(table)
 }
 
@@ -114,8 +118,8 @@ proof fn larger_share_reaches(a: Table, b: Table, percent: Size) {
   claim if has_larger_share(a, b) and reaches(b, percent) { reaches(a, percent) }
 }
 
-fn entry(edits: Size, base: Size) -> Entry {
-  Entry { name: "t", position: 0, share: Share { edits, base } }
+fn entry(edit_count: Size, base: Size) -> Entry {
+  Entry { name: "t", position: 0, share: Share { edit_count, base } }
 }
 
 expect entry(10, 100).is_due(10) and not entry(9, 100).is_due(10)
@@ -123,6 +127,6 @@ expect entry(1, 0).is_due(1_000_000) and not entry(0, 1).is_due(0)
 
 // These two shares are the same as floats.
 expect goes_before(
-  Share { edits: (1 << 56) - 1, base: (1 << 56) - 2 },
-  Share { edits: 1 << 56, base: (1 << 56) - 1 },
+  Share { edit_count: (1 << 56) - 1, base: (1 << 56) - 2 },
+  Share { edit_count: 1 << 56, base: (1 << 56) - 1 },
 )

@@ -122,7 +122,7 @@ type TableChange =
   | insert(ids: (Id, Id), column: ColumnPlace)
   | set(column: ColumnPlace, to: Id?, from_id: Id)
   | delete(column: ColumnPlace, Id?)
-  | analyze(rows: SmallSetting, edits: SmallSetting)
+  | analyze(rows: SmallSetting, edit_limit: SmallSetting)
   | move
 
 type TableChanges = List<TableChange> where it.size <= 8
@@ -150,7 +150,8 @@ fn transcript(history: [TableChange], adds_late: Bool) -> List<Text> {
         asked = gone.map(id => "= {id}") else "is null and id > 1"
         printed.push(output("delete t --where \"c{column % columns} {asked}\""))
       }
-      :analyze(rows, edits) => printed.push(output("analyze t --rows {rows + 1} --edits {edits}"))
+      :analyze(rows, edit_limit) =>
+        printed.push(output("analyze t --rows {rows + 1} --edits {edit_limit}"))
       :move => {
         // This moves the table, unless the long row's edits are kept.
         _ = output("insert t", "id,pad\n-1,{long_text()}\n")

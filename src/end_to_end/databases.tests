@@ -24,12 +24,12 @@ pub fn with_stale_people(scene: fn()) {
   })
 }
 
-// Makes a table that was sampled with `rows` rows, and has had `edits` more since.
-pub fn add_edited_table(name: Str, rows: Size, edits: Size) {
+// Makes a table that was sampled with `rows` rows, and has had `edit_count` more since.
+pub fn add_edited_table(name: Str, rows: Size, edit_count: Size) {
   _ = output("create {name} id:int")
   insert_ids(name, rows)
   _ = output("analyze {name}")
-  insert_ids(name, edits)
+  insert_ids(name, edit_count)
 }
 
 // Each of 20 postal codes has 10 rows, and each of 5 towns has 4 of the codes.

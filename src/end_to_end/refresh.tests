@@ -85,24 +85,24 @@ type ScheduleCommand =
 type ScheduleCommands = List<ScheduleCommand> where it.size <= 10
 
 // `base` is how many rows the table had at its last sample.
-data ModelTable { name: Text, ids: List<Int> = [], edits: Int = 0, base: Int = 0 }
+data ModelTable { name: Text, ids: List<Int> = [], edit_count: Int = 0, base: Int = 0 }
 
 fn ModelTable.sample(edit self) -> Text {
-  (@edits, @base) = (0, @ids.size)
+  (@edit_count, @base) = (0, @ids.size)
   "{@name}: sampled {@base} of {@base.with_noun("row", "rows")}\n"
 }
 
 // These small numbers divide exactly enough, and a share of no rows is infinite.
 fn ModelTable.percent(self) -> F64 {
-  if @edits == 0 { 0.0 } else { F64(100 * @edits) / F64(@base) }
+  if @edit_count == 0 { 0.0 } else { F64(100 * @edit_count) / F64(@base) }
 }
 
 // Returns what `refresh` should print. The oldest table is first in the list.
 fn refresh_model(edit model: List<ModelTable>, threshold: Int, limit: Int?) -> Text {
   var printed = ""
   for turn in 0..=model.size {
-    best = model.find_min_by(each => (-each.percent(), -each.edits)) else break
-    if model[best].edits == 0 or model[best].percent() < F64(threshold) {
+    best = model.find_min_by(each => (-each.percent(), -each.edit_count)) else break
+    if model[best].edit_count == 0 or model[best].percent() < F64(threshold) {
       return if turn == 0 { "no table is due\n" } else { printed }
     }
 
@@ -130,18 +130,18 @@ fn play(edit model: List<ModelTable>, command: ScheduleCommand) {
       insert_ids(table_name.name, rows)
       edit table = model[position_in(model, table_name)]
       table.ids.append(List.filled_by(rows, id => id))
-      table.edits += rows
+      table.edit_count += rows
     }
     :zero_ids(table_name, below) => {
       _ = output("update {table_name.name} --set id=0 --where id<{below}")
       edit table = model[position_in(model, table_name)]
-      table.edits += table.ids.count(id => 0 < id < below)
+      table.edit_count += table.ids.count(id => 0 < id < below)
       table.ids = table.ids.map(id => if id < below { 0 } else { id })
     }
     :delete(table_name, below) => {
       _ = output("delete {table_name.name} --where id<{below}")
       edit table = model[position_in(model, table_name)]
-      table.edits += table.ids.count(id => id < below)
+      table.edit_count += table.ids.count(id => id < below)
       table.ids.retain(id => id >= below)
     }
     :analyze(table_name) => {
@@ -181,10 +181,10 @@ test "edit counts and refreshes match a model" (
     status = output("status --threshold {threshold.number}")
     for table in model {
       line = status.lines().first_where(each => each.starts_with("{table.name} ")) else ""
-      is_due = table.edits > 0 and table.percent() >= F64(threshold.number)
-      expect line.words().list() is [_, state, rows, _, edits, _]
+      is_due = table.edit_count > 0 and table.percent() >= F64(threshold.number)
+      expect line.words().list() is [_, state, rows, _, edit_count, _]
         and (state == "due") == is_due
-        and (rows.to_int(), edits.to_int()) == (some(table.ids.size), some(table.edits))
+        and (rows.to_int(), edit_count.to_int()) == (some(table.ids.size), some(table.edit_count))
     }
 
     play(edit model, :refresh(threshold, limit))

@@ -87,32 +87,32 @@ type RowEdits = List<RowEdit> where it.size <= 8
 test "edits match a list of rows" (row_edits: RowEdits) with scenarios {
   with_tool(() => {
     _ = output("create wide id:int pad:text")
-    var ids = List<Int>(), edits = 0
+    var ids = List<Int>(), edit_count = 0
     for row_edit in row_edits {
       match row_edit {
         :insert(added) => {
           _ = output("insert wide", wide_rows(added))
           ids.extend(added)
-          edits += added.size
+          edit_count += added.size
         }
         :renumber(from, to) => {
           changed = if from == to { 0 } else { ids.count(id => id == from) }
           expect output("update wide --set id={to} --where id={from}")
             == "updated {changed.with_noun("row", "rows")}\n"
-          edits += changed
+          edit_count += changed
           ids = ids.map(id => if id == from { to } else { id })
         }
         :delete(gone) => {
           removed = ids.count(id => id == gone)
           expect output("delete wide --where id={gone}")
             == "deleted {removed.with_noun("row", "rows")}\n"
-          edits += removed
+          edit_count += removed
           ids.retain(id => id != gone)
         }
       }
     }
 
     expect output("select wide") == wide_rows(ids)
-    expect output("status").lines()[1].words().get(4) == edits.with_commas()[..]
+    expect output("status").lines()[1].words().get(4) == edit_count.with_commas()[..]
   })
 }
