@@ -111,10 +111,17 @@ pub fn Table.live_bytes(self) -> Size {
     + (@last_sample?.statistics.size else 0)
 }
 
-// Points the table at copies of its rows and its statistics in another file.
-pub fn Table.record_move(edit self, file_number: Int, take pages: List<Page>, statistics: Block?) {
+// Points the table at copies of its rows, its statistics and its kept edits in another file.
+pub fn Table.record_move(
+  edit self,
+  file_number: Int,
+  take pages: List<Page>,
+  statistics: Block?,
+  take edit_log: List<Page>,
+) {
   @file_number = file_number
   @pages = pages
+  @record_edit_log(edit_log)
   if edit @last_sample is some(last) {
     last.statistics = statistics else panic("the statistics were copied too")
   }

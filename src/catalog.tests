@@ -41,7 +41,7 @@ test "a move doesn't hide an update that counted nothing" {
   count = each(0..=1)
   expect accepts((edit table) => {
     table.record_edits([page_at(30, 3), page_at(10, 3), page_at(20, 3)], count)
-    table.record_move(2, [page_at(0, 9)], none)
+    table.record_move(2, [page_at(0, 9)], none, [])
   }) == (count == 1)
 }
 

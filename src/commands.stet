@@ -6,7 +6,6 @@ import ./conditions { Condition }
 import ./corrections
 import ./csv_rows
 import ./database { Snapshot }
-import ./edits
 import ./estimates
 import ./explanations
 import ./fractions
@@ -16,6 +15,7 @@ import ./pages { Packer }
 import ./parser
 import ./problems { Problem }
 import ./reports
+import ./rewrites
 import ./schedule
 import ./schema
 import ./statistics
@@ -86,8 +86,8 @@ pub fn select(path: Path, name: Str, filter: Str?) {
 pub fn update(path: Path, name: Str, assignments: Str, filter: Str?) {
   var writer = database.writer(path)
   updated = writer.change_table(name, (edit table, edit file) => {
-    action = edits.Edit.update(parser.parse_assignments(assignments, table.columns))
-    edits.apply(edit table, edit file, parse_filter(filter, table), action)
+    rewrite = rewrites.Rewrite.update(parser.parse_assignments(assignments, table.columns))
+    rewrites.apply(edit table, edit file, parse_filter(filter, table), rewrite)
   })
 
   Console.print("updated {reports.counted(updated, "row")}")
@@ -96,7 +96,7 @@ pub fn update(path: Path, name: Str, assignments: Str, filter: Str?) {
 pub fn delete(path: Path, name: Str, filter: Str?) {
   var writer = database.writer(path)
   deleted = writer.change_table(name, (edit table, edit file) => {
-    edits.apply(edit table, edit file, parse_filter(filter, table), :delete)
+    rewrites.apply(edit table, edit file, parse_filter(filter, table), :delete)
   })
 
   Console.print("deleted {reports.counted(deleted, "row")}")
@@ -106,7 +106,7 @@ pub fn list_edits(path: Path, name: Str) {
   Snapshot { table, file } = database.snapshot(path, name)
   io.with_stdout(print => {
     print("edit,{csv_rows.header_line(table.columns)}")
-    kept_edits.each_kept(table, file, change => print(match change {
+    kept_edits.each_kept(table, file, kept => print(match kept {
       :inserted(row) => "inserted,{csv_rows.row_line(row)}"
       :deleted(row) => "deleted,{csv_rows.row_line(row)}"
       :changed(before, after) =>
@@ -182,7 +182,7 @@ pub fn explain(path: Path, name: Str, condition: Str) {
   claim before estimates.Estimate.rows(_, rows) { rows == rows_counted() }
   claim before fractions.Fraction.of_rows(_, rows) {
     rows == rows_counted()
-      or last corrections.basis(_, _) returned some(used) and rows == used.rows_then
+      or last corrections.corrector_for(_, _) returned some(used) and rows == used.rows_then
   }
 
   claim before reports.freshness(shown, _) { shown.pages.sum(page => page.rows) == rows_counted() }
@@ -193,13 +193,13 @@ pub fn explain(path: Path, name: Str, condition: Str) {
   estimate = estimates.estimate(parser.parse_condition(condition, table.columns), known)
   var explanation = explanations.of_estimate(estimate)
   count_rows(edit explanation, snapshot)
-  basis = corrections.basis(table, known)
-  if basis is not none {
-    kept_edits.each_kept(table, snapshot.file, change => explanation.count_edit(change))
+  corrector = corrections.corrector_for(table, known)
+  if corrector is not none {
+    kept_edits.each_kept(table, snapshot.file, kept => explanation.count_edit(kept))
   }
 
   io.write_stdout(
-    "{reports.freshness(table, known)}\n{explanation.text(table.columns, table.rows(), basis)}"
+    "{reports.freshness(table, known)}\n{explanation.text(table.columns, table.rows(), corrector)}"
   )
 }
 

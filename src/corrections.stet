@@ -5,10 +5,10 @@ import ./frequencies { Positive }
 import ./statistics { Statistics }
 
 // What a correction goes by. `rows_then` is the table's size when it was sampled.
-pub data Basis { rows_then: Size, kept: Positive, edit_count: Size }
+pub data Corrector { rows_then: Size, kept: Positive, edit_count: Size }
 
 // Returns none if the table's estimates don't follow its edits.
-pub fn basis(table: Table, known: Statistics?) -> Basis? {
+pub fn corrector_for(table: Table, known: Statistics?) -> Corrector? {
   claim (result is not none)
     == (known is some(found)
       and found.coverage.sampled > 0
@@ -26,11 +26,11 @@ pub fn basis(table: Table, known: Statistics?) -> Basis? {
 
   // Chance would swamp the answer.
   if kept < table.edit_count and table.edit_count > table.rows() { return none }
-  Basis { rows_then: coverage.table_rows, kept, edit_count: table.edit_count }
+  Corrector { rows_then: coverage.table_rows, kept, edit_count: table.edit_count }
 }
 
 // How many of all the edits `count` of the kept ones stand for, to the nearest.
-fn Basis.scaled(self, count: Size) -> Size {
+fn Corrector.scaled(self, count: Size) -> Size {
   claim 2 * (result * @kept - count * @edit_count).abs() <= @kept
   claim if @kept == @edit_count { result == count }
 
@@ -51,7 +51,7 @@ pub data Correction { when_sampled: Size, gained: Size, lost: Size, rows: Size }
 pub fn Correction.was_moved(self) -> Bool { @rows != @when_sampled + @gained - @lost }
 
 // `parts` has the corrected rows of each of the estimate's parts.
-pub fn Basis.correct(
+pub fn Corrector.correct(
   self,
   estimate: Estimate,
   tally: Tally,

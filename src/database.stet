@@ -197,7 +197,7 @@ fn Writer.prepare_commit(self, take table: Table, edit file: WritableFile) -> Ca
 
   var catalog = copy @catalog
   if is_wasteful(file.end, table.live_bytes()) {
-    file = @compact(edit table, file, catalog.new_file_number())
+    file = @move_table(edit table, file, catalog.new_file_number())
   }
 
   table.record_file_end(file.end)
@@ -228,14 +228,14 @@ fn is_wasteful(file_bytes: Size, live_bytes: Size) -> Bool {
 }
 
 // Moves the table to a new file, and returns that.
-fn Writer.compact(self, edit table: Table, source: WritableFile, number: Int) -> WritableFile {
+fn Writer.move_table(self, edit table: Table, source: WritableFile, number: Int) -> WritableFile {
   from self
 
   var target = table_files.create(@folder, number, replacing: source.number)
   moved_pages = pages.repack(source.contents, table.pages, edit target)
   moved_statistics =
     table.last_sample.map(last => target.append(source.contents.read(last.statistics)))
-  table.record_edit_log(kept_edits.repack(table, source.contents, edit target))
-  table.record_move(number, moved_pages, moved_statistics)
+  moved_log = kept_edits.repack(table, source.contents, edit target)
+  table.record_move(number, moved_pages, moved_statistics, moved_log)
   target
 }

@@ -1,10 +1,10 @@
 // Sets each step of an estimate beside its true count.
 import printf
-import ./corrections { Basis, Correction, Tally }
+import ./corrections { Corrector, Correction, Tally }
 import ./estimates { Estimate, Factor }
 import ./evidence { Evidence }
 import ./fractions { Fraction, Weighted }
-import ./kept_edits { Change }
+import ./kept_edits { KeptEdit }
 import ./reports { counted }
 import ./schema { Column }
 import ./terms { Joiner }
@@ -37,8 +37,8 @@ pub fn Explanation.count(edit self, row: Row) {
   @test_steps(row, (edit step, is_match) => step.actual += Int(is_match))
 }
 
-pub fn Explanation.count_edit(edit self, change: Change) {
-  (before, after) = change.rows()
+pub fn Explanation.count_edit(edit self, kept: KeptEdit) {
+  (before, after) = kept.rows()
   (matched, matches) = (@steps_matching(before), @steps_matching(after))
   for index, edit step in @steps { step.tally.add(matched[index], matches[index]) }
 }
@@ -72,13 +72,13 @@ fn Explanation.test_steps(edit self, row: Row, handle: fn(edit Step, Bool)) {
 }
 
 // Returns each step's correction. The parts are worked out first, since they limit their group.
-fn Explanation.corrections(self, basis: Basis, table_rows: Size) -> List<Correction> {
+fn Explanation.corrections(self, corrector: Corrector, table_rows: Size) -> List<Correction> {
   claim every correction in result { correction.rows <= table_rows }
 
   var corrected = List<Correction>(), part_rows = List<Size>()
   for step in reverse @steps {
     parts = part_rows.split_off(part_rows.size - step.estimate.parts.size)
-    correction = basis.correct(step.estimate, step.tally, parts, table_rows)
+    correction = corrector.correct(step.estimate, step.tally, parts, table_rows)
     part_rows.push(correction.rows)
     corrected.push(correction)
   }
@@ -86,9 +86,9 @@ fn Explanation.corrections(self, basis: Basis, table_rows: Size) -> List<Correct
   corrected.reversed()
 }
 
-// With no basis, the estimates don't follow the edits.
-pub fn Explanation.text(self, columns: [Column], table_rows: Size, basis: Basis?) -> Text {
-  corrected = basis.map(each => @corrections(each, table_rows)) else []
+// With no corrector, the estimates don't follow the edits.
+pub fn Explanation.text(self, columns: [Column], table_rows: Size, corrector: Corrector?) -> Text {
+  corrected = corrector.map(each => @corrections(each, table_rows)) else []
   width = max(table_rows.with_commas().size, "estimate".size)
   var text = line(width, "estimate", "actual", "condition")
   for index, step in @steps {
@@ -96,7 +96,7 @@ pub fn Explanation.text(self, columns: [Column], table_rows: Size, basis: Basis?
     condition = indent + step.estimate.condition.spelled(columns)
     var estimated = step.estimate.rows(table_rows)
     var reasons = reasoning(step.estimate, columns, table_rows)
-    if basis is some(used) {
+    if corrector is some(used) {
       estimated = corrected[index].rows
       reasons.push(correction_text(corrected[index], used))
     }
@@ -137,11 +137,11 @@ fn reasoning(estimate: Estimate, columns: [Column], table_rows: Size) -> List<Te
   }
 }
 
-fn correction_text(correction: Correction, basis: Basis) -> Text {
+fn correction_text(correction: Correction, corrector: Corrector) -> Text {
   sum = "{correction.when_sampled.with_commas()} when sampled"
     + " + {correction.gained.with_commas()} gained - {correction.lost.with_commas()} lost"
   moved = if correction.was_moved() { ": moved to {correction.rows.with_commas()}" } else { "" }
-  "{sum}, going by {basis.kept.with_commas()} of {counted(basis.edit_count, "edit")}{moved}"
+  "{sum}, going by {corrector.kept.with_commas()} of {counted(corrector.edit_count, "edit")}{moved}"
 }
 
 fn product_text(joiner: Joiner, factors: [Factor]) -> Text {

@@ -31,7 +31,7 @@ test "each step's true count is that of its own condition" (
 // A kept edit, as the row before and after it.
 data AnyEdit { before: AnyRow?, after: AnyRow? }
 
-fn AnyEdit.change(self) -> Change? {
+fn AnyEdit.as_kept(self) -> KeptEdit? {
   match (@before, @after) {
     (some(before), some(after)) => :changed(before.row(), after.row())
     (some(before), none) => :deleted(before.row())
@@ -50,7 +50,7 @@ fn is_match(condition: Condition, pick: AnyRow?) -> Bool {
 fn by_the_rule(
   estimate: Estimate,
   kept: [AnyEdit],
-  basis: Basis,
+  corrector: Corrector,
   rows_now: Int,
 ) -> List<Correction> {
   condition = estimate.condition
@@ -59,11 +59,11 @@ fn by_the_rule(
   losses =
     kept.count(each => is_match(condition, each.before) and not is_match(condition, each.after))
   [gained, lost] = [gains, losses].map(count => {
-    (F64(count * basis.edit_count) / F64(kept.size)).round().to_int() else panic("it's small")
+    (F64(count * corrector.edit_count) / F64(kept.size)).round().to_int() else panic("it's small")
   }) else panic("there are two")
 
-  when_sampled = estimate.rows(basis.rows_then)
-  parts = estimate.parts.map(part => by_the_rule(part, kept, basis, rows_now))
+  when_sampled = estimate.rows(corrector.rows_then)
+  parts = estimate.parts.map(part => by_the_rule(part, kept, corrector, rows_now))
   possible = List.filled_by(rows_now + 1, rows => rows).filter(rows => parts.all(part => {
     if estimate.reason is :combined(:all, _) { rows <= part[0].rows } else { rows >= part[0].rows }
   }))
@@ -83,19 +83,20 @@ test "each step is corrected as a plain model does it" (
   unkept: RowCount,
   rows_now: RowCount,
 ) {
-  kept = edits.filter(each => each.change() is not none)
+  kept = edits.filter(each => each.as_kept() is not none)
   if picks.is_empty() or kept.is_empty() { return }  // Then there's no correction.
 
   rows = picks.map(pick => pick.row())
-  basis = Basis {
+  corrector = Corrector {
     rows_then: rows.size + unsampled,
     kept: kept.size,
     edit_count: kept.size + unkept,
   }
 
-  known = statistics.of_sample(rows, 3, basis.rows_then, Settings {})
+  known = statistics.of_sample(rows, 3, corrector.rows_then, Settings {})
   estimate = estimates.estimate(shape.within(3), known)
   var explanation = of_estimate(estimate)
-  for change in kept.filter_map(each => each.change()) { explanation.count_edit(change) }
-  expect explanation.corrections(basis, rows_now) == by_the_rule(estimate, kept, basis, rows_now)
+  for kept_edit in kept.filter_map(each => each.as_kept()) { explanation.count_edit(kept_edit) }
+  expect explanation.corrections(corrector, rows_now)
+    == by_the_rule(estimate, kept, corrector, rows_now)
 }

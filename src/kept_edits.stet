@@ -12,10 +12,10 @@ import ./pages { Packer, Page }
 import ./table_files { TableFile, WritableFile }
 import ./values { Row }
 
-pub type Change = inserted(Row) | deleted(Row) | changed(before: Row, after: Row)
+pub type KeptEdit = inserted(Row) | deleted(Row) | changed(before: Row, after: Row)
 
 // The row as it was before the edit, if it was there, and as it was after.
-pub fn Change.rows(self) -> (read Row?, read Row?) {
+pub fn KeptEdit.rows(self) -> (read Row?, read Row?) {
   match self {
     :inserted(row) => (none, row)
     :deleted(row) => (row, none)
@@ -23,7 +23,7 @@ pub fn Change.rows(self) -> (read Row?, read Row?) {
   }
 }
 
-fn Change.widen(edit self, width: Size) {
+fn KeptEdit.widen(edit self, width: Size) {
   match edit self {
     :inserted(row) | :deleted(row) => row.widen(width)
     :changed(before, after) => {
@@ -33,9 +33,12 @@ fn Change.widen(edit self, width: Size) {
   }
 }
 
-data Entry { slot: Size, change: Change }
+data LogEntry { slot: Size, kept: KeptEdit }
 
-Entry is Bytes { is_saved = true }
+LogEntry is Bytes {
+  is_saved = true
+  kept as "change"
+}
 
 // Returns the slot for the edit that follows `earlier` others, or none if it isn't kept. Each edit
 // has its own draw, so it doesn't matter which command made it.
@@ -71,12 +74,12 @@ pub fn Recorder.new(table: Table, file: WritableFile) -> Recorder {
   }
 }
 
-// `change` is only called if the edit is kept, which saves copying the rows of all the others.
-pub fn Recorder.add(edit self, edit file: WritableFile, change: fn() -> Change) {
+// `describe` is only called if the edit is kept, which saves copying the rows of all the others.
+pub fn Recorder.add(edit self, edit file: WritableFile, describe: fn() -> KeptEdit) {
   claim if succeeds { @count == old @count + 1 }
 
   if slot_for(@earlier + @count, @edit_limit, @seed) is some(slot) {
-    @log.add(edit file, Entry { slot, change: change() })
+    @log.add(edit file, LogEntry { slot, kept: describe() })
     @has_logged = true
   }
 
@@ -103,8 +106,8 @@ pub fn Recorder.finish(
 }
 
 // Passes each kept edit to `handle`, with the oldest first.
-pub fn each_kept<E>(table: Table, file: TableFile, handle: fn(Change) fails E) {
-  each_holder(table, file, entry => handle(entry.change))
+pub fn each_kept<E>(table: Table, file: TableFile, handle: fn(KeptEdit) fails E) {
+  each_holder(table, file, entry => handle(entry.kept))
 }
 
 // Copies the log to another file, without the entries that have been replaced.
@@ -115,7 +118,7 @@ pub fn repack(table: Table, source: TableFile, edit target: WritableFile) -> Lis
 }
 
 // Passes on the entries that still hold their slots, in the log's order.
-fn each_holder<E>(table: Table, file: TableFile, handle: fn(Entry) fails E) {
+fn each_holder<E>(table: Table, file: TableFile, handle: fn(LogEntry) fails E) {
   if table.edit_log().sum(page => page.rows) == table.edits_kept() {
     return each_entry(table, file, (_, entry) => handle(entry))  // None has been replaced.
   }
@@ -126,12 +129,12 @@ fn each_holder<E>(table: Table, file: TableFile, handle: fn(Entry) fails E) {
   each_entry(table, file, (position, entry) => if holders[entry.slot] == position { handle(entry) })
 }
 
-fn each_entry<E>(table: Table, file: TableFile, handle: fn(Size, Entry) fails E) {
+fn each_entry<E>(table: Table, file: TableFile, handle: fn(Size, LogEntry) fails E) {
   var position: Size = 0
   for page in table.edit_log() {
-    var entries = page.read_as<Entry>(file)
+    var entries = page.read_as<LogEntry>(file)
     for edit entry in entries {
-      entry.change.widen(table.width())
+      entry.kept.widen(table.width())
       handle(position, entry)
       position += 1
     }

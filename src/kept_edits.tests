@@ -27,7 +27,7 @@ test "the kept edits are spread evenly over a long history" {
 test "every row of a kept edit is widened" {
   (one, two) = (Row { cells: [:int(1)] }, Row { cells: [:int(2)] })
   (wide_one, wide_two) = (Row { cells: [:int(1), none] }, Row { cells: [:int(2), none] })
-  var changes: List<Change> = [:inserted(one), :changed(one, two), :deleted(two)]
-  for edit change in changes { change.widen(2) }
-  expect changes == [:inserted(wide_one), :changed(wide_one, wide_two), :deleted(wide_two)]
+  var kept: List<KeptEdit> = [:inserted(one), :changed(one, two), :deleted(two)]
+  for edit each in kept { each.widen(2) }
+  expect kept == [:inserted(wide_one), :changed(wide_one, wide_two), :deleted(wide_two)]
 }

@@ -9,8 +9,8 @@
 import scan { Scanner }
 import system
 import ./conditions { Condition, Operator, Test }
-import ./edits { Assignment }
 import ./problems { Problem }
+import ./rewrites { Assignment }
 import ./schema { Column, name_characters }
 import ./values { Value }
 

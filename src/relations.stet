@@ -6,6 +6,7 @@
 // only compares different rows, a unique column doesn't seem to predict all the others.
 import ./values { Value }
 
+// Whether two columns are related by their values, or by which quarters those are in.
 pub type Basis = values | ranges
 
 // `strength` is 0 if the columns are independent, and 1 if one settles the other.

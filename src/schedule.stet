@@ -21,9 +21,9 @@ fn goes_before(a: Share, b: Share) -> Bool {
 }
 
 // A table's place in the queue. `position` is its place in the catalog, which has the oldest first.
-pub data Entry { name: Text, position: Size, share: Share }
+pub data QueueEntry { name: Text, position: Size, share: Share }
 
-pub fn Entry.is_due(self, threshold_percent: Size) -> Bool {
+pub fn QueueEntry.is_due(self, threshold_percent: Size) -> Bool {
   @share.edit_count > 0
     and i128(@share.edit_count) * 100 >= i128(threshold_percent) * i128(@share.base)
 }
@@ -49,7 +49,7 @@ spec fn is_ahead(tables: [Table], first: Int, second: Int) -> Bool {
       and (a.edit_count > b.edit_count or (a.edit_count == b.edit_count and first < second)))
 }
 
-spec fn is_entry_of(tables: [Table], entry: Entry) -> Bool {
+spec fn is_entry_of(tables: [Table], entry: QueueEntry) -> Bool {
   tables.get(entry.position) is some(table)
     and entry.name == table.name
     and entry.share.edit_count == table.edit_count
@@ -57,7 +57,7 @@ spec fn is_entry_of(tables: [Table], entry: Entry) -> Bool {
 }
 
 // Every table, with the largest changed share first.
-pub fn queue(tables: [Table]) -> List<Entry> {
+pub fn queue(tables: [Table]) -> List<QueueEntry> {
   claim result.size == tables.size
   claim every entry in result { is_entry_of(tables, entry) }
   claim every position in 0..tables.size {
@@ -70,7 +70,7 @@ pub fn queue(tables: [Table]) -> List<Entry> {
     }
   }
 
-  var entries = List.filled_by(tables.size, position => Entry {
+  var entries = List.filled_by(tables.size, position => QueueEntry {
     name: tables[position].name,
     position,
     share: changed_share(tables[position]),
@@ -81,7 +81,7 @@ pub fn queue(tables: [Table]) -> List<Entry> {
 }
 
 // Just the tables whose changed share reaches the threshold, in the same order.
-pub fn due(tables: [Table], threshold_percent: Size) -> List<Entry> {
+pub fn due(tables: [Table], threshold_percent: Size) -> List<QueueEntry> {
   claim every entry in result { is_entry_of(tables, entry) }
   claim every position, table in tables {
     reaches(table, threshold_percent) == any entry in result { entry.position == position }
@@ -118,8 +118,8 @@ proof fn larger_share_reaches(a: Table, b: Table, percent: Size) {
   claim if has_larger_share(a, b) and reaches(b, percent) { reaches(a, percent) }
 }
 
-fn entry(edit_count: Size, base: Size) -> Entry {
-  Entry { name: "t", position: 0, share: Share { edit_count, base } }
+fn entry(edit_count: Size, base: Size) -> QueueEntry {
+  QueueEntry { name: "t", position: 0, share: Share { edit_count, base } }
 }
 
 expect entry(10, 100).is_due(10) and not entry(9, 100).is_due(10)

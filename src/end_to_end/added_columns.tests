@@ -1,7 +1,7 @@
 // Adding a column to a table that has rows, statistics and kept edits.
 import server/scenarios { main_host, read_file_bytes, run_command }
 import ../main { with_tool }
-import ./databases { compacting_delete, with_long_row, with_stale_people }
+import ./databases { moving_delete, with_long_row, with_stale_people }
 import ./helpers { Id, SmallSetting, expect_error, explained, long_text, output, printed_edits }
 
 test "a column is added after the others, and is missing in the rows so far" with scenarios {
@@ -106,7 +106,7 @@ test "a table with an added column keeps its values when it's moved" with scenar
   with_long_row(() => {
     _ = output("add-column wide age:int")
     _ = output("insert wide", "id,age\n99,30\n")
-    expect run_command(compacting_delete).exit_code == 0
+    expect run_command(moving_delete).exit_code == 0
     expect read_file_bytes("db/table-1.blocks") is none
     expect output(`select wide --where "id < 4 or id = 99"`)
       == "id,pad,age\n1,a,\n2,b,\n3,,\n99,,30\n"

@@ -1,7 +1,7 @@
 // Commands that run at the same time.
 import server/scenarios { check_concurrent }
 import ../main { with_tool }
-import ./databases { compacting_delete, reads, with_stale_people, with_wide_table, writes }
+import ./databases { moving_delete, reads, with_stale_people, with_wide_table, writes }
 import ./helpers { link_files }
 
 test "two tables can be created at once" with scenarios {
@@ -23,7 +23,7 @@ test "two columns can be added at once, and an edit of one waits or is refused" 
 }
 
 test "a table can be read while it's moved" with scenarios {
-  with_wide_table(() => check_concurrent("db select wide", compacting_delete))
+  with_wide_table(() => check_concurrent("db select wide", moving_delete))
 }
 
 test "a database and its linked copy can be used at once" with scenarios {

@@ -92,7 +92,7 @@ fn with_long_bucket(scene: fn()) {
 }
 
 // This leaves so much of the file unused that the table wide is moved to a new one.
-pub const compacting_delete = "db delete wide --where id=0"
+pub const moving_delete = "db delete wide --where id=0"
 
 pub type Setup = stale_people | long_row | long_bucket
 
@@ -136,7 +136,7 @@ pub const reads: List<Text> = [
 
 // Each of these moves a table that has statistics, and edits that they don't know of.
 pub const moves: List<Trial> = [
-  Trial { command: compacting_delete, setup: :long_row },
+  Trial { command: moving_delete, setup: :long_row },
   Trial { command: "db update wide --set pad=null", setup: :long_row },
   Trial { command: "db refresh", setup: :long_bucket, leftovers: ["db/table-1.blocks"] },
 ]

@@ -4,8 +4,8 @@ import server/scenarios {
 }
 import ../main { with_tool }
 import ./databases {
-  add_edited_table, compacting_delete, moves, reads, with_people, with_stale_people,
-  with_wide_table, writes,
+  add_edited_table, moves, moving_delete, reads, with_people, with_stale_people, with_wide_table,
+  writes,
 }
 import ./helpers { cut_file, link_files, output, size_of }
 
@@ -21,7 +21,7 @@ test "whatever fails, a command happens entirely or not at all" with scenarios {
 }
 
 test "whatever fails while a table is moved, it keeps its rows" with scenarios {
-  with_wide_table(() => check_all_or_nothing(compacting_delete, reads: ["db select wide"]))
+  with_wide_table(() => check_all_or_nothing(moving_delete, reads: ["db select wide"]))
 }
 
 test "whatever fails in a move, rows, statistics and edits change together" with scenarios {

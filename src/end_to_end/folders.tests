@@ -2,7 +2,7 @@
 import file_details
 import io
 import server/scenarios { run_command, start_command }
-import ./databases { Trial, compacting_delete, people, reads, with_people, writes }
+import ./databases { Trial, moving_delete, people, reads, with_people, writes }
 import ./helpers { files_in, interrupt_each_operation, output, put_files, undisturbed }
 
 test "a database's path can end in a dot" with scenarios {
@@ -68,7 +68,7 @@ test "commands whose database is removed for a backup exit with 3" with scenario
 fn every_command() -> List<Trial> {
   others = reads + ["db create pets id:int", "db tables", "db explain people id>1"]
   writes
-    + [Trial { command: compacting_delete, setup: :long_row }]
+    + [Trial { command: moving_delete, setup: :long_row }]
     + others.map(command => Trial { command })
 }
 

@@ -1,14 +1,14 @@
 // Moving a table to a new file, which gives back the space that it no longer uses.
 import server/scenarios { read_file_bytes, run_command, write_file }
 import ../main { with_tool }
-import ./databases { compacting_delete, moves, with_wide_table }
+import ./databases { moves, moving_delete, with_wide_table }
 import ./helpers { output, wide_rows }
 
 test "the space of deleted rows is given back" with scenarios {
   was_interrupted = each(false, true)
   with_wide_table(() => {
     if was_interrupted { write_file("db/table-2.blocks", "unfinished".repeat(100)) }
-    expect run_command(compacting_delete).exit_code == 0
+    expect run_command(moving_delete).exit_code == 0
     expect output("select wide") == "id,pad\n1,a\n2,b\n"
     expect read_file_bytes("db/table-1.blocks") is none
     expect read_file_bytes("db/table-2.blocks") is some(contents) and contents.size < 100

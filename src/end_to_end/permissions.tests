@@ -2,7 +2,7 @@
 import file_details
 import io
 import server/scenarios { main_host, run_command, write_file }
-import ./databases { compacting_delete, moves, with_people, with_wide_table }
+import ./databases { moves, moving_delete, with_people, with_wide_table }
 import ./helpers { files_in, interrupt_each_operation, link_files, output, put_files }
 
 data Access { mode: Int, user: Int, group: Int }
@@ -56,7 +56,7 @@ fn check_access_is_kept(command: Str, access: Access, prepare: fn()) {
 test "a private table stays private when it's moved" with scenarios {
   with_wide_table(() => {
     file_details.chmod("db/table-1.blocks", 0o600)
-    expect run_command(compacting_delete).exit_code == 0
+    expect run_command(moving_delete).exit_code == 0
     expect access_to("db/table-2.blocks")?.mode == 0o600
   })
 }
@@ -85,7 +85,7 @@ test "a file that a killed command left lends no access to a table" with scenari
     if each(false, true) {
       _ = output("create pets id:int")
     } else {
-      expect run_command(compacting_delete).exit_code == 0
+      expect run_command(moving_delete).exit_code == 0
     }
 
     expect access_to("db/table-2.blocks") == Access { mode: 0o644, user: 0, group: 0 }
@@ -100,7 +100,7 @@ test "a user who can't keep a table's owner or group lets nobody new in" with sc
     file_details.chown("db/catalog", 5, 5)
     set_access("db/table-1.blocks", Access { mode, user: 7, group: 8 })
     main_host().edit_disk(disk => { (disk.user, disk.group) = (5, 5) })
-    expect run_command(compacting_delete).exit_code == 0
+    expect run_command(moving_delete).exit_code == 0
     expect access_to_rows() == [Access { mode: narrowed, user: 5, group: 5 }]
   })
 }

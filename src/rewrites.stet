@@ -1,4 +1,4 @@
-// Updates and deletes.
+// Updates and deletes. Only the pages whose rows change are written again.
 import ./catalog { Table }
 import ./conditions { Condition }
 import ./kept_edits { Recorder }
@@ -7,15 +7,14 @@ import ./table_files { WritableFile }
 import ./values { Row, Value }
 
 pub data Assignment { column: Size, value: Value? }
-pub type Edit = update(List<Assignment>) | delete
+pub type Rewrite = update(List<Assignment>) | delete
 
-// Edits the rows that match, and returns how many of them changed. Only their pages are written
-// again.
+// Edits the rows that match, and returns how many of them changed.
 pub fn apply(
   edit table: Table,
   edit file: WritableFile,
   condition: Condition,
-  action: Edit,
+  rewrite: Rewrite,
 ) -> Size {
   // Rule 5: the table's count rises by what changed in each of its pages.
   claim if succeeds { edit_rows.calls.size == (old table).pages.size }
@@ -28,7 +27,7 @@ pub fn apply(
     invariant edit_rows.calls.size == done and recorder.count == changes_so_far()
 
     rows = page.read_rows(file.contents, table.width())
-    edited = edit_rows(rows, condition, action, edit recorder, edit file)
+    edited = edit_rows(rows, condition, rewrite, edit recorder, edit file)
     if edited.changed == 0 {
       packer.keep(edit file, page)
     } else {
@@ -51,13 +50,13 @@ spec fn differences(before: [Row], after: [Row]) -> Int {
 fn edit_rows(
   take rows: List<Row>,
   condition: Condition,
-  action: Edit,
+  rewrite: Rewrite,
   edit recorder: Recorder,
   edit file: WritableFile,
 ) -> Edited {
   // No row goes, or comes out different, without being counted.
-  claim if succeeds and action is :delete { result.changed == (old rows).size - result.rows.size }
-  claim if succeeds and action is :update(_) {
+  claim if succeeds and rewrite is :delete { result.changed == (old rows).size - result.rows.size }
+  claim if succeeds and rewrite is :update(_) {
     result.rows.size == (old rows).size and result.changed >= differences(old rows, result.rows)
   }
 
@@ -66,19 +65,19 @@ fn edit_rows(
 
   var kept = List<Row>(), changed: Size = 0
   for done, row in take rows {
-    invariant if action is :update(_) {
+    invariant if rewrite is :update(_) {
       kept.size == done and changed >= differences(old rows, kept)
     }
 
     invariant recorder.count == (old recorder).count + changed
 
-    if not condition.matches(row) or not changes(action, row) {
+    if not condition.matches(row) or not changes(rewrite, row) {
       kept.push(row)
       continue
     }
 
     changed += 1
-    match action {
+    match rewrite {
       :update(assignments) => {
         recorder.add(edit file, () => :changed(row, updated(row, assignments)))
         kept.push(updated(row, assignments))
@@ -90,8 +89,8 @@ fn edit_rows(
   Edited { rows: kept, changed }
 }
 
-fn changes(action: Edit, row: Row) -> Bool {
-  match action {
+fn changes(rewrite: Rewrite, row: Row) -> Bool {
+  match rewrite {
     :update(assignments) => assignments.any(each => row.cells[each.column] != each.value)
     :delete => true
   }
