@@ -2,8 +2,7 @@
 # Kills each command that writes, later and later, until it gets to finish. Each time, the database
 # has to be just as it was before the command, or as it is after an undisturbed run.
 set -eu
-
-run() { "$PROGRAM" "$@" > /dev/null; }
+. "$(dirname "$0")/helpers.sh"
 
 # All that a user can see of a database: its tables, edit counts, rows, kept edits and statistics.
 state() {
@@ -31,7 +30,7 @@ kill_once() {
   state db > now
   if [ $code != 0 ] && cmp -s now before; then
     # What the killed run left mustn't spoil the next one.
-    run db "$@"
+    quietly db "$@"
     state db > now
   fi
 
@@ -45,7 +44,7 @@ kill_until_done() {
   title=$*
   micros=0
   start_again
-  run db "$@"
+  quietly db "$@"
   state db > after
   ! cmp -s before after || fail "it changes nothing"
   [ "$(ls db | grep table- | head -n 1)" = "$final_file" ] || fail "it leaves $(ls db)"
@@ -66,10 +65,10 @@ kill_until_done() {
 }
 
 { echo id,town; seq 100000 | awk '{ print $1 ",town" $1 % 50 }'; } > people.csv
-run start create people id:int town:text
-run start insert people people.csv
-run start analyze people --rows 5000
-run start update people --set "town = 'Leeds'" --where 'id <= 20000'
+quietly start create people id:int town:text
+quietly start insert people people.csv
+quietly start analyze people --rows 5000
+quietly start update people --set "town = 'Leeds'" --where 'id <= 20000'
 state start > before
 
 kill_until_done table-1.blocks insert people people.csv

@@ -1,13 +1,14 @@
 #!/bin/sh
-# Tests the output and exit codes of the built program, $PROGRAM. It runs in an empty folder.
+# Tests the output and exit codes of the built program, and arguments that aren't UTF-8.
 set -eu
+. "$(dirname "$0")/helpers.sh"
 
 # Runs a command on the database, saves what it prints in out and err, and checks its exit code.
 expect_exit() {
   expected_code=$1
   shift
   code=0
-  "$PROGRAM" db "$@" > out 2> err || code=$?
+  on_db "$@" > out 2> err || code=$?
   if [ "$code" != "$expected_code" ]; then
     echo "$*: expected exit code $expected_code, but got $code: $(cat err)"
     exit 1
