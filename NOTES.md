@@ -27,73 +27,76 @@ None.
     never raises its estimate.
 
 ## Other rules that a user would notice
-- Names are letters, digits and `_`, with no digit first. Their case matters, and `not` can't be one.
+
+### Names, rows and conditions
+- Names are letters, digits and `_`, with no digit first. Their case matters, and `not` can't be
+  one.
 - Texts have to be UTF-8, in CSV and on the command line, and are compared by their bytes.
 - A CSV header may name its columns in any order, and those that it leaves out are missing. One bad
   row refuses the whole insert. Blank lines are skipped, unless the header has one column, when each
   is a missing value. In an `int` column, `""` is missing too.
-- Adding a column isn't an edit and takes no sample, so it doesn't make a table due. It takes about
-  as long whatever the number of rows.
-- An added column counts as having been there all along, with every value missing. So it's missing
-  in the edits that were kept before it, and in every row of a sample that was taken before it.
 - An option that's given twice is a wrong command line. Join two conditions with `and`.
-- `update` and `delete` without `--where` apply to every row.
-- Each row that's inserted, changed or deleted is one edit. An update that leaves a row as it was
-  isn't, and isn't in the number that `update` prints.
-- The changed share is the edits since the last sample, over the rows at that sample. So it can pass
-  100%, and an edited table that has never been sampled, or was empty then, comes before the others.
-- Only `refresh` starts a refresh, by hand or from a timer. No edit takes a sample.
-- An insert may hold up other writers while it waits for its input.
-- A table with no edits is never due. Of two equal shares, the one with more edits goes first, and
-  then the older table.
+- A condition can nest 1,000 levels deep, counting its innermost test.
+
+### Edits and refreshes
+- An update that leaves a row as it was isn't an edit, and isn't in the number that `update` prints.
+- The changed share can pass 100%. An edited table that has never been sampled, or was empty then,
+  comes before the others, and a table with no edits is never due.
 - `refresh` reports a table whose file is damaged or can't be opened or read, goes on to the others,
   and exits with 3. Each table is its own commit, and edits wait until the whole refresh ends.
-- A command that's killed, or fails because of the disk, may still have been committed. Look before
-  you repeat an insert.
+- A table that has never been sampled keeps no edits. One that was empty when it was sampled keeps
+  them, though its estimates don't use them.
+- Which edits are kept depends only on how many samples the table has had, its edit limit, and each
+  edit's place in the count.
+
+### Files
+- A command keeps to the folder that it opened. If that's moved or replaced meanwhile, the command
+  finishes in the old one, or exits with 3.
 - What an unfinished command wrote stays on the disk, unused, until the next change to that table
   while its file has no other hard link. A dropped or moved table's old file that couldn't be
-  removed stays until the next commit.
-- A command keeps to the folder that it opened. If that's moved or replaced meanwhile, the command
-  finishes in the old one, or exits with 3. Even a reader has to be allowed to list the folder.
+  removed stays until the next commit. A kept edit that a later one has replaced counts as used
+  space until the table moves or is sampled.
 - A table's next file gets the last one's mode, ACL, group and, if root runs the command, owner. If
   the user can't give it that group, its mode is narrowed so that nobody gains by the change.
 - A table's file is copied before anything is added to it, if it has another hard link, or another
   program has it locked with `flock`. `add-column`, and an edit of no rows, add nothing.
-- A sample is random, but the same history of commands gives the same one. It's held in memory,
-  with its texts whole.
+- Commands that need damaged kept edits exit with 3, and so do edits and `add-column` if the table's
+  file has been cut short. `analyze`, or a `refresh` for which it's due, reads every row of a short
+  file before it mends it.
+
+### Samples
+- A sample is random, but the same history of commands gives the same one.
 - A value is common only if it was seen often enough to trust, unless there's room for every value
   and the sample is complete or saw each twice.
 - A value may be split between neighboring buckets, to keep their rows equal. A pair is never split
   between joint buckets, so those are only about equal.
-- Joint statistics are for pairs of columns. Tests of three or more are chained through pairs, and
-  a nested group over several columns is taken as independent of its neighbors.
+
+### Estimates
+- Without statistics, a value is guessed to match one row in 200, and a range one in 3.
 - Each value in an `=`, `!=` or `in` gets an average value's rows in its bucket, even if they're
   consecutive. Those that touch a range in the same condition count as part of that range.
 - A range gets at least one value's rows in each bucket that it reaches. That's once for the range,
   however `!=` or `not in` cuts it up, so long as it has a value left there that isn't common.
-- A pair of values that a condition names is assumed to occur if a joint bucket covers it. So a
-  postal code with the wrong town may be estimated like a right one, and a rare right one that the
-  sample missed may be estimated at 0.
-- In deciding whether a town's codes lie together, a code's town is the one with over half of its
-  sampled rows, and rows that lack either don't count. Codes that miss the cutoff are tried again
-  without the rarest, up to one row in 50, since those may be strays.
-- The codes have to predict the towns by their values, so a column that never repeats has no such
-  rule. A pair that's shown as "moves with" has it if its values predict too.
-- For that rule, `between`, `not between`, `<`, `<=`, `>` and `>=` give a range, even with a code
-  taken out by `!=`. A range of towns names none, even if it holds just one.
-- A distant town's codes may be estimated like the town's own, since a joint bucket only knows its
-  first and last town.
-- A table that has never been sampled keeps no edits. One that was empty when it was sampled keeps
-  them, though its estimates don't use them.
-- Which edits are kept depends only on how many samples the table has had, its setting, and each
-  edit's place in the count. A deleted row can be read in `edits` until it's no longer kept.
-- When estimates follow the edits, a group's parts are the steps that `explain` shows under it, after
-  they've been moved themselves. Tests of one column are one step, with no parts.
-- If a table's kept edits are damaged, commands that need them exit with 3, and `analyze` mends it.
-- If a table's file has been cut short, edits and `add-column` exit with 3. `analyze`, or a
-  `refresh` for which it's due, reads every row and mends the table if they're all whole.
-- Gains and losses that come to half a row are rounded up.
-- Where estimates don't follow the edits, stale statistics are scaled to the table's size now. So is
-  "where independence would give", always. Without statistics, a value is guessed to match one row
-  in 200, and a range one in 3.
-- A condition can nest 1,000 levels deep, counting its innermost test.
+- Joint statistics are for pairs of columns. Tests of three or more are chained through pairs, and
+  a nested group over several columns is taken as independent of its neighbors.
+- A pair of values that a condition names is assumed to occur if a joint bucket covers it. `!=` is
+  taken as independent within a joint bucket.
+- When estimates follow the edits, a group's parts are the steps that `explain` shows under it,
+  after they've been moved themselves. Tests of one column are one step, with no parts. Gains and
+  losses that come to half a row are rounded up, and "where independence would give" ignores them.
+
+### A town with a range of its codes
+- Where each town's codes lie together, a condition that names towns and gives a range of codes
+  counts all of those towns' estimated rows in each joint bucket that the range reaches. Common
+  pairs count exactly, and the total is moved to agree with each column's own estimate.
+- `=` and `in` name towns, and a range of towns names none, even if it holds just one. `between`,
+  `not between`, `<`, `<=`, `>` and `>=` give a range, even with a code taken out by `!=`.
+- Any two columns, `int` or `text`, can be the codes and the towns, if the codes predict the towns
+  by their values. So a column that never repeats has no such rule, and a pair that's shown as
+  "moves with" has it if its values predict too. Statistics from before this rule get it at their
+  next sample.
+- The codes lie together if, with the different sampled codes in order, neighbors differ in town at
+  most half as often as they would by chance. A code's town is the one with over half of its sampled
+  rows, and rows that lack either don't count.
+- One stray row in a hundred is allowed for: codes that miss that cutoff are tried again without the
+  rarest, up to one row in 50.
